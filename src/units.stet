@@ -1,0 +1,18 @@
+// The units of money, relevance and time that the other modules share.
+
+pub type Money = Int where it >= 0
+pub type Price = Int where it >= 1
+
+// A relevance or a chance. It's exact, so that a comparison with the floor never depends on
+// rounding.
+pub type Fraction = Decimal(4) where 0 <= it <= 1
+
+// How many of a Fraction's units make 1.
+pub const fraction_scale = 10_000
+
+pub const minutes_per_hour = 60
+pub const hours_per_day = 24
+pub const minutes_per_day = hours_per_day * minutes_per_hour
+
+// A time of day, in minutes since midnight.
+pub type Minute = Int where 0 <= it < minutes_per_day
