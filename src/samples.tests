@@ -1,0 +1,32 @@
+// Small worlds for the tests to start from.
+import ./auction { Terms }
+import ./units { Fraction, Money }
+import ./world { Audience, Campaign, Clicks, World }
+
+pub fn audience(name: Str, per_hour: Size, spread: Fraction = 0) -> Audience {
+  Audience { name, hourly_visitors: List.filled(24, per_hour), relevance_spread: spread }
+}
+
+pub fn campaign(name: Str, budget: Money, target: Str, relevance: Fraction) -> Campaign {
+  Campaign {
+    name,
+    budget,
+    opening_bid: 50,
+    max_bid: 200,
+    relevance: Map.of_pairs([(target, relevance)]),
+  }
+}
+
+pub fn world(
+  take audiences: List<Audience>,
+  take campaigns: List<Campaign>,
+  click_rate: Fraction = 1,
+  delay: Size = 20,
+) -> World {
+  World {
+    auction: Terms { relevance_floor: 0.3, reserve_price: 10 },
+    clicks: Clicks { rate: click_rate, min_delay_minutes: delay, max_delay_minutes: delay },
+    audiences,
+    campaigns,
+  }
+}

@@ -1,0 +1,41 @@
+// All of a scenario that's the same whichever controller is tried: the auction, the traffic and the
+// campaigns.
+import json { Json }
+import ./auction { Terms }
+import ./units { Fraction, Money, Price, hours_per_day }
+
+pub type Name = Text where is_name(it), "can't be blank or have control characters"
+
+fn is_name(text: Str) -> Bool {
+  not text.is_blank() and not text.chars.any(letter => letter.is_unsafe_to_print())
+}
+
+pub data World {
+  auction: Terms,
+  clicks: Clicks,
+  audiences: List<Audience>,
+  campaigns: List<Campaign>,
+}
+
+// An ad is clicked with a chance of `rate` times its relevance.
+pub data Clicks { rate: Fraction, min_delay_minutes: Size, max_delay_minutes: Size }
+  where min_delay_minutes <= max_delay_minutes, "min_delay_minutes is above max_delay_minutes"
+
+pub type HourlyVisitors = List<Size>
+  where it.size == hours_per_day, "must have 24 numbers, one for each hour"
+
+pub data Audience {
+  name: Name,
+  hourly_visitors: HourlyVisitors,
+  relevance_spread: Fraction = 0,  // how far a visitor's taste can be from the audience's
+}
+
+pub data Campaign {
+  name: Name,
+  budget: Money,
+  opening_bid: Price,
+  max_bid: Price,
+  relevance: Map<Name, Fraction>,  // for each audience that it bids on
+} where opening_bid <= max_bid, "opening_bid is above max_bid"
+
+pub World is Json
