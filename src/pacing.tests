@@ -1,0 +1,66 @@
+import ./samples
+
+const quarter_steps = Rule.step(Step { size: 0.25 })
+
+// On an even plan this budget allows 100 for every ten minutes. Its audience only comes after noon.
+fn pacer_with(rule: Rule, plan: Plan = :even) -> Pacer {
+  var runners = samples.audience("runners", 60)
+  for hour in 0..12 { runners.hourly_visitors[hour] = 0 }
+  var shoes = samples.campaign("shoes", 14_400, "runners", 0.8)
+  shoes.relevance["cooks"] = 0.1
+  town = samples.world([runners, samples.audience("cooks", 60)], [shoes])
+  Pacer(Controller { name: "tried", rule, plan }, shoes, town)
+}
+
+// The bid after each ten minutes, if these amounts are charged in them.
+fn bids_after(rule: Rule, charges: [Money]) -> List<Money> {
+  var pacer = pacer_with(rule), remaining = 14_400, bids = List<Money>()
+  for at, charge in charges {
+    remaining -= charge
+    pacer.advance((at + 1) * 10, remaining)
+    bids.push(pacer.bid)
+  }
+
+  bids
+}
+
+test "a fixed bid stays where it opened" { expect bids_after(:fixed, [0, 5000]) == [50, 50] }
+
+test "a step goes up when behind and down when ahead, however far" {
+  expect bids_after(quarter_steps, [100, 99, 0, 5000]) == [50, 62, 78, 62]
+}
+
+test "a proportional correction grows with the miss" {
+  rule = Rule.proportional(Proportional { gain: 0.5 })
+  expect [0, 50, 100, 200, 300].map(charge => bids_after(rule, [charge])[0]) == [82, 64, 50, 30, 18]
+}
+
+test "damping only answers a change of pace" {
+  expect bids_after(:proportional(Proportional { gain: 0, damping: 0.5 }), [0, 0]) == [82, 82]
+}
+
+test "corrections of less than a unit add up" {
+  expect bids_after(:step(Step { size: 0.008 }), [0, 0, 0]) == [50, 50, 51]
+}
+
+test "a bid stays between half the reserve and its maximum" {
+  rule = Rule.proportional(Proportional { gain: 1_000_000 })
+  expect bids_after(rule, [0, 5000, 0]) == [200, 5, 200]
+}
+
+test "a bid only changes at a check" {
+  var pacer = pacer_with(quarter_steps)
+  for minute in 0..20 {
+    pacer.advance(minute, 14_400)
+    expect pacer.bid == if minute < 10 { 50 } else { 62 }
+  }
+}
+
+test "a traffic plan saves the money for the hours when the ad can be shown" {
+  var pacer = pacer_with(quarter_steps, :traffic)
+  for minute in 0..=720 { pacer.advance(minute, 14_400) }
+  pacer.advance(730, 14_200)
+  expect pacer.bid == 50
+  pacer.advance(740, 14_001)
+  expect pacer.bid == 62
+}
