@@ -1,5 +1,5 @@
 // A campaign's money. Only `charge` can change it.
-import ./units { Money, hours_per_day }
+import ./units { Money, Owed, hours_per_day }
 
 // An hour of the day, or `after_midnight` for the clicks that arrive once the day is over.
 pub type Period = Int where 0 <= it <= after_midnight
@@ -10,7 +10,7 @@ pub type Account {
   pub readonly budget: Money,
   pub readonly spent: Money = 0,
   pub readonly spent_by_period: List<Money>,
-  pub readonly written_off: i128 = 0,  // No budget bounds this, so an Int might not hold it.
+  pub readonly written_off: Owed = 0,
 }
   claim @spent <= @budget
   // The spending curve adds up to what was spent.
@@ -24,8 +24,8 @@ pub fn Account.new(budget: Money) -> Account {
 
 pub fn Account.remaining(self) -> Money { @budget - @spent }
 
-// Charges for a click. The ad was shown a while ago, so the money may have gone since.
-pub fn Account.charge(edit self, price: Money, period: Period) {
+// Charges for clicks. The ads were shown a while ago, so the money may have gone since.
+pub fn Account.charge(edit self, price: Owed, period: Period) {
   claim @budget == old @budget
   claim @spent + @written_off == old @spent + old @written_off + price
   claim @spent >= old @spent and @written_off >= old @written_off
@@ -34,7 +34,7 @@ pub fn Account.charge(edit self, price: Money, period: Period) {
   // Nothing is written off while the campaign can still pay.
   claim @written_off == old @written_off or @spent == @budget
 
-  charged = min(price, @remaining())
+  charged = Int(min(price, @remaining()))
   @spent += charged
   @spent_by_period[period] += charged
   @written_off += price - charged

@@ -3,6 +3,9 @@
 pub type Money = Int where it >= 0
 pub type Price = Int where it >= 1
 
+// A sum of prices. No budget bounds it, so an Int might not hold it.
+pub type Owed = i128 where it >= 0
+
 // A relevance or a chance. It's exact, so that a comparison with the floor never depends on
 // rounding.
 pub type Fraction = Decimal(4) where 0 <= it <= 1
