@@ -35,8 +35,12 @@ pub fn Billing.end_minute(edit self, minute: Minute) {
 // Clicks that arrive after midnight still belong to this day's budget.
 pub fn Billing.end_day(edit self) {
   claim @click_value == old @click_value and @account.budget == old @account.budget
-  claim @click_value == @account.spent + @account.written_off
+  claim @is_settled()
 
   @account.charge(@due.sum(), after_midnight)
   @due = List.filled(minutes_per_day + 1, 0)
+}
+
+pub spec fn Billing.is_settled(self) -> Bool {
+  @click_value == @account.spent + @account.written_off
 }

@@ -1,0 +1,115 @@
+// Plays a day of auctions. In each minute the bids are set, the visitors are served, and then the
+// clicks that are due are charged.
+import ./auction { Offer, Sale }
+import ./billing { Billing }
+import ./pacing { Pacer }
+import ./tally { Tally }
+import ./traffic { Visitor }
+import ./units { Fraction, Minute, Money, hours_per_day, minutes_per_day, minutes_per_hour }
+import ./world { World }
+
+// `campaigns` are in the same order as the world's.
+pub data Day { campaigns: List<CampaignDay>, hours: List<Hour> }
+
+pub data CampaignDay {
+  billing: Billing,
+  bids: List<Money> = [],      // one for each minute
+  ran_out_at: Minute? = none,  // the first minute that it began with no money
+  shown: Tally = Tally {},
+  lowest_relevance: Fraction? = none,
+}
+
+pub data Hour { visitors: Int = 0, shown: Tally = Tally {} }
+
+// What sets a campaign's bid: a controller, or a list with a bid for each minute.
+pub type Bidder = paced(Pacer) | scripted(List<Money>)
+
+fn Bidder.bid_at(edit self, now: Minute, remaining: Money) -> Money {
+  match edit self {
+    :paced(pacer) => {
+      // A controller stops with its campaign.
+      if remaining > 0 { pacer.advance(now, remaining) }
+      pacer.bid
+    }
+    :scripted(bids) => bids[now]
+  }
+}
+
+spec fn Day.keeps_rules(self, world: World) -> Bool {
+  @campaigns.size == world.campaigns.size and every at, campaign in @campaigns {
+    campaign.billing.account.budget == world.campaigns[at].budget
+      and (campaign.lowest_relevance else 1) >= world.auction.relevance_floor
+  }
+}
+
+pub fn play(world: World, seed: Int, take bidders: List<Bidder>) -> Day {
+  require bidders.size == world.campaigns.size
+
+  claim result.campaigns.size == world.campaigns.size
+  claim every at, campaign in result.campaigns {
+    campaign.billing.account.spent <= world.campaigns[at].budget
+  }
+
+  claim every campaign in result.campaigns { campaign.billing.is_settled() }
+  claim every campaign in result.campaigns {
+    if campaign.lowest_relevance is some(lowest) { lowest >= world.auction.relevance_floor }
+  }
+
+  var day = Day {
+    campaigns: world.campaigns.map(campaign => CampaignDay { billing: Billing(campaign.budget) }),
+    hours: List.filled(hours_per_day, Hour {}),
+  }
+
+  for now in 0..minutes_per_day {
+    invariant day.keeps_rules(world)
+
+    for at, edit campaign in day.campaigns { campaign.begin_minute(now, edit bidders[at]) }
+    traffic.each_visitor(world, seed, now, visitor => {
+      invariant day.keeps_rules(world)
+
+      day.serve(visitor, now, world)
+    })
+
+    for edit campaign in day.campaigns { campaign.billing.end_minute(now) }
+  }
+
+  for edit campaign in day.campaigns { campaign.billing.end_day() }
+  day
+}
+
+fn CampaignDay.begin_minute(edit self, now: Minute, edit bidder: Bidder) {
+  remaining = @billing.account.remaining()
+  if remaining == 0 and @ran_out_at is none { @ran_out_at = now }
+  @bids.push(bidder.bid_at(now, remaining))
+}
+
+fn Day.serve(edit self, visitor: Visitor, now: Minute, world: World) {
+  claim if (old self).keeps_rules(world) { @keeps_rules(world) }
+
+  hour = now / minutes_per_hour
+  @hours[hour].visitors += 1
+  sale = @sell(visitor, world, at => @campaigns[at].bids[now]) else return
+  relevance = sale.winner.relevance
+
+  unpaced = @sell(visitor, world, at => world.campaigns[at].opening_bid)
+  pushes_aside = unpaced is some(other) and other.winner.relevance > relevance
+  @hours[hour].shown.add(relevance, pushes_aside)
+
+  edit winner = @campaigns[sale.winner.campaign]
+  winner.shown.add(relevance, pushes_aside)
+  winner.lowest_relevance = min(relevance, winner.lowest_relevance else relevance)
+  if visitor.clicks(relevance, world.clicks.rate) {
+    winner.billing.add_click(sale.price, now, visitor.click_delay)
+  }
+}
+
+// Holds an auction among the campaigns that still have money.
+fn Day.sell(self, visitor: Visitor, world: World, bid_of: fn(Size) -> Money) -> Sale? {
+  offers = visitor.interests.filter_map(interest => {
+    campaign = interest.campaign
+    if @campaigns[campaign].ran_out_at is not none { return none }
+    Offer { campaign, bid: bid_of(campaign), relevance: interest.relevance }
+  })
+
+  auction.sell(offers, world.auction)
+}

@@ -1,0 +1,101 @@
+import ./pacing { Controller, Proportional }
+import ./samples
+import ./world { Campaign }
+
+fn always_bids(bid: Money) -> Bidder { :scripted(List.filled(1440, bid)) }
+
+// One visitor a minute, who clicks any perfectly relevant ad 20 minutes later.
+fn town(take campaigns: List<Campaign>) -> World {
+  samples.world([samples.audience("runners", 60)], campaigns)
+}
+
+test "an unpaced campaign runs out, and its late clicks are written off" {
+  shoes =
+    play(town([samples.campaign("shoes", 95, "runners", 1)]), 1, [always_bids(50)]).campaigns[0]
+
+  // The tenth click, which it can only half pay for, is charged at the end of minute 29.
+  expect shoes.ran_out_at == 30 and shoes.billing.clicks == 30
+  expect shoes.billing.account.spent == 95 and shoes.billing.account.written_off == 205
+}
+
+test "a controller makes the money last" {
+  world = town([samples.campaign("shoes", 5000, "runners", 1)])
+  controller = Controller { name: "gentle", rule: :proportional(Proportional { gain: 0.1 }) }
+  shoes = play(world, 1, [:paced(Pacer(controller, world.campaigns[0], world))]).campaigns[0]
+  expect (shoes.ran_out_at else 1439) > 22 * 60 and shoes.billing.account.spent > 4750
+  expect play(world, 1, [always_bids(50)]).campaigns[0].ran_out_at == 520
+}
+
+test "a slot stays empty if the only ads are below the floor or have no budget" {
+  world = town([
+    samples.campaign("spam", 9999, "runners", 0.29),
+    samples.campaign("broke", 0, "runners", 1),
+  ])
+  day = play(world, 1, [always_bids(Int.max_value()), always_bids(50)])
+  expect day.hours.all(hour => hour.visitors == 60 and hour.shown.ads == 0)
+}
+
+test "an ad is pushed aside when changed bids give its slot to a poorer match" {
+  var world = town([
+    samples.campaign("shoes", 1_000_000, "runners", 0.9),
+    samples.campaign("loans", 1_000_000, "runners", 0.4),
+  ])
+  pushed = play(world, 1, [always_bids(50), always_bids(200)])
+  expect pushed.campaigns[1].shown.pushed_aside == 1440
+  expect pushed.hours[5].shown.pushed_aside == 60
+    and pushed.hours[5].shown.average_relevance() == 0.4
+
+  world.campaigns[1].opening_bid = 200
+  expect play(world, 1, [always_bids(50), always_bids(200)]).campaigns[1].shown.pushed_aside == 0
+}
+
+type Bid = Int where 0 <= it <= 100
+data Entrant { budget: u16, bid: Bid, relevance: Fraction }
+
+test "charges agree with a plain list of clicks" (entrants: [Entrant; 3], seed: Int, delay: u8) {
+  var world = samples.world(
+    [samples.audience("runners", 10, spread: 0.2)],
+    entrants.map(each => samples.campaign("ad", each.budget, "runners", each.relevance)),
+    delay: 0,
+  )
+  world.clicks.max_delay_minutes = delay
+  day = play(world, seed, entrants.map(each => always_bids(each.bid)))
+
+  var waiting = List<(Int, Sale)>(), arrived = [0; 3]
+  for now in 0..1440 + 256 {
+    if now < 1440 {
+      traffic.each_visitor(world, seed, now, visitor => {
+        offers = visitor.interests
+          .filter(each => arrived[each.campaign] < entrants[each.campaign].budget)
+          .map(each => Offer {
+            campaign: each.campaign,
+            bid: entrants[each.campaign].bid,
+            relevance: each.relevance,
+          })
+
+        sale = auction.sell(offers, world.auction) else return
+        if visitor.clicks(sale.winner.relevance, 1) {
+          waiting.push((now + visitor.click_delay, sale))
+        }
+      })
+    }
+
+    for (due, sale) in waiting {
+      if due == now { arrived[sale.winner.campaign] += sale.price }
+    }
+
+    waiting.retain(((due, _)) => due > now)
+    if now < 1440 and now % 60 == 59 {
+      for at, entrant in entrants {
+        curve = day.campaigns[at].billing.account.spent_by_period
+        expect curve[..now / 60 + 1].sum() == min(arrived[at], entrant.budget)
+      }
+    }
+  }
+
+  for at, entrant in entrants {
+    account = day.campaigns[at].billing.account
+    expect account.spent == min(arrived[at], entrant.budget)
+    expect account.written_off == max(arrived[at] - entrant.budget, 0)
+  }
+}
