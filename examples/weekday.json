@@ -24,7 +24,7 @@
     {"name": "watches", "budget": 180000, "opening_bid": 45, "max_bid": 150, "relevance": {"runners": 0.7}},
     {"name": "pans", "budget": 200000, "opening_bid": 40, "max_bid": 150, "relevance": {"cooks": 0.8}},
     {"name": "loans", "budget": 90000, "opening_bid": 60, "max_bid": 250, "relevance": {"runners": 0.4, "cooks": 0.4}},
-    {"name": "casino", "budget": 500000, "opening_bid": 900, "max_bid": 5000, "relevance": {"runners": 0.1, "cooks": 0.1}}
+    {"name": "casino", "budget": 20000, "opening_bid": 900, "max_bid": 5000, "relevance": {"runners": 0.1, "cooks": 0.1}}
   ],
   "controllers": [
     {"name": "unpaced", "rule": {"type": "fixed"}},

@@ -19,3 +19,7 @@ pub const minutes_per_day = hours_per_day * minutes_per_hour
 
 // A time of day, in minutes since midnight.
 pub type Minute = Int where 0 <= it < minutes_per_day
+
+pub fn clock(minute: Minute) -> Text {
+  "{(minute / minutes_per_hour).zero_pad(2)}:{(minute % minutes_per_hour).zero_pad(2)}"
+}

@@ -1,0 +1,48 @@
+// Plays the same day once for each controller, and sums up how each did.
+import ./day { Bidder, Day }
+import ./pacing { Controller, Pacer }
+import ./scenario { Scenario }
+import ./tally { Tally }
+import ./units { minutes_per_hour }
+import ./world { Name, World }
+
+pub const first_evening_hour = 18
+
+// A controller that aims at midnight runs out shortly before it about half the time, so a campaign
+// has lasted the day if it gets this far.
+pub const lasts_until = 23 * minutes_per_hour
+
+pub data Rehearsal { world: World, seed: Int, trials: List<Trial> }
+
+pub data Trial { controller: Name, day: Day }
+
+pub fn rehearse(scenario: Scenario, seed: Int) -> Rehearsal {
+  trials = scenario.controllers.map(controller => try_controller(scenario, controller, seed))
+  Rehearsal { world: scenario.world, seed, trials }
+}
+
+fn try_controller(scenario: Scenario, controller: Controller, seed: Int) -> Trial {
+  world = scenario.world
+  bidders = world.campaigns.map(campaign => Bidder.paced(Pacer(controller, campaign, world)))
+  Trial { controller: controller.name, day: day.play(world, seed, bidders) }
+}
+
+pub fn Trial.spent(self) -> i128 { @day.campaigns.sum(each => i128(each.billing.account.spent)) }
+
+pub fn Trial.written_off(self) -> i128 {
+  @day.campaigns.sum(each => each.billing.account.written_off)
+}
+
+pub fn Trial.out_early(self) -> Int {
+  @day.campaigns.count(each => {
+    each.billing.account.budget > 0 and each.ran_out_at is some(minute) and minute < lasts_until
+  })
+}
+
+pub fn Trial.visitors(self, from_hour: Size = 0) -> Int {
+  @day.hours[from_hour..].sum(hour => hour.visitors)
+}
+
+pub fn Trial.shown(self, from_hour: Size = 0) -> Tally {
+  tally.total(@day.hours[from_hour..].map(hour => hour.shown))
+}

@@ -1,0 +1,30 @@
+import ./pacing { Step }
+import ./samples
+
+const unpaced = Controller { name: "unpaced", rule: :fixed }
+const stepper = Controller { name: "stepper", rule: :step(Step { size: 0.1 }) }
+
+fn days(take controllers: List<Controller>, seed: Int) -> List<Day> {
+  world = samples.world(
+    [samples.audience("runners", 100, spread: 0.2)],
+    [
+      samples.campaign("shoes", 9000, "runners", 0.8),
+      samples.campaign("loans", 9000, "runners", 0.6),
+    ],
+  )
+  rehearse(Scenario { world, controllers }, seed).trials.map(trial => trial.day)
+}
+
+test "a controller's day doesn't depend on its name, its place or the other candidates" {
+  seed = each(-1, 0, 7)
+  alone = days([stepper], seed)[0]
+  together = days([unpaced, stepper, Controller { ..stepper, name: "twin" }], seed)
+  expect together[1] == alone and together[2] == alone
+  expect together[0] != alone and days([stepper], seed + 1)[0] != alone
+}
+
+test "different controllers that bid alike get the same day" {
+  still = Controller { name: "still", rule: :step(Step { size: 0 }), every_minutes: 1, plan: :even }
+  both = days([unpaced, still], 3)
+  expect both[0] == both[1]
+}
