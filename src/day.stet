@@ -19,6 +19,9 @@ pub data CampaignDay {
   lowest_relevance: Fraction? = none,
 }
 
+// Its bids until the money ran out.
+pub fn CampaignDay.live_bids(self) -> [Money] { @bids[..@ran_out_at else minutes_per_day] }
+
 pub data Hour { visitors: Int = 0, shown: Tally = Tally {} }
 
 // What sets a campaign's bid: a controller, or a list with a bid for each minute.

@@ -34,6 +34,10 @@ test "a day that can be worked out by hand" with scenarios {
     expect lines[4].starts_with("unpaced 4,995 50.0% 205 1 1.000 - 0.0% 0.0%")
     expect lines.has("shoes 4,995 4,995 205 08:40 520 520 1.000 0")
     expect lines.has("spam 5,005 0 0 - 0 0 - 0")
+
+    // It's charged 400 in the first hour, 600 in each of the next seven, and then its last 395.
+    expect lines.has("shoes ▅▅▅{"█".repeat(21)}▅▅▅{"·".repeat(45)} 600")
+    expect lines.has("shoes {"█".repeat(26)}{"·".repeat(46)} 20")
   })
 }
 

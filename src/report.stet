@@ -1,5 +1,6 @@
 // The report that people read.
 import unicode { Align }
+import ./curves
 import ./day { CampaignDay }
 import ./rehearsal { Rehearsal, Trial, first_evening_hour, lasts_until }
 import ./tally { Tally }
@@ -11,6 +12,7 @@ pub fn text(rehearsal: Rehearsal) -> Text {
   for trial in rehearsal.trials {
     sections.push("== {trial.controller} ==\n")
     sections.push(campaign_table(trial, rehearsal.world))
+    sections.push(curves.draw(trial.day, rehearsal.world))
   }
 
   sections.join("\n")

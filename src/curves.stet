@@ -1,0 +1,76 @@
+// Draws a day as rows of small bars, all on one time axis.
+import unicode
+import ./day { CampaignDay, Day }
+import ./units { hours_per_day, minutes_per_hour }
+import ./world { World }
+
+const columns_per_hour = 3
+const minutes_per_column = minutes_per_hour / columns_per_hour
+const hours_per_label = 3
+const bars = ["▁", "▂", "▃", "▄", "▅", "▆", "▇", "█"]
+
+pub fn draw(day: Day, world: World) -> Text {
+  var rows: List<List<Text>> = [["Spent each hour", axis(), "Peak"]]
+  for at, campaign in day.campaigns {
+    spent = campaign.billing.account.spent_by_period[..hours_per_day]
+    rows.push(count_row(world.campaigns[at].name, spent.map(each => Int(each)), columns_per_hour))
+  }
+
+  rows.push(["Bid"])
+  for at, campaign in day.campaigns {
+    rows.push(count_row(world.campaigns[at].name, sampled_bids(campaign), 1))
+  }
+
+  rows.push(["Ads each hour"])
+  rows.push(count_row("shown", day.hours.map(hour => hour.shown.ads), columns_per_hour))
+  rows.push(
+    count_row("pushed aside", day.hours.map(hour => hour.shown.pushed_aside), columns_per_hour)
+  )
+  rows.push(relevance_row(day))
+  unicode.format_table(rows, [:left, :left, :right])
+}
+
+fn axis() -> Text {
+  var labels = ""
+  for hour in 0..hours_per_day by hours_per_label {
+    labels.add("{hour.zero_pad(2)}:00".pad_end(hours_per_label * columns_per_hour))
+  }
+
+  labels
+}
+
+// The bid at the start of each column, or 0 once the money has run out.
+fn sampled_bids(campaign: CampaignDay) -> List<Int> {
+  List.filled_by(hours_per_day * columns_per_hour, column => {
+    campaign.live_bids().get(column * minutes_per_column) else 0
+  })
+}
+
+fn count_row(label: Str, counts: [Int], width: Size) -> List<Text> {
+  peak = counts.max() else panic("a curve covers the whole day")
+  ["  {label}", sparkline(counts.map(count => F64(count)), F64(peak), width), peak.with_commas()]
+}
+
+fn relevance_row(day: Day) -> List<Text> {
+  averages = day.hours.map(hour => hour.shown.average_relevance() else 0.0)
+  peak = averages.max_by(average => average) else panic("a curve covers the whole day")
+  ["  relevance", sparkline(averages, peak, columns_per_hour), peak.to_fixed(3)]
+}
+
+// The scale starts at zero. Only zero itself is a dot, so a little never looks like nothing.
+fn sparkline(values: [F64], peak: F64, width: Size) -> Text {
+  var line = ""
+  for value in values {
+    mark = if value == 0.0 { "·" } else { bar(value / peak) }
+    line.add(mark.repeat(width))
+  }
+
+  line
+}
+
+fn bar(share: F64) -> Str {
+  bars[(share * F64(bars.size)).round().to_int_clamped(1, bars.size) - 1]
+}
+
+expect sparkline([0.0, 0.1, 4.0, 8.0], 8.0, 2) == "··▁▁▄▄██"
+expect sparkline([0.0, 0.0], 0.0, 1) == "··"
