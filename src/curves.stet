@@ -48,20 +48,24 @@ fn sampled_bids(campaign: CampaignDay) -> List<Int> {
 
 fn count_row(label: Str, counts: [Int], width: Size) -> List<Text> {
   peak = counts.max() else panic("a curve covers the whole day")
-  ["  {label}", sparkline(counts.map(count => F64(count)), F64(peak), width), peak.with_commas()]
+  ["  {label}", sparkline(counts, peak, width), peak.with_commas()]
 }
 
+// These are numbers, because the differences that matter are smaller than a bar's step.
 fn relevance_row(day: Day) -> List<Text> {
-  averages = day.hours.map(hour => hour.shown.average_relevance() else 0.0)
-  peak = averages.max_by(average => average) else panic("a curve covers the whole day")
-  ["  relevance", sparkline(averages, peak, columns_per_hour), peak.to_fixed(3)]
+  cells = day.hours.map(hour => {
+    cell = hour.shown.average_relevance().map(average => (average * 100.0).to_fixed(0)) else "-"
+    cell.pad_end(columns_per_hour)
+  })
+
+  ["  relevance, %", cells.join("")]
 }
 
 // The scale starts at zero. Only zero itself is a dot, so a little never looks like nothing.
-fn sparkline(values: [F64], peak: F64, width: Size) -> Text {
+fn sparkline(values: [Int], peak: Int, width: Size) -> Text {
   var line = ""
   for value in values {
-    mark = if value == 0.0 { "·" } else { bar(value / peak) }
+    mark = if value == 0 { "·" } else { bar(F64(value) / F64(peak)) }
     line.add(mark.repeat(width))
   }
 
@@ -72,5 +76,5 @@ fn bar(share: F64) -> Str {
   bars[(share * F64(bars.size)).round().to_int_clamped(1, bars.size) - 1]
 }
 
-expect sparkline([0.0, 0.1, 4.0, 8.0], 8.0, 2) == "··▁▁▄▄██"
-expect sparkline([0.0, 0.0], 0.0, 1) == "··"
+expect sparkline([0, 1, 40, 80], 80, 2) == "··▁▁▄▄██"
+expect sparkline([0, 0], 0, 1) == "··"
