@@ -22,7 +22,23 @@ pub data CampaignDay {
 // Its bids until the money ran out.
 pub fn CampaignDay.live_bids(self) -> [Money] { @bids[..@ran_out_at else minutes_per_day] }
 
-pub data Hour { visitors: Int = 0, shown: Tally = Tally {} }
+pub data Hour {
+  visitors: Int = 0,
+  shown: Tally = Tally {},
+  wins: Map<Size, Int> = Map(),  // by campaign
+
+  // How often two campaigns took the top two places. The one that's listed earlier comes first.
+  meetings: Map<(Size, Size), Int> = Map(),
+}
+
+fn Hour.record(edit self, sale: Sale, pushes_aside: Bool) {
+  winner = sale.winner.campaign
+  @shown.add(sale.winner.relevance, pushes_aside)
+  @wins.increment(winner)
+  if sale.runner_up?.campaign is some(rival) {
+    @meetings.increment((min(winner, rival), max(winner, rival)))
+  }
+}
 
 // What sets a campaign's bid: a controller, or a list with a bid for each minute.
 pub type Bidder = paced(Pacer) | scripted(List<Money>)
@@ -96,7 +112,7 @@ fn Day.serve(edit self, visitor: Visitor, now: Minute, world: World) {
 
   unpaced = @sell(visitor, world, at => world.campaigns[at].opening_bid)
   pushes_aside = unpaced is some(other) and other.winner.relevance > relevance
-  @hours[hour].shown.add(relevance, pushes_aside)
+  @hours[hour].record(sale, pushes_aside)
 
   edit winner = @campaigns[sale.winner.campaign]
   winner.shown.add(relevance, pushes_aside)

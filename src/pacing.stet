@@ -6,7 +6,7 @@ import ./world { Campaign, Name, World }
 
 pub data Controller { name: Name, rule: Rule, every_minutes: Interval = 10, plan: Plan = :traffic }
 
-pub type Interval = Int where it >= 1
+pub type Interval = Size where it >= 1
 
 // How the money that's left should be shared over the rest of the day.
 pub type Plan = even | traffic
@@ -39,7 +39,7 @@ fn to_float(gain: Gain) -> F64 { F64(gain.units) / 1e6 }
 
 // One controller at work on one campaign.
 pub type Pacer {
-  controller: Controller,
+  pub readonly controller: Controller,
   hour_weights: List<F64>,
   pub readonly bid: Money,
   pub readonly max_bid: Money,

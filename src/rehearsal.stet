@@ -1,4 +1,5 @@
 // Plays the same day once for each controller, and sums up how each did.
+import ./chase { Findings }
 import ./day { Bidder, Day }
 import ./pacing { Controller, Pacer }
 import ./scenario { Scenario }
@@ -14,7 +15,7 @@ pub const lasts_until = 23 * minutes_per_hour
 
 pub data Rehearsal { world: World, seed: Int, trials: List<Trial> }
 
-pub data Trial { controller: Name, day: Day }
+pub data Trial { controller: Name, day: Day, findings: Findings }
 
 pub fn rehearse(scenario: Scenario, seed: Int) -> Rehearsal {
   trials = scenario.controllers.map(controller => try_controller(scenario, controller, seed))
@@ -24,7 +25,12 @@ pub fn rehearse(scenario: Scenario, seed: Int) -> Rehearsal {
 fn try_controller(scenario: Scenario, controller: Controller, seed: Int) -> Trial {
   world = scenario.world
   bidders = world.campaigns.map(campaign => Bidder.paced(Pacer(controller, campaign, world)))
-  Trial { controller: controller.name, day: day.play(world, seed, bidders) }
+  played = day.play(world, seed, bidders)
+  Trial {
+    controller: controller.name,
+    day: played,
+    findings: chase.investigate(world, seed, bidders, played),
+  }
 }
 
 pub fn Trial.spent(self) -> i128 { @day.campaigns.sum(each => i128(each.billing.account.spent)) }

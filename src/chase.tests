@@ -1,0 +1,70 @@
+import ./pacing { Controller, Gain, Pacer, Proportional }
+import ./samples
+import ./world { Campaign }
+
+fn advertiser(audience: Str) -> Campaign { samples.campaign("ad", 100_000, audience, 0.8) }
+
+// Each campaign has a proportional controller, with the gain that's beside it.
+fn findings(entrants: [(Campaign, Gain)], seed: Int) -> Findings {
+  audiences = [("runners", 500), ("cooks", 500), ("few", 5)].map(
+    ((name, per_hour)) => samples.audience(name, per_hour, spread: 0.2)
+  )
+  town = samples.world(audiences, entrants.map(each => each.0))
+  bidders = entrants.map(((campaign, gain)) => {
+    controller = Controller { name: "tried", rule: :proportional(Proportional { gain }) }
+    Bidder.paced(Pacer(controller, campaign, town))
+  })
+
+  investigate(town, seed, bidders, day.play(town, seed, bidders))
+}
+
+fn Findings.pairs(self) -> List<(Size, Size)> {
+  Set.of(@chases.map(each => (each.first.campaign, each.second.campaign))).keys()
+}
+
+fn Findings.swinging(self) -> List<Bool> { @oscillations.map(each => not each.is_empty()) }
+
+test "eager rivals chase one another" {
+  found = findings(List.filled(2, (advertiser("runners"), Gain(0.25))), each(1..4))
+  expect found.pairs() == [(0, 1)]
+  expect found.shown_if_steady is not none
+}
+
+test "gentle rivals settle" {
+  found = findings(List.filled(2, (advertiser("runners"), Gain(0.02))), each(1..4))
+  expect found == Findings { oscillations: [[], []], chases: [], shown_if_steady: none }
+}
+
+test "twins in separate markets swing in step, and aren't chasing" {
+  found = findings([(advertiser("runners"), 0.25), (advertiser("cooks"), 0.25)], each(1..4))
+  expect found.swinging() == [true, true] and found.pairs() == []
+}
+
+test "sharing a handful of visitors isn't chasing" {
+  var shoes = advertiser("runners"), pans = advertiser("cooks")
+  shoes.relevance["few"] = 0.8
+  pans.relevance["few"] = 0.8
+  found = findings([(shoes, 0.25), (pans, 0.25)], each(1..4))
+  expect found.swinging() == [true, true] and found.pairs() == []
+}
+
+test "swinging around a fixed bid isn't chasing" {
+  found = findings([(advertiser("runners"), 0.25), (advertiser("runners"), 0)], each(1..4))
+  expect found.swinging() == [true, false] and found.pairs() == []
+}
+
+test "two chases in two markets are kept apart" {
+  entrants = ["runners", "cooks", "runners", "cooks"].map(name => (advertiser(name), Gain(0.25)))
+  expect findings(entrants, 1).pairs() == [(0, 2), (1, 3)]
+}
+
+test "rivals who trade places on a timetable aren't chasing, since neither reacts" {
+  rich = samples.campaign("ad", 1_000_000, "runners", 0.8)
+  town = samples.world([samples.audience("runners", 60)], [rich, rich])
+  bidders = [0, 1].map(shift => {
+    Bidder.scripted(List.filled_by(1440, now => Money(30 + (now / 60 + shift) % 2 * 30)))
+  })
+
+  found = investigate(town, 1, bidders, day.play(town, 1, bidders))
+  expect found.swinging() == [true, true] and found.pairs() == []
+}
