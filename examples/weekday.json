@@ -29,6 +29,6 @@
   "controllers": [
     {"name": "unpaced", "rule": {"type": "fixed"}},
     {"name": "gentle", "rule": {"type": "proportional", "gain": 0.03}},
-    {"name": "eager", "rule": {"type": "proportional", "gain": 0.25}}
+    {"name": "eager", "rule": {"type": "proportional", "gain": 0.14}}
   ]
 }

@@ -18,21 +18,27 @@ fn findings(entrants: [(Campaign, Gain)], seed: Int) -> Findings {
   investigate(town, seed, bidders, day.play(town, seed, bidders))
 }
 
-fn Findings.pairs(self) -> List<(Size, Size)> {
-  Set.of(@chases.map(each => (each.first.campaign, each.second.campaign))).keys()
-}
-
 fn Findings.swinging(self) -> List<Bool> { @oscillations.map(each => not each.is_empty()) }
 
 test "eager rivals chase one another" {
   found = findings(List.filled(2, (advertiser("runners"), Gain(0.25))), each(1..4))
   expect found.pairs() == [(0, 1)]
-  expect found.shown_if_steady is not none
+
+  chase = found.chases[0]
+  expect chase.end - chase.start > 12 * 60 and chase.shown.pushed_aside > 0
+
+  // At this gain each overshoots by itself, and has further to go if the other doesn't give way.
+  expect [chase.first, chase.second].all(each => each.swing_if_rival_steady > each.swing)
+}
+
+test "rivals at the edge of stability widen each other's swings" {
+  chase = findings(List.filled(2, (advertiser("runners"), Gain(0.14))), each(1..4)).chases[0]
+  expect [chase.first, chase.second].all(each => each.swing_if_rival_steady < each.swing)
 }
 
 test "gentle rivals settle" {
   found = findings(List.filled(2, (advertiser("runners"), Gain(0.02))), each(1..4))
-  expect found == Findings { oscillations: [[], []], chases: [], shown_if_steady: none }
+  expect found == Findings { oscillations: [[], []], chases: [] }
 }
 
 test "twins in separate markets swing in step, and aren't chasing" {
@@ -67,4 +73,8 @@ test "rivals who trade places on a timetable aren't chasing, since neither react
 
   found = investigate(town, 1, bidders, day.play(town, 1, bidders))
   expect found.swinging() == [true, true] and found.pairs() == []
+}
+
+test "a distance is a share of the curves' height" {
+  expect distance([90, 110], [110, 90]) == 0.2 and distance([0, 0], [0, 0]) == 0.0
 }

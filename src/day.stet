@@ -25,7 +25,7 @@ pub fn CampaignDay.live_bids(self) -> [Money] { @bids[..@ran_out_at else minutes
 pub data Hour {
   visitors: Int = 0,
   shown: Tally = Tally {},
-  wins: Map<Size, Int> = Map(),  // by campaign
+  wins: Map<Size, Tally> = Map(),  // by campaign
 
   // How often two campaigns took the top two places. The one that's listed earlier comes first.
   meetings: Map<(Size, Size), Int> = Map(),
@@ -34,7 +34,7 @@ pub data Hour {
 fn Hour.record(edit self, sale: Sale, pushes_aside: Bool) {
   winner = sale.winner.campaign
   @shown.add(sale.winner.relevance, pushes_aside)
-  @wins.increment(winner)
+  @wins.get_or_insert(winner, Tally {}).add(sale.winner.relevance, pushes_aside)
   if sale.runner_up?.campaign is some(rival) {
     @meetings.increment((min(winner, rival), max(winner, rival)))
   }

@@ -1,10 +1,11 @@
 // The report that people read.
 import unicode { Align }
+import ./chase { Chase, Chaser }
 import ./curves
 import ./day { CampaignDay }
 import ./rehearsal { Rehearsal, Trial, first_evening_hour, lasts_until }
 import ./tally { Tally }
-import ./units { clock }
+import ./units { Minute, clock }
 import ./world { World }
 
 pub fn text(rehearsal: Rehearsal) -> Text {
@@ -13,6 +14,7 @@ pub fn text(rehearsal: Rehearsal) -> Text {
     sections.push("== {trial.controller} ==\n")
     sections.push(campaign_table(trial, rehearsal.world))
     sections.push(curves.draw(trial.day, rehearsal.world))
+    sections.push(findings(trial, rehearsal.world))
   }
 
   sections.join("\n")
@@ -27,8 +29,11 @@ fn heading(rehearsal: Rehearsal) -> Text {
 fn comparison(rehearsal: Rehearsal) -> Text {
   budget = rehearsal.world.campaigns.sum(campaign => i128(campaign.budget))
   var rows: List<List<Text>> = [
-    ["", "", "Budget", "Written", "Out", "", "Evening", "Evening", "Pushed"],
-    ["Controller", "Spent", "used", "off", "early", "Relevance", "relevance", "filled", "aside"],
+    ["", "", "Budget", "Written", "Out", "", "Evening", "Evening", "Pushed", "Chasing"],
+    [
+      "Controller", "Spent", "used", "off", "early", "Relevance", "relevance", "filled", "aside",
+      "pairs",
+    ],
   ]
   for trial in rehearsal.trials {
     all_day = trial.shown()
@@ -43,6 +48,7 @@ fn comparison(rehearsal: Rehearsal) -> Text {
       relevance(evening),
       percent(evening.ads, trial.visitors(first_evening_hour)),
       percent(all_day.pushed_aside, all_day.ads),
+      amount(trial.findings.pairs().size),
     ])
   }
 
@@ -95,14 +101,52 @@ fn ran_out(campaign: CampaignDay) -> Text {
   if campaign.billing.account.remaining() == 0 { "overnight" } else { "-" }
 }
 
+fn findings(trial: Trial, world: World) -> Text {
+  if trial.findings.oscillations.all(each => each.is_empty()) { return "No bids oscillate.\n" }
+
+  var lines: List<Text> = ["Oscillating"]
+  for at, oscillations in trial.findings.oscillations {
+    if oscillations.is_empty() { continue }
+    spells = oscillations.map(each => "{span(each.start(), each.end())} ({each.turns.size} turns)")
+    lines.push("  {world.campaigns[at].name}: {spells.join(", ")}")
+  }
+
+  lines.push("Chasing one another")
+  if trial.findings.chases.is_empty() { lines.push("  nobody") }
+  for each in trial.findings.chases { lines.append(chase_lines(each, world)) }
+
+  lines.join("\n") + "\n"
+}
+
+fn chase_lines(chase: Chase, world: World) -> List<Text> {
+  first = world.campaigns[chase.first.campaign].name
+  second = world.campaigns[chase.second.campaign].name
+  [
+    "  {first} and {second}: {span(chase.start, chase.end)}",
+    "    Top two in {amount(chase.meetings)} auctions. Of their {amount(chase.shown.ads)} ads, "
+      + "{percent(chase.shown.pushed_aside, chase.shown.ads)} pushed a better one aside.",
+    response_line(chase.first, first, second),
+    response_line(chase.second, second, first),
+  ]
+}
+
+fn response_line(chaser: Chaser, name: Str, rival: Str) -> Text {
+  "    With {rival} held steady, {name} bids {share(chaser.response)} differently, "
+    + "and swings by {share(chaser.swing_if_rival_steady)} instead of {share(chaser.swing)}."
+}
+
+fn span(start: Minute, end: Minute) -> Text { "{clock(start)}-{clock(end)}" }
+
 fn number_table(rows: [List<Text>]) -> Text {
   unicode.format_table(rows, [Align.left] + List.filled(rows[0].size - 1, Align.right))
 }
 
 fn amount(number: i128) -> Text { number.text().with_commas() }
 
+fn share(fraction: F64) -> Text { "{(fraction * 100.0).to_fixed(1)}%" }
+
 fn percent(part: i128, whole: i128) -> Text {
-  if whole == 0 { "-" } else { "{(100.0 * F64(part) / F64(whole)).to_fixed(1)}%" }
+  if whole == 0 { "-" } else { share(F64(part) / F64(whole)) }
 }
 
 fn relevance(shown: Tally) -> Text { shown.average_relevance()?.to_fixed(3) else "-" }
