@@ -24,7 +24,10 @@ pub fn rehearse(scenario: Scenario, seed: Int) -> Rehearsal {
 
 fn try_controller(scenario: Scenario, controller: Controller, seed: Int) -> Trial {
   world = scenario.world
-  bidders = world.campaigns.map(campaign => Bidder.paced(Pacer(controller, campaign, world)))
+  bidders = world.campaigns.map(campaign => {
+    Bidder.paced(Pacer(scenario.controller_for(campaign, controller), campaign, world))
+  })
+
   played = day.play(world, seed, bidders)
   Trial {
     controller: controller.name,

@@ -28,3 +28,18 @@ test "different controllers that bid alike get the same day" {
   both = days([unpaced, still], 3)
   expect both[0] == both[1]
 }
+
+test "a campaign with its own controller and its own audience has the same day in every trial" {
+  var pans = samples.campaign("pans", 9000, "cooks", 0.8)
+  pans.controller = "stepper"
+  var world = samples.world(
+    ["runners", "cooks"].map(name => samples.audience(name, 100, spread: 0.2)),
+    [samples.campaign("shoes", 9000, "runners", 0.8), pans],
+  )
+  world.clicks.max_delay_minutes = 90
+
+  trials = rehearse(Scenario { world, controllers: [unpaced, stepper] }, each(1..4)).trials
+  expect trials[0].day.campaigns[0] != trials[1].day.campaigns[0]
+  expect trials[0].day.campaigns[1] == trials[1].day.campaigns[1]
+  expect trials[0].day.campaigns[1].bids[10] == 55
+}

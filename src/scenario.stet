@@ -2,9 +2,15 @@
 import format
 import json { Json }
 import ./pacing { Controller }
-import ./world { World }
+import ./world { Campaign, World }
 
 pub data Scenario { world: World, controllers: List<Controller> }
+
+// The controller that paces this campaign while `candidate` is being tried.
+pub fn Scenario.controller_for(self, campaign: Campaign, candidate: Controller) -> Controller {
+  name = campaign.controller else return candidate
+  @controllers.first_where(each => each.name == name) else panic("parse checks the name")
+}
 
 pub data Invalid { message: Text }
 
@@ -18,12 +24,16 @@ pub fn parse(source: [u8]) -> Scenario {
 
   audiences = unique_names("audiences", world.audiences.map(audience => audience.name))
   _ = unique_names("campaigns", world.campaigns.map(campaign => campaign.name))
-  _ = unique_names("controllers", file.controllers.map(controller => controller.name))
+  controllers = unique_names("controllers", file.controllers.map(controller => controller.name))
   for at, campaign in world.campaigns {
     for name, _ in campaign.relevance {
       if not audiences.has(name) {
         fail invalid("campaigns[{at}].relevance", "no audience is named {json.quote(name)}")
       }
+    }
+
+    if campaign.controller is some(name) and not controllers.has(name) {
+      fail invalid("campaigns[{at}].controller", "no controller is named {json.quote(name)}")
     }
   }
 

@@ -46,3 +46,9 @@ test "there has to be a controller to try" {
     message: `"controllers": can't be empty`,
   }
 }
+
+test "a campaign's own controller has to be listed" {
+  expect refusal(`"loans",`, `"loans", "controller": "eager",`) == "accepted"
+  expect refusal(`"loans",`, `"loans", "controller": "wild",`)
+    == `"campaigns[3].controller": no controller is named "wild"`
+}
