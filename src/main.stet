@@ -1,6 +1,7 @@
 import cli
 import io
 import system
+import ./export
 import ./rehearsal
 import ./report
 import ./scenario
@@ -9,6 +10,7 @@ import ./scenario
 data Options {
   scenario: cli.FileOrDash,  // a JSON file, or - for standard input
   seed: Int = 1,             // chooses the day's visitors
+  json: Bool,                // print the exact numbers as JSON
 }
 
 Options is cli.Cli { scenario as "SCENARIO" }
@@ -28,7 +30,8 @@ fn main() -> u8 {
 
   given = scenario.parse(source) catch e { return complain(bad_input, e.message) }
 
-  output = report.text(rehearsal.rehearse(given, options.seed))
+  rehearsed = rehearsal.rehearse(given, options.seed)
+  output = if options.json { export.text(rehearsed) } else { report.text(rehearsed) }
   io.with_stdout(print => print(output)) catch e {
     return complain(lost_output, "the output is incomplete: {e}")
   }

@@ -1,4 +1,5 @@
 // These tests run the real main on a simulated machine.
+import json
 import server/scenarios { CommandResult, run_command }
 
 // One visitor a minute, who always clicks, at a price of 10 that's charged 20 minutes later.
@@ -39,6 +40,23 @@ test "a day that can be worked out by hand" with scenarios {
     expect lines.has("shoes ▅▅▅{"█".repeat(21)}▅▅▅{"·".repeat(45)} 600")
     expect lines.has("shoes {"█".repeat(26)}{"·".repeat(46)} 20")
     expect lines.has("relevance, % {"100".repeat(9)}-{" -".repeat(14)}")
+  })
+}
+
+test "--json gives the numbers behind the curves" with scenarios {
+  with_tool(() => {
+    printed = json.parse(run_command("tiny.json --json").stdout)
+    trial = printed.at("controllers").item(0)
+    expect trial.at("hours").item(8).json()
+      == `{"visitors":60,"shown":{"ads":40,"average_relevance":1,"pushed_aside":0}}`
+    expect trial.at("campaigns").item(0).json()
+      == `{"name":"shoes","budget":4995,"spent":4995,"written_off":205,"spent_by_hour":`
+        + "[400{",600".repeat(7)},395{",0".repeat(15)}],"
+        + `"spent_after_midnight":0,"ran_out_at_minute":520,"clicks":520,`
+        + `"shown":{"ads":520,"average_relevance":1,"pushed_aside":0},`
+        + `"lowest_relevance":1.0000,"oscillations":[],"bid_by_minute":`
+        + "[20{",20".repeat(1439)}]}"
+    expect trial.at("campaigns").item(1).at("lowest_relevance").json() == "null"
   })
 }
 
