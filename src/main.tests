@@ -73,3 +73,21 @@ test "bad input is explained, and exits with 2" with scenarios {
     expect run_command("tiny.json --seed soon").exit_code == 2
   })
 }
+
+test "the ends of each range give a report within budget" {
+  most = "{Int.max_value()}"
+  source = tiny
+    .replace("60,", each("0,", "2,"))
+    .replace("60]", "0]")
+    .replace("4995", each("0", most))
+    .replace(`"opening_bid": 20, "max_bid": 50`, "\"opening_bid\": {most}, \"max_bid\": {most}")
+    .replace(`"reserve_price": 10`, "\"reserve_price\": {each("1", most)}")
+    .replace(`delay_minutes": 20`, "delay_minutes\": {each(0, 1 << 55)}")
+    .replace(`"fixed"`, `"proportional", "gain": 9000000000000, "damping": 9000000000000`)
+  rehearsed = rehearsal.rehearse(scenario.parse(source), Int.min_value())
+  expect not report.text(rehearsed).contains("NaN")
+
+  printed = json.parse(export.text(rehearsed))
+  shoes = printed.at("controllers").item(0).at("campaigns").item(0)
+  expect shoes.at("spent").int() <= shoes.at("budget").int()
+}

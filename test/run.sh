@@ -20,12 +20,18 @@ expect_text() {
 
 weekday=$(dirname "$0")/../examples/weekday.json
 expect_exit 0 "$PROGRAM" "$weekday"
-expect_text out '== eager =='
+expect_text out 'shoes and watches: '
 
 # A second run gives the same report.
 mv out first
 expect_exit 0 "$PROGRAM" - --seed 1 < "$weekday"
 diff first out
+
+# Ten times the example's traffic and budgets.
+sed -E 's/000(,|$)/0000\1/g' "$weekday" > busy.json
+expect_exit 0 "$PROGRAM" busy.json
+expect_text out 'Visitors: 3,520,000'
+expect_text out 'shoes and watches: '
 
 expect_exit 2 "$PROGRAM" missing
 expect_text err 'no such file or folder'
