@@ -3,6 +3,7 @@
 // Two bids can swing in step with no link between them, as when one controller overshoots in two
 // separate markets. So this doesn't compare curves. It replays the day with one campaign's bid held
 // steady, and sees whose bids come out differently.
+import cores
 import ./day { Bidder, Day, Hour }
 import ./oscillation { Oscillation }
 import ./tally { Tally }
@@ -45,30 +46,48 @@ pub data Chaser {
   swing_if_rival_steady: F64,
 }
 
-// A campaign that oscillated, and each campaign's bids had it not.
-data Suspect { campaign: Size, oscillations: List<Oscillation>, bids_if_steady: List<List<Money>> }
+// A stretch in which two campaigns both oscillated, and often met. It may or may not be a chase.
+data Rivalry { first: Size, second: Size, start: Minute, end: Minute, meetings: Int, shown: Tally }
+
+fn Rivalry.rival_of(self, campaign: Size) -> Size? {
+  if campaign == @first { @second } else if campaign == @second { @first } else { none }
+}
 
 // `played` is the day that this world, seed and bidders gave.
 pub fn investigate(world: World, seed: Int, bidders: [Bidder], played: Day) -> Findings {
-  var findings = Findings { oscillations: [], chases: [] }, suspects = List<Suspect>()
-  for at, campaign in played.campaigns {
-    oscillations = oscillation.find(campaign.live_bids(), max_gap(bidders[at], world))
-    findings.oscillations.push(oscillations)
-    if oscillations.is_empty() { continue }
+  everyone = List.filled_by(bidders.size, at => Size(at))
+  oscillations = everyone.map(at => {
+    oscillation.find(played.campaigns[at].live_bids(), max_gap(bidders[at], world))
+  })
+
+  rivalries = everyone.flat_map(first => {
+    everyone[first + 1..].flat_map(second => rivalries_between(first, second, oscillations, played))
+  })
+
+  // For each campaign, what its rivals bid if it's steady. These replays take most of the time.
+  answers = cores.map(everyone, at => {
+    rivals = rivalries.filter_map(rivalry => rivalry.rival_of(at))
+    if rivals.is_empty() { return Map<Size, List<Money>>() }
 
     var changed = copy bidders
-    changed[at] = :scripted(oscillation.steadied(campaign.bids, oscillations))
-    bids_if_steady = day.play(world, seed, changed).campaigns.map(each => each.bids)
-    suspects.push(Suspect { campaign: at, oscillations, bids_if_steady })
-  }
+    changed[at] = :scripted(oscillation.steadied(played.campaigns[at].bids, oscillations[at]))
+    replay = day.play(world, seed, changed)
+    Map.of(rivals, rival => (rival, replay.campaigns[rival].bids))
+  })
 
-  for at, first in suspects {
-    for second in suspects[at + 1..] {
-      findings.chases.append(chases_between(first, second, played))
+  chases = rivalries.filter_map(rivalry => {
+    Rivalry { first, second, start, end, meetings, shown } = rivalry
+    Chase {
+      first: try chaser(first, oscillations[first], answers[second], rivalry, played),
+      second: try chaser(second, oscillations[second], answers[first], rivalry, played),
+      start,
+      end,
+      meetings,
+      shown,
     }
-  }
+  })
 
-  findings
+  Findings { oscillations, chases }
 }
 
 // A controller that hears of its results later swings more slowly.
@@ -77,22 +96,26 @@ fn max_gap(bidder: Bidder, world: World) -> Int {
   2 * minutes_per_hour + 3 * (world.clicks.max_delay_minutes + interval)
 }
 
-fn chases_between(first: Suspect, second: Suspect, played: Day) -> List<Chase> {
-  first.oscillations.flat_map(one => second.oscillations.filter_map(other => {
+fn rivalries_between(
+  first: Size,
+  second: Size,
+  oscillations: [List<Oscillation>],
+  played: Day,
+) -> List<Rivalry> {
+  oscillations[first].flat_map(one => oscillations[second].filter_map(other => {
     start = max(one.start(), other.start())
     end = min(one.end(), other.end())
-    if start >= end { return none }
+    if not (turns_both_ways(one, start, end) and turns_both_ways(other, start, end)) { return none }
 
     hours = played.hours[start / minutes_per_hour..end / minutes_per_hour + 1]
-    Chase {
-      meetings: try meetings_of_rivals(first.campaign, second.campaign, hours),
-      first: try chaser(first, second, start, end, played),
-      second: try chaser(second, first, start, end, played),
-      start,
-      end,
-      shown: tally.total([wins(first.campaign, hours), wins(second.campaign, hours)]),
-    }
+    meetings = try meetings_of_rivals(first, second, hours)
+    shown = tally.total([wins(first, hours), wins(second, hours)])
+    Rivalry { first, second, start, end, meetings, shown }
   }))
+}
+
+fn turns_both_ways(swings: Oscillation, start: Size, end: Size) -> Bool {
+  swings.turns.count(turn => start <= turn <= end) >= 2
 }
 
 fn wins(campaign: Size, hours: [Hour]) -> Tally {
@@ -110,28 +133,29 @@ fn meetings_of_rivals(first: Size, second: Size, hours: [Hour]) -> Int? {
   if meetings > 0 and is_frequent { meetings } else { none }
 }
 
-// Returns none unless the suspect turned both ways in this stretch, and answered the rival's
-// swings.
-fn chaser(suspect: Suspect, rival: Suspect, start: Size, end: Size, played: Day) -> Chaser? {
-  turns = suspect.oscillations.sum(each => each.turns.count(turn => start <= turn <= end))
-  if turns < 2 { return none }
-
-  campaign = suspect.campaign
+// Returns none if the campaign bids much the same when its rival is steady.
+fn chaser(
+  campaign: Size,
+  oscillations: [Oscillation],
+  bids_if_rival_steady: Map<Size, List<Money>>,
+  rivalry: Rivalry,
+  played: Day,
+) -> Chaser? {
   actual = played.campaigns[campaign].bids
-  replayed = rival.bids_if_steady[campaign]
-  response = distance(actual[start..end], replayed[start..end])
+  replayed = bids_if_rival_steady.get(campaign) else panic("a replay keeps each rival's bids")
+  response = rivalry.distance(actual, replayed)
   if response < min_response { return none }
 
   Chaser {
     campaign,
     response,
-    swing: suspect.swing(actual, start, end),
-    swing_if_rival_steady: suspect.swing(replayed, start, end),
+    swing: rivalry.distance(actual, oscillation.steadied(actual, oscillations)),
+    swing_if_rival_steady: rivalry.distance(replayed, oscillation.steadied(replayed, oscillations)),
   }
 }
 
-fn Suspect.swing(self, bids: [Money], start: Size, end: Size) -> F64 {
-  distance(bids[start..end], oscillation.steadied(bids, @oscillations)[start..end])
+fn Rivalry.distance(self, one: [Money], other: [Money]) -> F64 {
+  distance(one[@start..@end], other[@start..@end])
 }
 
 // How far apart two curves are, as a share of their average height.
