@@ -2,7 +2,8 @@
 
 ## Open questions
 - **Who pays for a late click that the budget can't cover?** Here the campaign pays what it has left, and the network writes off the rest, which the report shows. Holding money back for every ad that might still be clicked would also keep the budget, but it would throttle campaigns by itself, and hide what the controllers do.
-- **What counts as chasing?** The spec doesn't say. Here two campaigns chase one another if both of their bids oscillate while they compete, and a replay shows that each one's swings move the other's bids.
+- **What counts as chasing?** The spec doesn't say. Here two campaigns chase one another if both of their bids oscillate while they compete, and a replay shows that each one's swings move the other's bids. The thresholds below are our own choice.
+- **Is relevance per visitor or per audience?** Here the floor applies to each visitor. So if an audience is given a `relevance_spread`, an ad that's a little under the floor for the audience can still be shown to the visitors for whom it clears it.
 
 ## Rules that must always hold
 1. No campaign is charged more than its budget, even when late clicks arrive.
@@ -11,3 +12,17 @@
 4. A click never costs more than the campaign bid for it.
 5. Every controller meets the same visitors, and the same scenario and seed give the same report.
 6. Campaigns that don't affect each other are never said to chase one another.
+
+## Other rules
+- Time moves by the minute. An hour's visitors are spread evenly over it, and a click is charged at the end of the minute in which its delay ends.
+- A campaign bids until its whole budget has been charged. Its controller sees only charged clicks, and then stops, so the JSON repeats its last bid.
+- Clicks that arrive after midnight are charged to the same budget, but aren't in the hourly curve. If they use it up, it ran out "overnight".
+- A campaign with a budget of 0 never bids, and isn't counted as out early.
+- An ad that's exactly at the floor may win. A tie goes to the more relevant ad, and then by a seeded draw.
+- A controller's bid is rounded down to a whole unit. It can fall to half of the reserve or of the opening bid, whichever is less, and then wins nothing.
+- A traffic plan counts only the audiences in which the ad can clear the floor. While no spending is planned, the bid holds.
+- A *turn* is a high or a low of a bid with a swing of 20% or more on both sides. A bid *oscillates* during four or more turns, each no further from the last than two hours plus three times the sum of the longest click delay and the controller's interval.
+- Two campaigns *chase* one another where their oscillations overlap by two turns each, they take the top two places in at least 10% of each one's wins, and steadying either moves the other's bids by at least 5% on average.
+- A chase's counts of auctions and ads cover the whole hours that it touches.
+- Each curve is scaled from zero to its own peak, and a dot means zero. Bids are drawn every 20 minutes, so faster swings show only in the findings and the JSON.
+- A scenario is refused if it has an unknown field, a repeated or unknown name, or no audiences, campaigns or controllers.
