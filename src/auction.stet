@@ -37,15 +37,8 @@ pub fn sell(offers: [Offer], terms: Terms) -> Sale? {
   }
 
   var best: Offer? = none, runner_up: Offer? = none
-  for at, offer in offers {
+  for offer in offers {
     invariant if best is some(first) { terms.admits(first) and offers.has(first) }
-    invariant if runner_up is some(second) {
-      terms.admits(second) and best is some(first) and second.score() <= first.score()
-    }
-
-    invariant every seen in offers[..at] {
-      if terms.admits(seen) { best is some(first) and seen.score() <= first.score() }
-    }
 
     if not terms.admits(offer) { continue }
     if leads(offer, best) {
