@@ -1,10 +1,5 @@
 # Notes
 
-## Open questions
-- **Who pays for a late click that the budget can't cover?** Here the campaign pays what it has left, and the network writes off the rest, which the report shows. Holding money back for every ad that might still be clicked would also keep the budget, but it would throttle campaigns by itself, and hide what the controllers do.
-- **What counts as chasing?** The spec doesn't say. Here two campaigns chase one another if both of their bids oscillate while they compete, and a replay shows that each one's swings move the other's bids. The thresholds below are our own choice.
-- **Is relevance per visitor or per audience?** Here the floor applies to each visitor. So if an audience is given a `relevance_spread`, an ad that's a little under the floor for the audience can still be shown to the visitors for whom it clears it.
-
 ## Rules that must always hold
 1. No campaign is charged more than its budget, even when late clicks arrive.
 2. Money is counted in whole units, and none goes missing: each click's price is charged or written off, once.
@@ -16,8 +11,10 @@
 ## Other rules
 - Time moves by the minute. An hour's visitors are spread evenly over it, and a click is charged at the end of the minute in which its delay ends.
 - A campaign bids until its whole budget has been charged. Its controller sees only charged clicks, and then stops, so the JSON repeats its last bid.
+- If a budget can't cover a late click, the campaign pays what it has left, and the network writes off the rest, which the report shows. No money is held back for ads that might still be clicked.
 - Clicks that arrive after midnight are charged to the same budget, but aren't in the hourly curve. If they use it up, it ran out "overnight".
 - A campaign with a budget of 0 never bids, and isn't counted as out early.
+- The floor applies to each visitor. So with a `relevance_spread`, an ad that's a little under the floor for an audience can still be shown to the visitors for whom it clears it.
 - An ad that's exactly at the floor may win. A tie goes to the more relevant ad, and then by a seeded draw.
 - A controller's bid is rounded down to a whole unit. It can fall to half of the reserve or of the opening bid, whichever is less, and then wins nothing.
 - A traffic plan counts only the audiences in which the ad can clear the floor. While no spending is planned, the bid holds.
