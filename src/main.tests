@@ -91,3 +91,119 @@ test "the ends of each range give a report within budget" {
   shoes = printed.at("controllers").item(0).at("campaigns").item(0)
   expect shoes.at("spent").int() <= shoes.at("budget").int()
 }
+
+// One campaign under a step controller, with a relevance of 0.8 to one visitor a minute.
+data SteppedDay {
+  opening_bid: Int,
+  max_bid: Int,
+  size: Text,
+  every_minutes: Int,
+  budget: Int,
+  reserve: Int,
+  delay: Int = 10,
+  click_rate: Int = 1,
+}
+
+// Checks the bid in each of the first intervals, and the campaign's row in the report.
+fn SteppedDay.expect_report(self, bids: [Int], row: Str) {
+  source = """
+    \{
+      "auction": \{"relevance_floor": 0.3, "reserve_price": {@reserve}},
+      "clicks":
+        \{"rate": {@click_rate}, "min_delay_minutes": {@delay}, "max_delay_minutes": {@delay}},
+      "audiences": [\{"name": "all", "hourly_visitors": [60{",60".repeat(23)}]}],
+      "campaigns": [\{"name": "shoes", "budget": {@budget}, "opening_bid": {@opening_bid},
+        "max_bid": {@max_bid}, "relevance": \{"all": 0.8}}],
+      "controllers": [\{"name": "stepper", "rule": \{"type": "step", "size": {@size}},
+        "every_minutes": {@every_minutes}}]
+    }
+    """
+  rehearsed = rehearsal.rehearse(scenario.parse(source), 1)
+  by_minute = rehearsed.trials[0].day.campaigns[0].bids
+  expect List.filled_by(bids.size, at => Int(by_minute[at * @every_minutes])) == bids
+  expect report.text(rehearsed).lines().map(line => line.words().list().join(" ")).has(row)
+}
+
+test "a step that lands on a whole bid offers all of it" {
+  SteppedDay {
+    opening_bid: 100,
+    max_bid: 500,
+    size: "0.15",
+    every_minutes: 720,
+    budget: 100_000,
+    reserve: 92,
+  }.expect_report([100, 115], "shoes 100,000 68,885 0 - 720 599 0.800 0")
+}
+
+test "a step up and a step down cancel" {
+  SteppedDay {
+    opening_bid: 45,
+    max_bid: 150,
+    size: "0.3",
+    every_minutes: 240,
+    budget: 20_000,
+    reserve: 36,
+    delay: 200,
+  }.expect_report([45, 58, 45, 34], "shoes 20,000 20,000 5,200 12:56 720 560 0.800 0")
+}
+
+test "a bid that steps down from its maximum gets back to it" {
+  SteppedDay {
+    opening_bid: 195,
+    max_bid: 200,
+    size: "0.05",
+    every_minutes: 240,
+    budget: 120_000,
+    reserve: 160,
+    delay: 0,
+  }.expect_report([195, 200, 190, 200, 190, 200], "shoes 120,000 118,400 0 - 720 592 0.800 0")
+}
+
+test "four steps up and four down cancel" {
+  SteppedDay {
+    opening_bid: 30,
+    max_bid: 500,
+    size: "0.4",
+    every_minutes: 60,
+    budget: 9600,
+    reserve: 24,
+    delay: 240,
+  }.expect_report(
+    [30, 42, 58, 82, 115, 82, 58, 42, 30, 21, 15, 12],
+    "shoes 9,600 9,600 2,970 11:03 540 419 0.800 0",
+  )
+}
+
+test "a step to just under a whole bid rounds down" {
+  SteppedDay {
+    opening_bid: 999_999,
+    max_bid: 2_000_000,
+    size: "0.000001",
+    every_minutes: 720,
+    budget: 1_000_000_000,
+    reserve: 800_000,
+  }.expect_report([999_999, 999_999], "shoes 1,000,000,000 0 0 - 0 0 - 0")
+}
+
+test "a step keeps every digit of a large bid" {
+  SteppedDay {
+    opening_bid: 100_000_000_000_000_010,
+    max_bid: 1_000_000_000_000_000_000,
+    size: "0.1",
+    every_minutes: 720,
+    budget: 1000,
+    reserve: 10,
+    click_rate: 0,
+  }.expect_report(
+    [100_000_000_000_000_010, 110_000_000_000_000_011],
+    "shoes 1,000 0 0 - 1,440 0 0.800 0",
+  )
+}
+
+const weekday: [u8] = embed "../examples/weekday.json"
+
+test "with steps of 0.02, the example's shoes is back at its opening bid at 00:40" {
+  var given = scenario.parse(weekday.replace(`"fixed"`, `"step", "size": 0.02`))
+  given.controllers.truncate(1)
+  expect rehearsal.rehearse(given, 1).trials[0].day.campaigns[0].bids[40] == 40
+}

@@ -64,3 +64,17 @@ test "a traffic plan saves the money for the hours when the ad can be shown" {
   pacer.advance(740, 14_001)
   expect pacer.bid == 62
 }
+
+test "a step holds only when exactly on plan, however large the budget" {
+  planned = each(100, 1_000_000_000_000_001, 10_000_000_000_000_000)
+  shoes = samples.campaign("shoes", 144 * planned, "runners", 0.8)
+  town = samples.world([samples.audience("runners", 60)], [shoes])
+  controller = Controller { name: "tried", rule: quarter_steps, plan: each(Plan.all) }
+  bids = [planned - 1, planned, planned + 1].map(charged => {
+    var pacer = Pacer(controller, shoes, town)
+    pacer.advance(10, shoes.budget - charged)
+    pacer.bid
+  })
+
+  expect bids == [62, 50, 40]
+}
