@@ -7,6 +7,8 @@
 4. A click never costs more than the campaign bid for it.
 5. Every controller meets the same visitors, and the same scenario and seed give the same report.
 6. Campaigns that don't affect each other are never said to chase one another.
+7. Every bid of a step controller is the exact value, rounded down.
+8. As many steps down as up, in any order and touching neither limit, give the bid back.
 
 ## Other rules
 - Time moves by the minute. An hour's visitors are spread evenly over it, and a click is charged at the end of the minute in which its delay ends.
@@ -16,7 +18,7 @@
 - A campaign with a budget of 0 never bids, and isn't counted as out early.
 - The floor applies to each visitor. So with a `relevance_spread`, an ad that's a little under the floor for an audience can still be shown to the visitors for whom it clears it.
 - An ad that's exactly at the floor may win. A tie goes to the more relevant ad, and then by a seeded draw.
-- A controller's bid is rounded down to a whole unit. It can fall to half of the reserve or of the opening bid, whichever is less, and then wins nothing.
+- Only the bid that's offered is rounded down to a whole unit, and a controller carries the fraction on to its next check. A bid can fall to half of the reserve or of the opening bid, whichever is less, and then wins nothing. One that would pass a limit stops exactly on it, and goes on from there.
 - A traffic plan counts only the audiences in which the ad can clear the floor. While no spending is planned, the bid holds.
 - A *turn* is a high or a low of a bid with a swing of 20% or more on both sides. A bid *oscillates* during four or more turns, each no further from the last than two hours plus three times the sum of the longest click delay and the controller's interval.
 - Two campaigns *chase* one another where their oscillations overlap by two turns each, they take the top two places in at least 10% of each one's wins, and steadying either moves the other's bids by at least 5% on average.

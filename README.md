@@ -48,8 +48,8 @@ At each check, the *shortfall* is 1 − charged ÷ planned, since the last check
 | Rule | What it does to the bid |
 |-|-|
 | `{"type": "fixed"}` | Nothing. |
-| `{"type": "step", "size": 0.1}` | Multiplies it by 1 + size when behind, and divides it when ahead. |
-| `{"type": "proportional", "gain": 0.03, "damping": 0}` | Multiplies it by exp(gain × shortfall + damping × change in shortfall). `damping` is optional. |
+| `{"type": "step", "size": 0.1}` | Multiplies it by 1 + size when behind, divides it when ahead, and holds it when exactly on plan. The arithmetic is exact, and only the bid that's offered is rounded down. |
+| `{"type": "proportional", "gain": 0.03, "damping": 0}` | Multiplies it by exp(gain × shortfall + damping × change in shortfall). `damping` is optional. The arithmetic is approximate (floating point), so a bid may differ from the exact value rounded down. |
 
 Each visitor sees at most one ad. The highest bid × relevance wins, and a click costs the least whole bid that would have matched the runner-up, or the reserve. [NOTES.md](NOTES.md) has the finer rules, including what counts as a chase.
 

@@ -1,6 +1,8 @@
 // Controllers, which raise or lower a campaign's bid according to how fast it's spending. They see
 // only the clicks that have been charged, so they always act on old news.
+import big { Integer }
 import json { Json }
+import ./stepper { Pace, Stepper }
 import ./units { Minute, Money, hours_per_day, minutes_per_hour }
 import ./world { Campaign, Name, World }
 
@@ -17,37 +19,77 @@ pub data Step { size: Gain }
 pub data Proportional { gain: Gain, damping: Gain = 0 }
 pub type Gain = Decimal(6) where it >= 0
 
+// How many of a Gain's units make 1.
+pub const gain_scale = 1_000_000
+
 pub Rule is Json { tag = :member("type") }
 pub Controller is Json
 
-// What to multiply the bid by. A shortfall is the share of the planned spending that didn't happen:
-// 1 if nothing was charged, 0 on plan, and -1 at twice the plan.
-fn Rule.factor(self, shortfall: F64, last_shortfall: F64) -> F64 {
-  match self {
-    :fixed => 1.0
-    :step(Step { size }) => {
-      up = 1.0 + to_float(size)
-      if shortfall > 0.0 { up } else if shortfall < 0.0 { 1.0 / up } else { 1.0 }
-    }
-    :proportional(Proportional { gain, damping }) => {
-      (to_float(gain) * shortfall + to_float(damping) * (shortfall - last_shortfall)).exp()
-    }
-  }
+// The time between two checks. The plan is made anew at each check, so a campaign that fell behind
+// tries to catch up: it's to spend `available` × `weight` ÷ `weight_to_midnight`.
+data Stretch { available: Money, charged: Int, weight: i128, weight_to_midnight: i128 }
+
+fn Stretch.pace(self) -> Pace {
+  charged = Integer.from_i128(@weight_to_midnight).mul_int(@charged)
+  planned = Integer.from_i128(@weight).mul_int(@available)
+  order = charged.compare(planned)
+  if order < 0 { :behind } else if order > 0 { :ahead } else { :on_plan }
 }
 
-fn to_float(gain: Gain) -> F64 { F64(gain.units) / 1e6 }
+// The share of the planned spending that didn't happen: 1 if nothing was charged, 0 on plan, and -1
+// at twice the plan. It's approximate, so even its sign may differ from the pace.
+fn Stretch.shortfall(self) -> F64 {
+  planned = F64(@available) * F64(@weight) / F64(@weight_to_midnight)
+  1.0 - F64(@charged) / planned
+}
+
+// The bid of a proportional controller, which is approximate.
+data ProportionalState {
+  rule: Proportional,
+  level: F64,  // the bid before it's rounded down, so that small corrections add up
+  min_level: F64,
+  last_shortfall: F64 = 0.0,
+}
+
+// Returns the new bid, or none if it holds.
+fn ProportionalState.correct(edit self, shortfall: F64, max_bid: Money) -> Money? {
+  change = shortfall - @last_shortfall
+  factor = (to_float(@rule.gain) * shortfall + to_float(@rule.damping) * change).exp()
+  @last_shortfall = shortfall
+  if factor == 1.0 { return none }  // A large bid wouldn't come back from a float exactly.
+
+  @level = (@level * factor).clamp(@min_level, F64(max_bid))
+  @level.to_int_clamped(0, max_bid)
+}
+
+fn to_float(gain: Gain) -> F64 { F64(gain.units) / F64(gain_scale) }
+
+// What each rule carries from one check to the next.
+type State = fixed | step(Stepper) | proportional(ProportionalState)
+
+fn State.new(rule: Rule, campaign: Campaign, world: World) -> State {
+  // Half of this is low enough to stop all spending. Going lower would only delay the way back.
+  min_halves = min(world.auction.reserve_price, campaign.opening_bid)
+  match rule {
+    :fixed => :fixed
+    :step(Step { size }) => :step(Stepper(size, campaign.opening_bid, min_halves, campaign.max_bid))
+    :proportional(gains) => :proportional(ProportionalState {
+      rule: gains,
+      level: F64(campaign.opening_bid),
+      min_level: F64(min_halves) / 2.0,
+    })
+  }
+}
 
 // One controller at work on one campaign.
 pub type Pacer {
   pub readonly controller: Controller,
-  hour_weights: List<F64>,
+  hour_weights: List<i128>,
   pub readonly bid: Money,
   pub readonly max_bid: Money,
-  level: F64,  // the bid before it's rounded down, so that small corrections add up
-  min_level: F64,
+  state: State,
   last_check: Minute = 0,
   last_remaining: Money,
-  last_shortfall: F64 = 0.0,
 }
   claim @bid <= @max_bid
 
@@ -55,28 +97,27 @@ pub fn Pacer.new(take controller: Controller, campaign: Campaign, world: World) 
   claim result.max_bid == campaign.max_bid
 
   hour_weights = hour_weights_for(controller.plan, campaign, world)
+  state = State.new(controller.rule, campaign, world)
   Pacer {
     controller,
     hour_weights,
     bid: campaign.opening_bid,
     max_bid: campaign.max_bid,
-    level: F64(campaign.opening_bid),
-    // This is low enough to stop all spending. Going lower would only delay the way back.
-    min_level: F64(min(world.auction.reserve_price, campaign.opening_bid)) / 2.0,
+    state,
     last_remaining: campaign.budget,
   }
 }
 
-fn hour_weights_for(plan: Plan, campaign: Campaign, world: World) -> List<F64> {
+fn hour_weights_for(plan: Plan, campaign: Campaign, world: World) -> List<i128> {
   match plan {
-    :even => List.filled(hours_per_day, 1.0)
+    :even => List.filled(hours_per_day, i128(1))
     :traffic => {
       reachable = world.audiences.filter(audience => {
         relevance = campaign.relevance.get(audience.name) else return false
         relevance + audience.relevance_spread >= world.auction.relevance_floor
       })
 
-      List.filled_by(hours_per_day, hour => reachable.sum(each => F64(each.hourly_visitors[hour])))
+      List.filled_by(hours_per_day, hour => reachable.sum(each => i128(each.hourly_visitors[hour])))
     }
   }
 }
@@ -87,31 +128,33 @@ pub fn Pacer.advance(edit self, now: Minute, remaining: Money) {
 
   if now - @last_check < @controller.every_minutes { return }
 
+  weight_to_midnight = @weight_from(@last_check)
+  stretch = Stretch {
+    available: @last_remaining,
+    charged: @last_remaining - remaining,
+    weight: weight_to_midnight - @weight_from(now),
+    weight_to_midnight,
+  }
+
   // With no spending planned, there's no pace to judge.
-  planned = @planned_since_check(now)
-  if planned > 0.0 { @correct(1.0 - F64(@last_remaining - remaining) / planned) }
+  if stretch.available > 0 and stretch.weight > 0 { @correct(stretch) }
   @last_check = now
   @last_remaining = remaining
 }
 
-fn Pacer.correct(edit self, shortfall: F64) {
-  factor = @controller.rule.factor(shortfall, @last_shortfall)
-  @last_shortfall = shortfall
-  if factor == 1.0 { return }  // A large bid wouldn't come back from a float exactly.
-
-  @level = (@level * factor).clamp(@min_level, F64(@max_bid))
-  @bid = @level.to_int_clamped(0, @max_bid)
+fn Pacer.correct(edit self, stretch: Stretch) {
+  match edit @state {
+    :fixed => {}
+    :step(state) => {
+      state.step(stretch.pace())
+      @bid = state.bid()
+    }
+    :proportional(state) => @bid = state.correct(stretch.shortfall(), @max_bid) else @bid
+  }
 }
 
-// The plan is made anew at each check, so a campaign that fell behind tries to catch up.
-fn Pacer.planned_since_check(self, now: Minute) -> F64 {
-  ahead = @weight_from(@last_check)
-  if ahead == 0.0 { return 0.0 }
-  F64(@last_remaining) * (ahead - @weight_from(now)) / ahead
-}
-
-fn Pacer.weight_from(self, minute: Minute) -> F64 {
+fn Pacer.weight_from(self, minute: Minute) -> i128 {
   hour = minute / minutes_per_hour
-  @hour_weights[hour] * F64(minutes_per_hour - minute % minutes_per_hour)
-    + @hour_weights[hour + 1..].sum() * F64(minutes_per_hour)
+  @hour_weights[hour] * (minutes_per_hour - minute % minutes_per_hour)
+    + @hour_weights[hour + 1..].sum() * minutes_per_hour
 }
