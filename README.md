@@ -61,10 +61,13 @@ Proved, for every input:
 - Each recorded click's price ends up charged or written off, nothing is written off while the campaign can pay, and the spending curve adds up to what was spent.
 - An auction's winner is never below the relevance floor, no offer that clears the floor has a higher bid × relevance, and the price is between the reserve and the winner's bid.
 - A controller never bids more than its campaign's maximum.
+- A step multiplies the unrounded bid by exactly 1 + size when behind, divides it when ahead and holds it on plan, stopping at either limit. The bid that's offered is that value, rounded down. The comparison of a charge with its plan is exact.
+- As many steps down as up, in any order and touching neither limit, give the bid back.
 
 Only tested:
 - That controllers meet the same visitors, and that a seed repeats its report.
 - That each auction gets the right bids and relevances, and each click is recorded at the right price and time.
-- The exact price, ties, and the controllers' arithmetic.
+- That a step controller gets the scenario's size and lowest bid, and steps at each check on the right charge and plan. Its bids are compared with an exact model's.
+- The exact price, ties, and the fixed and proportional rules.
 - Finding oscillations, chases and ads that were pushed aside.
 - Reading the scenario and printing the reports.

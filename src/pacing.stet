@@ -30,6 +30,9 @@ pub Controller is Json
 data Stretch { available: Money, charged: Int, weight: i128, weight_to_midnight: i128 }
 
 fn Stretch.pace(self) -> Pace {
+  claim (result is :behind) == (@charged * @weight_to_midnight < @available * @weight)
+  claim (result is :ahead) == (@charged * @weight_to_midnight > @available * @weight)
+
   charged = Integer.from_i128(@weight_to_midnight).mul_int(@charged)
   planned = Integer.from_i128(@weight).mul_int(@available)
   order = charged.compare(planned)
@@ -92,6 +95,7 @@ pub type Pacer {
   last_remaining: Money,
 }
   claim @bid <= @max_bid
+  claim if @state is :step(state) { state.max_bid == @max_bid and state.rounds_down_to(@bid) }
 
 pub fn Pacer.new(take controller: Controller, campaign: Campaign, world: World) -> Pacer {
   claim result.max_bid == campaign.max_bid

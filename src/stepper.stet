@@ -1,6 +1,6 @@
 // The bid of a step controller. It's kept as an exact fraction, since an error of any size can take
 // it across a whole number, and one unit can change who wins.
-import big { Integer }
+import big { Integer, power }
 import ./pacing { Gain, gain_scale }
 import ./units { Money, Price }
 
@@ -16,11 +16,38 @@ pub type Stepper {
   up: Integer,
   down: Integer,
   min_halves: Price,
-  max_bid: Price,
+  pub readonly max_bid: Price,
+}
+  claim @denominator.value() > 0 and @up.value() > 0 and @down.value() > 0
+  claim @numerator.value() <= @max_bid * @denominator.value()
+  claim 2 * @numerator.value() >= @min_halves * @denominator.value()
+
+// Whether the bid, before it's rounded down, is kept as `above` ÷ `below`.
+spec fn Stepper.is_at(self, above: Int, below: Int) -> Bool {
+  @numerator.value() == above and @denominator.value() == below
+}
+
+// The same, or at the limit that `above` ÷ `below` is beyond.
+spec fn Stepper.is_nearest_to(self, above: Int, below: Int) -> Bool {
+  if above > @max_bid * below { return @is_at(@max_bid, 1) }
+  if 2 * above < @min_halves * below { return @is_at(@min_halves, 2) }
+  @is_at(above, below)
+}
+
+spec fn Stepper.is_at_limit(self) -> Bool { @is_at(@max_bid, 1) or @is_at(@min_halves, 2) }
+
+pub spec fn Stepper.rounds_down_to(self, bid: Int) -> Bool {
+  bid * @denominator.value() <= @numerator.value() < (bid + 1) * @denominator.value()
 }
 
 // The lowest bid is half of `min_halves`.
 pub fn Stepper.new(size: Gain, opening_bid: Price, min_halves: Price, max_bid: Price) -> Stepper {
+  require min_halves <= opening_bid <= max_bid
+
+  claim result.is_at(opening_bid, 1)
+  claim result.up.value() * gain_scale == (gain_scale + size.units) * result.down.value()
+  claim result.min_halves == min_halves and result.max_bid == max_bid
+
   common = size.units.gcd(gain_scale)
   Stepper {
     numerator: Integer.from_int(opening_bid),
@@ -33,6 +60,23 @@ pub fn Stepper.new(size: Gain, opening_bid: Price, min_halves: Price, max_bid: P
 }
 
 pub fn Stepper.step(edit self, pace: Pace) {
+  claim @up == old @up and @down == old @down
+  claim @min_halves == old @min_halves and @max_bid == old @max_bid
+  claim if pace is :on_plan { identical(self, old self) }
+  claim if pace is :behind {
+    @is_nearest_to(
+      (old @numerator).value() * @up.value(),
+      (old @denominator).value() * @down.value(),
+    )
+  }
+
+  claim if pace is :ahead {
+    @is_nearest_to(
+      (old @numerator).value() * @down.value(),
+      (old @denominator).value() * @up.value(),
+    )
+  }
+
   match pace {
     :behind => @move_to(@numerator.mul(@up), @denominator.mul(@down))
     :on_plan => {}
@@ -41,6 +85,8 @@ pub fn Stepper.step(edit self, pace: Pace) {
 }
 
 fn Stepper.move_to(edit self, take numerator: Integer, take denominator: Integer) {
+  proved require denominator.value() > 0
+
   if numerator.compare(denominator.mul_int(@max_bid)) > 0 {
     @numerator = Integer.from_int(@max_bid)
     @denominator = Integer.from_int(1)
@@ -54,6 +100,67 @@ fn Stepper.move_to(edit self, take numerator: Integer, take denominator: Integer
 }
 
 pub fn Stepper.bid(self) -> Money {
+  claim @rounds_down_to(result)
+  claim @min_halves / 2 <= result <= @max_bid
+
   division = @numerator.div_rem_floor(@denominator) else panic("the denominator is above 0")
   division.quotient.to_int() else panic("the bid is at most max_bid")
+}
+
+// As many steps down as up, in any order and touching neither limit, give the bid back. This is
+// only here to be proved.
+pub fn steps_cancel(start: Stepper, paces: [Pace]) -> ProofOnly<Bool> {
+  claim result
+
+  var stepper = copy start
+  spec var is_inside = true, ups = 0, downs = 0
+  for pace in paces {
+    invariant stepper.up == start.up and stepper.down == start.down
+    invariant ups >= 0 and downs >= 0
+    invariant if is_inside {
+      stepper.numerator.value() == start.numerator.value() * start.growth(ups, downs)
+        and stepper.denominator.value() == start.denominator.value() * start.growth(downs, ups)
+    }
+
+    stepper.step(pace)
+    proof start.growth_of_one_more(ups, downs)
+    proof start.growth_of_one_more(downs, ups)
+    spec ups += if pace is :behind { 1 } else { 0 }
+    spec downs += if pace is :ahead { 1 } else { 0 }
+    spec is_inside = is_inside and not stepper.is_at_limit()
+  }
+
+  first = start.bid()
+  last = stepper.bid()
+  proof same_floor(
+    start.numerator.value(),
+    start.denominator.value(),
+    start.growth(ups, ups),
+    first,
+    last,
+  )
+  proof_only(if is_inside and ups == downs { last == first })
+}
+
+// What these steps multiply the numerator by.
+spec fn Stepper.growth(self, ups: Int, downs: Int) -> Int {
+  claim result > 0
+
+  power(@up.value(), ups) * power(@down.value(), downs)
+}
+
+proof fn Stepper.growth_of_one_more(self, ups: Int, downs: Int) {
+  require ups >= 0 and downs >= 0
+
+  claim @growth(ups + 1, downs) == @growth(ups, downs) * @up.value()
+  claim @growth(ups, downs + 1) == @growth(ups, downs) * @down.value()
+}
+
+proof fn same_floor(above: Int, below: Int, factor: Int, one: Int, other: Int) {
+  require below > 0 and factor > 0
+  require one * below <= above < (one + 1) * below
+
+  claim if other * (below * factor) <= above * factor < (other + 1) * (below * factor) {
+    one == other
+  }
 }
