@@ -115,8 +115,6 @@ pub fn steps_cancel(start: Stepper, paces: [Pace]) -> ProofOnly<Bool> {
   var stepper = copy start
   spec var is_inside = true, ups = 0, downs = 0
   for pace in paces {
-    invariant stepper.up == start.up and stepper.down == start.down
-    invariant ups >= 0 and downs >= 0
     invariant if is_inside {
       stepper.numerator.value() == start.numerator.value() * start.growth(ups, downs)
         and stepper.denominator.value() == start.denominator.value() * start.growth(downs, ups)
