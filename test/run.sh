@@ -33,6 +33,13 @@ expect_exit 0 "$PROGRAM" busy.json
 expect_text out 'Visitors: 3,520,000'
 expect_text out 'shoes and watches: '
 
+# With no clicks, a huge bid takes the smallest step up in every minute: 9e18 × 1.000001^1439.
+sed -e 's/"rate": 0.1/"rate": 0/' \
+  -e 's/"opening_bid": 45, "max_bid": 150/"opening_bid": 9000000000000000000, "max_bid": 9223372036854775807/' \
+  -e 's/"fixed"}/"step", "size": 0.000001}, "every_minutes": 1/' "$weekday" > climb.json
+expect_exit 0 "$PROGRAM" climb.json --json
+expect_text out '9012960316230939071]'
+
 expect_exit 2 "$PROGRAM" missing
 expect_text err 'no such file or folder'
 
