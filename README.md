@@ -23,7 +23,7 @@ Unpaced, the good campaigns run out and leave the evening to a poor match. Both 
 
 "Held steady" is a replay of the day with that campaign's bid smoothed. A swing is a bid's average distance from its trend. If it shrinks a lot in the replay, the rival was causing it. If it doesn't, the controller also overshoots by itself, or has other rivals.
 
-`--json` gives the exact numbers, with spending by the hour and bids by the minute. The seed is 1 by default, and the scenario `-` is standard input. Bad input exits with 2, and lost output with 3.
+`--json` gives the exact numbers, with spending by the hour and bids by the minute. `average_relevance` and `lowest_relevance` are null if no ad was shown, and `ran_out_at_minute` if the campaign bid all day. The seed is 1 by default, and the scenario `-` is standard input. Bad input exits with 2, and lost output with 3.
 
 ## The scenario
 Start from [examples/weekday.json](examples/weekday.json). Money is in whole units, and bids are for a click. Relevances, spreads and the click rate are from 0 to 1, with up to four places.

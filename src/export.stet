@@ -9,7 +9,11 @@ import ./world { World }
 
 data Report { seed: Int, controllers: List<ControllerReport> }
 
-Report is Json { writes_null = true }
+Report is Json
+
+// An option only covers its own record, so each one that has an optional field needs this.
+AdsReport is Json { writes_null = true }
+CampaignReport is Json { writes_null = true }
 
 data ControllerReport {
   name: Text,

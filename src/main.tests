@@ -56,7 +56,23 @@ test "--json gives the numbers behind the curves" with scenarios {
         + `"shown":{"ads":520,"average_relevance":1,"pushed_aside":0},`
         + `"lowest_relevance":1.0000,"oscillations":[],"bid_by_minute":`
         + "[20{",20".repeat(1439)}]}"
-    expect trial.at("campaigns").item(1).at("lowest_relevance").json() == "null"
+  })
+}
+
+// Whole objects are compared, since a key that's missing also reads as null.
+test "--json writes null for what there's none of" with scenarios {
+  with_tool(() => {
+    printed = json.parse(run_command("tiny.json --json").stdout)
+    trial = printed.at("controllers").item(0)
+    expect trial.at("hours").item(9).json()
+      == `{"visitors":60,"shown":{"ads":0,"average_relevance":null,"pushed_aside":0}}`
+    expect trial.at("campaigns").item(1).json()
+      == `{"name":"spam","budget":5005,"spent":0,"written_off":0,"spent_by_hour":`
+        + "[0{",0".repeat(23)}],"
+        + `"spent_after_midnight":0,"ran_out_at_minute":null,"clicks":0,`
+        + `"shown":{"ads":0,"average_relevance":null,"pushed_aside":0},`
+        + `"lowest_relevance":null,"oscillations":[],"bid_by_minute":`
+        + "[900{",900".repeat(1439)}]}"
   })
 }
 
