@@ -23,9 +23,25 @@ fn Offer.outranks(self, other: Offer) -> Bool {
   @score() > other.score() or (@score() == other.score() and @relevance > other.relevance)
 }
 
+// The claims have their own terms, so that a slip in the helpers above can't change them too.
+spec fn Offer.worth(self) -> Int { @bid * @relevance.units }
+
+spec fn Offer.qualifies(self, terms: Terms) -> Bool {
+  @relevance >= terms.relevance_floor and @worth() >= terms.reserve_price * fraction_scale
+}
+
+// Whether `second` is worth the most of the offers that qualify, once the best is left out.
+spec fn comes_second(second: Offer?, offers: [Offer], terms: Terms) -> Bool {
+  rival = second else return offers.count(offer => offer.qualifies(terms)) <= 1
+  offers.has(rival)
+    and rival.qualifies(terms)
+    and offers.count(offer => offer.qualifies(terms) and offer.worth() > rival.worth()) <= 1
+    and offers.count(offer => offer.qualifies(terms) and offer.worth() >= rival.worth()) >= 2
+}
+
 // Returns none if the slot stays empty. Of offers that rank the same, the first wins.
 pub fn sell(offers: [Offer], terms: Terms) -> Sale? {
-  claim (result is none) == offers.all(offer => not terms.admits(offer))
+  claim (result is none) == every offer in offers { not offer.qualifies(terms) }
   claim if result is some(sale) { offers.has(sale.winner) }
   claim if result is some(sale) { sale.winner.relevance >= terms.relevance_floor }
   claim if result is some(sale) { terms.reserve_price <= sale.price <= sale.winner.bid }
@@ -36,9 +52,29 @@ pub fn sell(offers: [Offer], terms: Terms) -> Sale? {
     }
   }
 
+  // A tie never goes to the less relevant ad.
+  claim if result is some(sale) {
+    every offer in offers {
+      if offer.worth() == sale.winner.worth() { offer.relevance <= sale.winner.relevance }
+    }
+  }
+
+  // The price is the least whole bid that matches the runner-up, or else the reserve.
+  claim if result is some(sale) { comes_second(sale.runner_up, offers, terms) }
+  claim if result is some(sale) {
+    to_match = sale.runner_up?.worth() else (terms.reserve_price * fraction_scale)
+    relevance = sale.winner.relevance.units
+    (sale.price - 1) * relevance < to_match <= sale.price * relevance
+  }
+
   var best: Offer? = none, runner_up: Offer? = none
-  for offer in offers {
-    invariant if best is some(first) { terms.admits(first) and offers.has(first) }
+  for at, offer in offers {
+    invariant if best is some(first) { terms.admits(first) and offers[..at].has(first) }
+    invariant every seen in offers[..at] {
+      if seen.qualifies(terms) { best is some(first) and not seen.outranks(first) }
+    }
+
+    invariant comes_second(runner_up, offers[..at], terms)
 
     if not terms.admits(offer) { continue }
     if leads(offer, best) {
