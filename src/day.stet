@@ -4,12 +4,17 @@ import ./auction { Offer, Sale }
 import ./billing { Billing }
 import ./pacing { Pacer }
 import ./tally { Tally }
-import ./traffic { Visitor }
+import ./traffic { Crowd, Visitor }
 import ./units { Fraction, Minute, Money, hours_per_day, minutes_per_day, minutes_per_hour }
+import ./visits { Visit }
 import ./world { World }
 
 // `campaigns` are in the same order as the world's.
-pub data Day { campaigns: List<CampaignDay>, hours: List<Hour> }
+pub data Day {
+  campaigns: List<CampaignDay>,
+  hours: List<Hour>,
+  visits: ProofOnly<List<Visit>> = proof_only([]),
+}
 
 pub data CampaignDay {
   billing: Billing,
@@ -54,6 +59,10 @@ fn Bidder.bid_at(edit self, now: Minute, remaining: Money) -> Money {
   }
 }
 
+pub spec fn Day.met_visitors_of(self, world: World, seed: Int) -> Bool {
+  visits.arrivals(@visits) == visits.arrivals_before(minutes_per_day, world, seed)
+}
+
 spec fn Day.keeps_rules(self, world: World) -> Bool {
   @campaigns.size == world.campaigns.size and every at, campaign in @campaigns {
     campaign.billing.account.budget == world.campaigns[at].budget
@@ -69,6 +78,7 @@ pub fn play(world: World, seed: Int, take bidders: List<Bidder>) -> Day {
     campaign.billing.account.spent <= world.campaigns[at].budget
   }
 
+  claim result.met_visitors_of(world, seed)
   claim every campaign in result.campaigns { campaign.billing.is_settled() }
   claim every campaign in result.campaigns {
     if campaign.lowest_relevance is some(lowest) { lowest >= world.auction.relevance_floor }
@@ -81,13 +91,16 @@ pub fn play(world: World, seed: Int, take bidders: List<Bidder>) -> Day {
 
   for now in 0..minutes_per_day {
     invariant day.keeps_rules(world)
+    invariant visits.arrivals(day.visits) == visits.arrivals_before(now, world, seed)
 
     for at, edit campaign in day.campaigns { campaign.begin_minute(now, edit bidders[at]) }
-    traffic.each_visitor(world, seed, now, visitor => {
+    for visitor in Crowd(world, seed, now) {
       invariant day.keeps_rules(world)
+      invariant visits.arrivals(day.visits) + visits.arriving(_rest.remaining(), now)
+        == visits.arrivals_before(now + 1, world, seed)
 
       day.serve(visitor, now, world)
-    })
+    }
 
     for edit campaign in day.campaigns { campaign.billing.end_minute(now) }
   }
@@ -104,10 +117,13 @@ fn CampaignDay.begin_minute(edit self, now: Minute, edit bidder: Bidder) {
 
 fn Day.serve(edit self, visitor: Visitor, now: Minute, world: World) {
   claim if (old self).keeps_rules(world) { @keeps_rules(world) }
+  claim visits.arrivals(@visits) == visits.arrivals(old @visits) + [(now, visitor)]
 
   hour = now / minutes_per_hour
   @hours[hour].visitors += 1
-  sale = @sell(visitor, world, at => @campaigns[at].bids[now]) else return
+  sold = @sell(visitor, world, at => @campaigns[at].bids[now])
+  @visits = proof_only(@visits + [Visit { minute: now, visitor, sale: sold }])
+  sale = sold else return
   relevance = sale.winner.relevance
 
   unpaced = @sell(visitor, world, at => world.campaigns[at].opening_bid)

@@ -64,7 +64,7 @@ test "charges agree with a plain list of clicks" (entrants: [Entrant; 3], seed: 
   var waiting = List<(Int, Sale)>(), arrived = [0; 3]
   for now in 0..1440 + 256 {
     if now < 1440 {
-      traffic.each_visitor(world, seed, now, visitor => {
+      for visitor in Crowd(world, seed, now) {
         offers = visitor.interests
           .filter(each => arrived[each.campaign] < entrants[each.campaign].budget)
           .map(each => Offer {
@@ -73,11 +73,11 @@ test "charges agree with a plain list of clicks" (entrants: [Entrant; 3], seed: 
             relevance: each.relevance,
           })
 
-        sale = auction.sell(offers, world.auction) else return
+        sale = auction.sell(offers, world.auction) else continue
         if visitor.clicks(sale.winner.relevance, 1) {
           waiting.push((now + visitor.click_delay, sale))
         }
-      })
+      }
     }
 
     for (due, sale) in waiting {

@@ -18,6 +18,13 @@ pub data Rehearsal { world: World, seed: Int, trials: List<Trial> }
 pub data Trial { controller: Name, day: Day, findings: Findings }
 
 pub fn rehearse(scenario: Scenario, seed: Int) -> Rehearsal {
+  claim identical(result.world, scenario.world) and result.seed == seed
+  claim result.trials.size == scenario.controllers.size
+  claim every at, trial in result.trials { trial.controller == scenario.controllers[at].name }
+
+  // Controllers are compared on the same visitors.
+  claim every trial in result.trials { trial.day.met_visitors_of(scenario.world, seed) }
+
   trials = scenario.controllers.map(controller => try_controller(scenario, controller, seed))
   Rehearsal { world: scenario.world, seed, trials }
 }

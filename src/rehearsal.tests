@@ -1,10 +1,12 @@
+import ./day { CampaignDay, Hour }
 import ./pacing { Step }
 import ./samples
 
 const unpaced = Controller { name: "unpaced", rule: :fixed }
 const stepper = Controller { name: "stepper", rule: :step(Step { size: 0.1 }) }
 
-fn days(take controllers: List<Controller>, seed: Int) -> List<Day> {
+// All of each day but its proof-only visits, which can't be compared.
+fn days(take controllers: List<Controller>, seed: Int) -> List<(List<CampaignDay>, List<Hour>)> {
   world = samples.world(
     [samples.audience("runners", 100, spread: 0.2)],
     [
@@ -12,7 +14,8 @@ fn days(take controllers: List<Controller>, seed: Int) -> List<Day> {
       samples.campaign("loans", 9000, "runners", 0.6),
     ],
   )
-  rehearse(Scenario { world, controllers }, seed).trials.map(trial => trial.day)
+  rehearse(Scenario { world, controllers }, seed).trials
+    .map(trial => (trial.day.campaigns, trial.day.hours))
 }
 
 test "a controller's day doesn't depend on its name, its place or the other candidates" {

@@ -1,8 +1,8 @@
 // Draws the day's visitors. Every random choice is made here, before any ad is picked, so nothing
 // that a controller does can change who comes later or what they'd click.
-import random
+import random { Rng }
 import ./units { Fraction, Minute, fraction_scale, minutes_per_hour }
-import ./world { Audience, World }
+import ./world { Audience, Clicks, World }
 
 // How relevant one campaign's ad is.
 pub data Interest { campaign: Size, relevance: Fraction }
@@ -25,19 +25,50 @@ pub fn arrivals(audience: Audience, minute: Minute) -> Int {
   in_hour * (past + 1) / minutes_per_hour - in_hour * past / minutes_per_hour
 }
 
-pub fn each_visitor(world: World, seed: Int, minute: Minute, visit: fn(Visitor)) {
-  var rng = random.stream(seed, minute)
-  for audience in world.audiences {
-    typical = typical_interests(world, audience)
-    for _ in 0..arrivals(audience, minute) {
-      var interests = typical.map(interest => varied(interest, audience.relevance_spread, edit rng))
-      rng.shuffle(edit interests)
-      visit(Visitor {
-        interests,
-        click_threshold: rng.between(1, fraction_scale * fraction_scale),
-        click_delay: rng.between(world.clicks.min_delay_minutes, world.clicks.max_delay_minutes),
-      })
+// One minute's visitors, an audience at a time. Each is only drawn when it's asked for.
+pub type Crowd { groups: List<Group>, clicks: Clicks, rng: Rng, group: Size = 0, served: Int = 0 }
+
+// The visitors that one audience sends in a minute.
+data Group { typical: List<Interest>, spread: Fraction, size: Int }
+
+pub fn Crowd.new(world: World, seed: Int, minute: Minute) -> Crowd {
+  groups = world.audiences.map(audience => Group {
+    typical: typical_interests(world, audience),
+    spread: audience.relevance_spread,
+    size: arrivals(audience, minute),
+  })
+
+  Crowd { groups, clicks: world.clicks, rng: random.stream(seed, minute) }
+}
+
+pub Crowd is Iterator {
+  fn next(edit self) -> Visitor? {
+    claim if result is some(visitor) { (old self).remaining() == [visitor] + @remaining() }
+    claim if result is none { (old self).remaining().is_empty() }
+
+    while @group < @groups.size {
+      invariant @remaining() == (old self).remaining()
+
+      if @served < @groups[@group].size {
+        @served += 1
+        return @groups[@group].draw(@clicks, edit @rng)
+      }
+
+      @group += 1
+      @served = 0
     }
+
+    none
+  }
+}
+
+fn Group.draw(self, clicks: Clicks, edit rng: Rng) -> Visitor {
+  var interests = @typical.map(interest => varied(interest, @spread, edit rng))
+  rng.shuffle(edit interests)
+  Visitor {
+    interests,
+    click_threshold: rng.between(1, fraction_scale * fraction_scale),
+    click_delay: rng.between(clicks.min_delay_minutes, clicks.max_delay_minutes),
   }
 }
 
@@ -51,7 +82,41 @@ fn typical_interests(world: World, audience: Audience) -> List<Interest> {
   interests
 }
 
-fn varied(interest: Interest, spread: Fraction, edit rng: random.Rng) -> Interest {
+fn varied(interest: Interest, spread: Fraction, edit rng: Rng) -> Interest {
   drawn = interest.relevance.units + rng.between(-spread.units, spread.units)
   Interest { ..interest, relevance: Fraction.units(drawn.clamp(0, fraction_scale)) }
+}
+
+// Who comes in this minute, in order. Only the world and the seed decide that.
+pub spec fn visitors_in(world: World, seed: Int, minute: Minute) -> [Visitor] {
+  crowd = gathered(world, seed, minute) else return []
+  crowd.remaining()
+}
+
+pub spec fn Crowd.remaining(self) -> [Visitor] {
+  visitors_from(@groups, @clicks, @group, @served, @rng)
+}
+
+spec fn visitors_from(
+  groups: [Group],
+  clicks: Clicks,
+  group: Int,
+  served: Int,
+  rng: Rng,
+) -> [Visitor] {
+  decreases (groups.size - group, (groups.get(group)?.size else 0) - served)
+
+  if not (0 <= group < groups.size) { return [] }
+  if served >= groups[group].size { return visitors_from(groups, clicks, group + 1, 0, rng) }
+  (visitor, later) = drawn(groups[group], clicks, rng) else return []
+  [visitor] + visitors_from(groups, clicks, group, served + 1, later)
+}
+
+// These two let a spec call the real code. To a proof they're none if that call doesn't return.
+fn gathered(world: World, seed: Int, minute: Minute) -> Crowd? { Crowd(world, seed, minute) }
+
+fn drawn(group: Group, clicks: Clicks, rng: Rng) -> (Visitor, Rng)? {
+  var later = rng
+  visitor = group.draw(clicks, edit later)
+  (visitor, later)
 }

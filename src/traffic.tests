@@ -13,11 +13,7 @@ fn town() -> World {
   town
 }
 
-fn visitors_at(seed: Int, minute: Minute) -> List<Visitor> {
-  var visitors = List<Visitor>()
-  each_visitor(town(), seed, minute, visitor => visitors.push(visitor))
-  visitors
-}
+fn visitors_at(seed: Int, minute: Minute) -> List<Visitor> { Crowd(town(), seed, minute).list() }
 
 test "an hour has exactly the visitors that were asked for" (per_hour: Size) {
   audience = samples.audience("runners", per_hour)
