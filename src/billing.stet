@@ -13,13 +13,14 @@ pub type Billing {
   claim @click_value == @account.spent + @account.written_off + @due.sum()
 
 pub fn Billing.new(budget: Money) -> Billing {
-  claim result.account.budget == budget and result.click_value == 0
+  claim result.account.budget == budget and result.click_value == 0 and result.clicks == 0
 
   Billing { account: Account(budget), due: List.filled(minutes_per_day + 1, 0) }
 }
 
 pub fn Billing.add_click(edit self, price: Money, now: Minute, delay: Size) {
   claim @click_value == old @click_value + price and @account == old @account
+  claim @clicks == old @clicks + 1
 
   @clicks += 1
   @click_value += price

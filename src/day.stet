@@ -1,10 +1,12 @@
 // Plays a day of auctions. In each minute the bids are set, the visitors are served, and then the
 // clicks that are due are charged.
+part day_rules
+
 import ./auction { Offer, Sale }
 import ./billing { Billing }
 import ./pacing { Pacer }
 import ./tally { Tally }
-import ./traffic { Crowd, Visitor }
+import ./traffic { Crowd, Interest, Visitor }
 import ./units { Fraction, Minute, Money, hours_per_day, minutes_per_day, minutes_per_hour }
 import ./visits { Visit }
 import ./world { World }
@@ -59,17 +61,6 @@ fn Bidder.bid_at(edit self, now: Minute, remaining: Money) -> Money {
   }
 }
 
-pub spec fn Day.met_visitors_of(self, world: World, seed: Int) -> Bool {
-  visits.arrivals(@visits) == visits.arrivals_before(minutes_per_day, world, seed)
-}
-
-spec fn Day.keeps_rules(self, world: World) -> Bool {
-  @campaigns.size == world.campaigns.size and every at, campaign in @campaigns {
-    campaign.billing.account.budget == world.campaigns[at].budget
-      and (campaign.lowest_relevance else 1) >= world.auction.relevance_floor
-  }
-}
-
 pub fn play(world: World, seed: Int, take bidders: List<Bidder>) -> Day {
   require bidders.size == world.campaigns.size
 
@@ -79,6 +70,9 @@ pub fn play(world: World, seed: Int, take bidders: List<Bidder>) -> Day {
   }
 
   claim result.met_visitors_of(world, seed)
+  claim result.kept_the_floor(world)
+  claim result.counted_each_ad()
+  claim result.billed_each_click(world)
   claim every campaign in result.campaigns { campaign.billing.is_settled() }
   claim every campaign in result.campaigns {
     if campaign.lowest_relevance is some(lowest) { lowest >= world.auction.relevance_floor }

@@ -1,10 +1,22 @@
 // A day's record of who came and what they were shown. Only claims read it, so it's never built.
 import ./auction { Sale }
 import ./traffic { Visitor }
-import ./units { Minute, minutes_per_day }
+import ./units { Fraction, Minute, Money, minutes_per_day }
 import ./world { World }
 
 pub data Visit { minute: Minute, visitor: Visitor, sale: Sale? }
+
+// The relevance of the ad that this campaign showed, if it won.
+pub spec fn Visit.shown_by(self, campaign: Int) -> Fraction? {
+  sale = try @sale
+  if sale.winner.campaign == campaign { sale.winner.relevance } else { none }
+}
+
+// The auction's price, if this campaign won and the visitor clicked.
+pub spec fn Visit.owed_by(self, campaign: Int, click_rate: Fraction) -> Money? {
+  relevance = try @shown_by(campaign)
+  if relevance.units * click_rate.units >= @visitor.click_threshold { @sale?.price } else { none }
+}
 
 // Who came, and when.
 pub spec fn arrivals(visits: [Visit]) -> [(Minute, Visitor)] {

@@ -1,0 +1,51 @@
+// The rules of a played day, for claims. They tie the numbers in the report to the day's visits.
+part of day
+
+pub spec fn Day.met_visitors_of(self, world: World, seed: Int) -> Bool {
+  visits.arrivals(@visits) == visits.arrivals_before(minutes_per_day, world, seed)
+}
+
+// No visitor saw an ad that was below the floor for them.
+pub spec fn Day.kept_the_floor(self, world: World) -> Bool {
+  every visit in @visits {
+    if visit.sale?.winner is some(ad) {
+      ad.relevance >= world.auction.relevance_floor
+        and visit.visitor.interests.has(Interest { campaign: ad.campaign, relevance: ad.relevance })
+    }
+  }
+}
+
+// A campaign's count of ads, and their total and lowest relevance, are those of the ads it showed.
+pub spec fn Day.counted_each_ad(self) -> Bool {
+  every at, campaign in @campaigns {
+    campaign.shown.ads == @visits.count(visit => visit.shown_by(at) is not none)
+      and campaign.shown.relevance_units == @visits.sum(visit => visit.shown_by(at)?.units else 0)
+      and is_lowest_shown(campaign.lowest_relevance, at, @visits)
+  }
+}
+
+spec fn is_lowest_shown(relevance: Fraction?, campaign: Int, record: [Visit]) -> Bool {
+  lowest = relevance else return every visit in record { visit.shown_by(campaign) is none }
+  (any visit in record { visit.shown_by(campaign) == lowest })
+    and every visit in record { lowest <= (visit.shown_by(campaign) else 1) }
+}
+
+// Each click was billed once, to the winner, at the auction's price, and nothing else was.
+pub spec fn Day.billed_each_click(self, world: World) -> Bool {
+  rate = world.clicks.rate
+  every at, campaign in @campaigns {
+    campaign.billing.clicks == @visits.count(visit => visit.owed_by(at, rate) is not none)
+      and campaign.billing.click_value == @visits.sum(visit => visit.owed_by(at, rate) else 0)
+  }
+}
+
+// What holds all through the day.
+spec fn Day.keeps_rules(self, world: World) -> Bool {
+  @campaigns.size == world.campaigns.size
+    and (every at, campaign in @campaigns {
+      campaign.billing.account.budget == world.campaigns[at].budget
+    })
+    and @kept_the_floor(world)
+    and @counted_each_ad()
+    and @billed_each_click(world)
+}
