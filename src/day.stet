@@ -70,6 +70,8 @@ pub fn play(world: World, seed: Int, take bidders: List<Bidder>) -> Day {
   }
 
   claim result.met_visitors_of(world, seed)
+  claim result.held_each_auction(world)
+  claim result.charged_within_bids()
   claim result.kept_the_floor(world)
   claim result.counted_each_ad()
   claim result.billed_each_click(world)
@@ -84,12 +86,12 @@ pub fn play(world: World, seed: Int, take bidders: List<Bidder>) -> Day {
   }
 
   for now in 0..minutes_per_day {
-    invariant day.keeps_rules(world)
+    invariant day.keeps_rules(world) and day.has_bids_until(now)
     invariant visits.arrivals(day.visits) == visits.arrivals_before(now, world, seed)
 
-    for at, edit campaign in day.campaigns { campaign.begin_minute(now, edit bidders[at]) }
+    day.begin_minute(now, edit bidders)
     for visitor in Crowd(world, seed, now) {
-      invariant day.keeps_rules(world)
+      invariant day.keeps_rules(world) and day.has_bids_until(now + 1)
       invariant visits.arrivals(day.visits) + visits.arriving(_rest.remaining(), now)
         == visits.arrivals_before(now + 1, world, seed)
 
@@ -100,7 +102,23 @@ pub fn play(world: World, seed: Int, take bidders: List<Bidder>) -> Day {
   }
 
   for edit campaign in day.campaigns { campaign.billing.end_day() }
+  proof day.auctions_do_no_harm(world)
   day
+}
+
+fn Day.begin_minute(edit self, now: Minute, edit bidders: [Bidder]) {
+  proved require @has_bids_until(now)
+
+  claim @has_bids_until(now + 1)
+  claim every world: World {
+    if (old self).keeps_rules(world) { @keeps_rules(world) }
+  }
+
+  for at, edit campaign in @campaigns {
+    invariant every done in 0..at { @campaigns[done].has_begun(now, (old @campaigns)[done]) }
+
+    campaign.begin_minute(now, edit bidders[at])
+  }
 }
 
 fn CampaignDay.begin_minute(edit self, now: Minute, edit bidder: Bidder) {
@@ -110,17 +128,22 @@ fn CampaignDay.begin_minute(edit self, now: Minute, edit bidder: Bidder) {
 }
 
 fn Day.serve(edit self, visitor: Visitor, now: Minute, world: World) {
-  claim if (old self).keeps_rules(world) { @keeps_rules(world) }
+  proved require @keeps_rules(world) and @has_bids_until(now + 1)
+
+  claim @keeps_rules(world) and @has_bids_until(now + 1)
   claim visits.arrivals(@visits) == visits.arrivals(old @visits) + [(now, visitor)]
 
   hour = now / minutes_per_hour
   @hours[hour].visitors += 1
-  sold = @sell(visitor, world, at => @campaigns[at].bids[now])
-  @visits = proof_only(@visits + [Visit { minute: now, visitor, sale: sold }])
+  offers = @offers(visitor, at => @campaigns[at].bids[now])
+  sold = auction.sell(offers, world.auction)
+  spec bids = @campaigns.map(campaign => campaign.live_bid(now))
+  prove offers == visits.offers_for(visitor, bids)
+  @visits = proof_only(@visits + [Visit { minute: now, visitor, bids, offers, sale: sold }])
   sale = sold else return
   relevance = sale.winner.relevance
 
-  unpaced = @sell(visitor, world, at => world.campaigns[at].opening_bid)
+  unpaced = auction.sell(@offers(visitor, at => world.campaigns[at].opening_bid), world.auction)
   pushes_aside = unpaced is some(other) and other.winner.relevance > relevance
   @hours[hour].record(sale, pushes_aside)
 
@@ -132,13 +155,11 @@ fn Day.serve(edit self, visitor: Visitor, now: Minute, world: World) {
   }
 }
 
-// Holds an auction among the campaigns that still have money.
-fn Day.sell(self, visitor: Visitor, world: World, bid_of: fn(Size) -> Money) -> Sale? {
-  offers = visitor.interests.filter_map(interest => {
+// Those of the campaigns that still have money.
+fn Day.offers(self, visitor: Visitor, bid_of: fn(Size) -> Money) -> List<Offer> {
+  visitor.interests.filter_map(interest => {
     campaign = interest.campaign
     if @campaigns[campaign].ran_out_at is not none { return none }
     Offer { campaign, bid: bid_of(campaign), relevance: interest.relevance }
   })
-
-  auction.sell(offers, world.auction)
 }

@@ -5,6 +5,29 @@ pub spec fn Day.met_visitors_of(self, world: World, seed: Int) -> Bool {
   visits.arrivals(@visits) == visits.arrivals_before(minutes_per_day, world, seed)
 }
 
+// Each visitor's ad is the one that an auction picks, at the bids that the report gives.
+pub spec fn Day.held_each_auction(self, world: World) -> Bool {
+  every visit in @visits {
+    visit.was_auctioned(world.auction)
+      and visit.bids.size == @campaigns.size
+      and every at, campaign in @campaigns { visit.bids[at] == campaign.live_bid(visit.minute) }
+  }
+}
+
+spec fn CampaignDay.live_bid(self, minute: Int) -> Money? {
+  if @ran_out_at is some(end) and end <= minute { none } else { @bids.get(minute) }
+}
+
+// No click costs more than the bid that the report gives for its campaign and minute.
+pub spec fn Day.charged_within_bids(self) -> Bool {
+  every visit in @visits {
+    if visit.sale is some(sale) {
+      @campaigns.get(sale.winner.campaign)?.live_bid(visit.minute) is some(bid)
+        and sale.price <= bid
+    }
+  }
+}
+
 // No visitor saw an ad that was below the floor for them.
 pub spec fn Day.kept_the_floor(self, world: World) -> Bool {
   every visit in @visits {
@@ -45,7 +68,31 @@ spec fn Day.keeps_rules(self, world: World) -> Bool {
     and (every at, campaign in @campaigns {
       campaign.billing.account.budget == world.campaigns[at].budget
     })
-    and @kept_the_floor(world)
+    and @held_each_auction(world)
     and @counted_each_ad()
     and @billed_each_click(world)
+}
+
+// The bids are set for this many minutes, and no visit is later.
+spec fn Day.has_bids_until(self, end: Int) -> Bool {
+  (every campaign in @campaigns {
+    campaign.bids.size == end and (campaign.ran_out_at else -1) < end
+  }) and every visit in @visits { visit.minute < end }
+}
+
+// It has one more bid than `earlier`, and has run out if it has no money left.
+spec fn CampaignDay.has_begun(self, minute: Minute, earlier: CampaignDay) -> Bool {
+  is_spent = @billing.account.spent == @billing.account.budget
+  identical(self, CampaignDay { ..earlier, bids: @bids, ran_out_at: @ran_out_at })
+    and @bids.size == earlier.bids.size + 1
+    and earlier.bids.is_prefix_of(@bids)
+    and @ran_out_at
+      == if is_spent and earlier.ran_out_at is none { minute } else { earlier.ran_out_at }
+}
+
+proof fn Day.auctions_do_no_harm(self, world: World) {
+  require @held_each_auction(world)
+
+  claim @kept_the_floor(world)
+  claim @charged_within_bids()
 }

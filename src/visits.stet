@@ -1,10 +1,32 @@
 // A day's record of who came and what they were shown. Only claims read it, so it's never built.
-import ./auction { Sale }
+import ./auction { Offer, Sale, Terms }
 import ./traffic { Visitor }
 import ./units { Fraction, Minute, Money, minutes_per_day }
 import ./world { World }
 
-pub data Visit { minute: Minute, visitor: Visitor, sale: Sale? }
+pub data Visit {
+  minute: Minute,
+  visitor: Visitor,
+  bids: List<Money?>,  // for each campaign, or none if it had run out
+  offers: List<Offer>,
+  sale: Sale?,
+}
+
+// The auction had one offer from each campaign that was interested and still bidding.
+pub spec fn Visit.was_auctioned(self, terms: Terms) -> Bool {
+  opaque
+
+  @offers == offers_for(@visitor, @bids)
+    and auction.sell(@offers, terms) returns _
+    and @sale == auction.sell(@offers, terms)
+}
+
+pub spec fn offers_for(visitor: Visitor, bids: [Money?]) -> [Offer] {
+  visitor.interests.filter_map(interest => {
+    bid = try bids.get(interest.campaign)
+    Offer { campaign: interest.campaign, bid: try bid, relevance: interest.relevance }
+  })
+}
 
 // The relevance of the ad that this campaign showed, if it won.
 pub spec fn Visit.shown_by(self, campaign: Int) -> Fraction? {
