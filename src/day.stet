@@ -51,6 +51,10 @@ fn Hour.record(edit self, sale: Sale, pushes_aside: Bool) {
 pub type Bidder = paced(Pacer) | scripted(List<Money>)
 
 fn Bidder.bid_at(edit self, now: Minute, remaining: Money) -> Money {
+  claim every most: Money {
+    if (old self).stays_within(most) { result <= most and @stays_within(most) }
+  }
+
   match edit self {
     :paced(pacer) => {
       // A controller stops with its campaign.
@@ -72,6 +76,7 @@ pub fn play(world: World, seed: Int, take bidders: List<Bidder>) -> Day {
   claim result.met_visitors_of(world, seed)
   claim result.held_each_auction(world)
   claim result.charged_within_bids()
+  claim if respect_maximums(old bidders, world) { result.bid_within_maximums(world) }
   claim result.kept_the_floor(world)
   claim result.counted_each_ad()
   claim result.billed_each_click(world)
@@ -88,12 +93,16 @@ pub fn play(world: World, seed: Int, take bidders: List<Bidder>) -> Day {
   for now in 0..minutes_per_day {
     invariant day.keeps_rules(world) and day.has_bids_until(now)
     invariant visits.arrivals(day.visits) == visits.arrivals_before(now, world, seed)
+    invariant if respect_maximums(old bidders, world) {
+      respect_maximums(bidders, world) and day.bid_within_maximums(world)
+    }
 
     day.begin_minute(now, edit bidders)
     for visitor in Crowd(world, seed, now) {
       invariant day.keeps_rules(world) and day.has_bids_until(now + 1)
       invariant visits.arrivals(day.visits) + visits.arriving(_rest.remaining(), now)
         == visits.arrivals_before(now + 1, world, seed)
+      invariant if respect_maximums(old bidders, world) { day.bid_within_maximums(world) }
 
       day.serve(visitor, now, world)
     }
@@ -114,6 +123,12 @@ fn Day.begin_minute(edit self, now: Minute, edit bidders: [Bidder]) {
     if (old self).keeps_rules(world) { @keeps_rules(world) }
   }
 
+  claim every world: World {
+    if respect_maximums(old bidders, world) and (old self).bid_within_maximums(world) {
+      respect_maximums(bidders, world) and @bid_within_maximums(world)
+    }
+  }
+
   for at, edit campaign in @campaigns {
     invariant every done in 0..at { @campaigns[done].has_begun(now, (old @campaigns)[done]) }
 
@@ -131,6 +146,7 @@ fn Day.serve(edit self, visitor: Visitor, now: Minute, world: World) {
   proved require @keeps_rules(world) and @has_bids_until(now + 1)
 
   claim @keeps_rules(world) and @has_bids_until(now + 1)
+  claim if (old self).bid_within_maximums(world) { @bid_within_maximums(world) }
   claim visits.arrivals(@visits) == visits.arrivals(old @visits) + [(now, visitor)]
 
   hour = now / minutes_per_hour

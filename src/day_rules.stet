@@ -28,6 +28,25 @@ pub spec fn Day.charged_within_bids(self) -> Bool {
   }
 }
 
+pub spec fn Day.bid_within_maximums(self, world: World) -> Bool {
+  @campaigns.size == world.campaigns.size and every at, campaign in @campaigns {
+    every bid in campaign.bids { bid <= world.campaigns[at].max_bid }
+  }
+}
+
+// Whether each bidder is set up for its campaign's maximum.
+pub spec fn respect_maximums(bidders: [Bidder], world: World) -> Bool {
+  bidders.size == world.campaigns.size
+    and every at, bidder in bidders { bidder.stays_within(world.campaigns[at].max_bid) }
+}
+
+spec fn Bidder.stays_within(self, most: Money) -> Bool {
+  match self {
+    :paced(pacer) => pacer.max_bid <= most
+    :scripted(bids) => every bid in bids { bid <= most }
+  }
+}
+
 // No visitor saw an ad that was below the floor for them.
 pub spec fn Day.kept_the_floor(self, world: World) -> Bool {
   every visit in @visits {
@@ -60,6 +79,20 @@ pub spec fn Day.billed_each_click(self, world: World) -> Bool {
     campaign.billing.clicks == @visits.count(visit => visit.owed_by(at, rate) is not none)
       and campaign.billing.click_value == @visits.sum(visit => visit.owed_by(at, rate) else 0)
   }
+}
+
+// All that's proved of a finished day.
+pub spec fn Day.was_played_by_the_rules(self, world: World, seed: Int) -> Bool {
+  @met_visitors_of(world, seed)
+    and @held_each_auction(world)
+    and @charged_within_bids()
+    and @bid_within_maximums(world)
+    and @kept_the_floor(world)
+    and @counted_each_ad()
+    and @billed_each_click(world)
+    and every at, campaign in @campaigns {
+      campaign.billing.is_settled() and campaign.billing.account.spent <= world.campaigns[at].budget
+    }
 }
 
 // What holds all through the day.

@@ -24,6 +24,7 @@ pub fn rehearse(scenario: Scenario, seed: Int) -> Rehearsal {
 
   // Controllers are compared on the same visitors.
   claim every trial in result.trials { trial.day.met_visitors_of(scenario.world, seed) }
+  claim every trial in result.trials { trial.day.was_played_by_the_rules(scenario.world, seed) }
 
   trials = scenario.controllers.map(controller => try_controller(scenario, controller, seed))
   Rehearsal { world: scenario.world, seed, trials }
