@@ -70,7 +70,9 @@ pub fn play(world: World, seed: Int, take bidders: List<Bidder>) -> Day {
 
   claim result.campaigns.size == world.campaigns.size
   claim every at, campaign in result.campaigns {
-    campaign.billing.account.spent <= world.campaigns[at].budget
+    campaign.billing.account.spent <= campaign.billing.account.budget
+      and campaign.billing.account.budget == world.campaigns[at].budget
+      and campaign.bids.size == minutes_per_day
   }
 
   claim result.met_visitors_of(world, seed)
@@ -80,6 +82,8 @@ pub fn play(world: World, seed: Int, take bidders: List<Bidder>) -> Day {
   claim result.kept_the_floor(world)
   claim result.counted_each_ad()
   claim result.billed_each_click(world)
+  claim result.charged_on_time(world, minutes_per_day)
+  claim result.bid_until_spent(world)
   claim every campaign in result.campaigns { campaign.billing.is_settled() }
   claim every campaign in result.campaigns {
     if campaign.lowest_relevance is some(lowest) { lowest >= world.auction.relevance_floor }
@@ -92,6 +96,7 @@ pub fn play(world: World, seed: Int, take bidders: List<Bidder>) -> Day {
 
   for now in 0..minutes_per_day {
     invariant day.keeps_rules(world) and day.has_bids_until(now)
+    invariant day.is_charged_until(now, world)
     invariant visits.arrivals(day.visits) == visits.arrivals_before(now, world, seed)
     invariant if respect_maximums(old bidders, world) {
       respect_maximums(bidders, world) and day.bid_within_maximums(world)
@@ -100,6 +105,7 @@ pub fn play(world: World, seed: Int, take bidders: List<Bidder>) -> Day {
     day.begin_minute(now, edit bidders)
     for visitor in Crowd(world, seed, now) {
       invariant day.keeps_rules(world) and day.has_bids_until(now + 1)
+      invariant day.is_charged_until(now, world)
       invariant visits.arrivals(day.visits) + visits.arriving(_rest.remaining(), now)
         == visits.arrivals_before(now + 1, world, seed)
       invariant if respect_maximums(old bidders, world) { day.bid_within_maximums(world) }
@@ -107,7 +113,7 @@ pub fn play(world: World, seed: Int, take bidders: List<Bidder>) -> Day {
       day.serve(visitor, now, world)
     }
 
-    for edit campaign in day.campaigns { campaign.billing.end_minute(now) }
+    day.end_minute(now)
   }
 
   for edit campaign in day.campaigns { campaign.billing.end_day() }
@@ -119,6 +125,10 @@ fn Day.begin_minute(edit self, now: Minute, edit bidders: [Bidder]) {
   proved require @has_bids_until(now)
 
   claim @has_bids_until(now + 1)
+  claim every world: World {
+    if (old self).is_charged_until(now, world) { @is_charged_until(now, world) }
+  }
+
   claim every world: World {
     if (old self).keeps_rules(world) { @keeps_rules(world) }
   }
@@ -147,6 +157,7 @@ fn Day.serve(edit self, visitor: Visitor, now: Minute, world: World) {
 
   claim @keeps_rules(world) and @has_bids_until(now + 1)
   claim if (old self).bid_within_maximums(world) { @bid_within_maximums(world) }
+  claim if (old self).is_charged_until(now, world) { @is_charged_until(now, world) }
   claim visits.arrivals(@visits) == visits.arrivals(old @visits) + [(now, visitor)]
 
   hour = now / minutes_per_hour
@@ -178,4 +189,23 @@ fn Day.offers(self, visitor: Visitor, bid_of: fn(Size) -> Money) -> List<Offer> 
     if @campaigns[campaign].ran_out_at is not none { return none }
     Offer { campaign, bid: bid_of(campaign), relevance: interest.relevance }
   })
+}
+
+fn Day.end_minute(edit self, now: Minute) {
+  proved require @has_bids_until(now + 1)
+
+  claim @has_bids_until(now + 1)
+  claim every world: World {
+    if (old self).keeps_rules(world) { @keeps_rules(world) }
+  }
+
+  claim every world: World {
+    if (old self).bid_within_maximums(world) { @bid_within_maximums(world) }
+  }
+
+  claim every world: World {
+    if (old self).is_charged_until(now, world) { @is_charged_until(now + 1, world) }
+  }
+
+  for edit campaign in @campaigns { campaign.billing.end_minute(now) }
 }

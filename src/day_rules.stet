@@ -81,6 +81,28 @@ pub spec fn Day.billed_each_click(self, world: World) -> Bool {
   }
 }
 
+// Until `end`, the spending curve has each click in the hour in which its delay ended, as far as
+// the budget goes.
+pub spec fn Day.charged_on_time(self, world: World, end: Int) -> Bool {
+  every at, campaign in @campaigns {
+    account = campaign.billing.account
+    every hour in 0..=hours_per_day {
+      due = visits.due_before(hour * minutes_per_hour, @visits, at, world.clicks.rate)
+      if hour * minutes_per_hour <= end { account.spent_before(hour) == min(due, account.budget) }
+    }
+  }
+}
+
+// A campaign bids in just those minutes that begin before its clicks have used up its budget.
+pub spec fn Day.bid_until_spent(self, world: World) -> Bool {
+  every at, campaign in @campaigns {
+    every minute in 0..campaign.bids.size {
+      due = visits.due_before(minute, @visits, at, world.clicks.rate)
+      (campaign.live_bid(minute) is not none) == (due < campaign.billing.account.budget)
+    }
+  }
+}
+
 // All that's proved of a finished day.
 pub spec fn Day.was_played_by_the_rules(self, world: World, seed: Int) -> Bool {
   @met_visitors_of(world, seed)
@@ -90,8 +112,13 @@ pub spec fn Day.was_played_by_the_rules(self, world: World, seed: Int) -> Bool {
     and @kept_the_floor(world)
     and @counted_each_ad()
     and @billed_each_click(world)
+    and @charged_on_time(world, minutes_per_day)
+    and @bid_until_spent(world)
     and every at, campaign in @campaigns {
-      campaign.billing.is_settled() and campaign.billing.account.spent <= world.campaigns[at].budget
+      campaign.bids.size == minutes_per_day
+        and campaign.billing.account.budget == world.campaigns[at].budget
+        and campaign.billing.is_settled()
+        and campaign.billing.account.spent <= world.campaigns[at].budget
     }
 }
 
@@ -104,6 +131,16 @@ spec fn Day.keeps_rules(self, world: World) -> Bool {
     and @held_each_auction(world)
     and @counted_each_ad()
     and @billed_each_click(world)
+}
+
+// The clicks that were due before `now` have been charged, and the rest are waiting for their
+// minute.
+spec fn Day.is_charged_until(self, now: Int, world: World) -> Bool {
+  @charged_on_time(world, now) and @bid_until_spent(world) and every at, campaign in @campaigns {
+    campaign.billing.has_reached(now) and every end in now..=minutes_per_day {
+      campaign.billing.due_before(end) == visits.due_before(end, @visits, at, world.clicks.rate)
+    }
+  }
 }
 
 // The bids are set for this many minutes, and no visit is later.

@@ -40,6 +40,14 @@ pub spec fn Visit.owed_by(self, campaign: Int, click_rate: Fraction) -> Money? {
   if relevance.units * click_rate.units >= @visitor.click_threshold { @sale?.price } else { none }
 }
 
+// What a campaign owes for the clicks whose delay is over before the minute `end`.
+pub spec fn due_before(end: Int, visits: [Visit], campaign: Int, click_rate: Fraction) -> Int {
+  visits.sum(visit => {
+    is_due = visit.minute + visit.visitor.click_delay < end
+    if is_due { visit.owed_by(campaign, click_rate) else 0 } else { 0 }
+  })
+}
+
 // Who came, and when.
 pub spec fn arrivals(visits: [Visit]) -> [(Minute, Visitor)] {
   visits.map(visit => (visit.minute, visit.visitor))
