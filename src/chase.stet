@@ -6,6 +6,7 @@
 import cores
 import ./day { Bidder, Day, Hour }
 import ./oscillation { Oscillation }
+import ./replay { Original }
 import ./tally { Tally }
 import ./units { Minute, Money, minutes_per_hour }
 import ./world { World }
@@ -55,6 +56,13 @@ fn Rivalry.rival_of(self, campaign: Size) -> Size? {
 
 // `played` is the day that this world, seed and bidders gave.
 pub fn investigate(world: World, seed: Int, bidders: [Bidder], played: Day) -> Findings {
+  // Two campaigns are only said to chase if steadying either changes the other's bids.
+  claim every each in result.chases {
+    original = Original { world, seed, bidders, played, oscillations: result.oscillations }
+    (first, second) = (each.first.campaign, each.second.campaign)
+    original.sways(first, second) and original.sways(second, first)
+  }
+
   everyone = List.filled_by(bidders.size, at => Size(at))
   oscillations = everyone.map(at => {
     oscillation.find(played.campaigns[at].live_bids(), max_gap(bidders[at], world))
@@ -65,15 +73,14 @@ pub fn investigate(world: World, seed: Int, bidders: [Bidder], played: Day) -> F
   })
 
   // For each campaign, what its rivals bid if it's steady. These replays take most of the time.
+  original = Original { world, seed, bidders, played, oscillations }
   answers = cores.map(everyone, at => {
-    rivals = rivalries.filter_map(rivalry => rivalry.rival_of(at))
-    if rivals.is_empty() { return Map<Size, List<Money>>() }
-
-    var changed = copy bidders
-    changed[at] = :scripted(oscillation.steadied(played.campaigns[at].bids, oscillations[at]))
-    replay = day.play(world, seed, changed)
-    Map.of(rivals, rival => (rival, replay.campaigns[rival].bids))
+    original.bids_if_steady(at, rivalries.filter_map(rivalry => rivalry.rival_of(at)))
   })
+
+  prove every at, answer in answers {
+    every rival, bids in answer { original.replayed_bids(at, rival) == bids }
+  }
 
   chases = rivalries.filter_map(rivalry => {
     Rivalry { first, second, start, end, meetings, shown } = rivalry
@@ -141,6 +148,12 @@ fn chaser(
   rivalry: Rivalry,
   played: Day,
 ) -> Chaser? {
+  claim if result is some(found) {
+    found.campaign == campaign
+      and bids_if_rival_steady.get(campaign) is some(bids)
+      and bids != played.campaigns[campaign].bids
+  }
+
   actual = played.campaigns[campaign].bids
   replayed = bids_if_rival_steady.get(campaign) else panic("a replay keeps each rival's bids")
   response = rivalry.distance(actual, replayed)
@@ -160,8 +173,12 @@ fn Rivalry.distance(self, one: [Money], other: [Money]) -> F64 {
 
 // How far apart two curves are, as a share of their average height.
 fn distance(one: [Money], other: [Money]) -> F64 {
+  claim if one == other { result == 0.0 }
+
   var apart = 0.0, height = 0.0
   for at, bid in one {
+    invariant if one == other { apart == 0.0 }
+
     apart += F64((other[at] - bid).abs())
     height += (F64(bid) + F64(other[at])) / 2.0
   }

@@ -59,14 +59,31 @@ pub fn find(bids: [Money], max_gap: Int) -> List<Oscillation> {
 // Takes out the swings and keeps the trend. During an oscillation, each bid becomes the average
 // from one cycle before it to one cycle after.
 pub fn steadied(bids: [Money], oscillations: [Oscillation]) -> List<Money> {
+  claim result.size == bids.size
+  claim every most: Money {
+    if is_within(bids, most) { is_within(result, most) }
+  }
+
   var steady = copy bids
   for each in oscillations {
+    invariant every most: Money {
+      if is_within(bids, most) { is_within(steady, most) }
+    }
+
     cycle = 2 * (each.end() - each.start()) / (each.turns.size - 1)
     for now in each.start()..=each.end() {
+      invariant every most: Money {
+        if is_within(bids, most) { is_within(steady, most) }
+      }
+
       around = bids[max(now - cycle, 0)..min(now + cycle, bids.size)]
       steady[now] = Int(around.sum(bid => i128(bid)) / around.size)
     }
   }
 
   steady
+}
+
+spec fn is_within(bids: [Money], most: Money) -> Bool {
+  every bid in bids { bid <= most }
 }
