@@ -63,6 +63,10 @@ pub fn investigate(world: World, seed: Int, bidders: [Bidder], played: Day) -> F
     original.sways(first, second) and original.sways(second, first)
   }
 
+  claim every each in result.chases {
+    have_met(each.first.campaign, each.second.campaign, played.hours)
+  }
+
   everyone = List.filled_by(bidders.size, at => Size(at))
   oscillations = everyone.map(at => {
     oscillation.find(played.campaigns[at].live_bids(), max_gap(bidders[at], world))
@@ -71,6 +75,8 @@ pub fn investigate(world: World, seed: Int, bidders: [Bidder], played: Day) -> F
   rivalries = everyone.flat_map(first => {
     everyone[first + 1..].flat_map(second => rivalries_between(first, second, oscillations, played))
   })
+
+  prove every each in rivalries { have_met(each.first, each.second, played.hours) }
 
   // For each campaign, what its rivals bid if it's steady. These replays take most of the time.
   original = Original { world, seed, bidders, played, oscillations }
@@ -109,6 +115,8 @@ fn rivalries_between(
   oscillations: [List<Oscillation>],
   played: Day,
 ) -> List<Rivalry> {
+  claim every each in result { have_met(each.first, each.second, played.hours) }
+
   oscillations[first].flat_map(one => oscillations[second].filter_map(other => {
     start = max(one.start(), other.start())
     end = min(one.end(), other.end())
@@ -129,9 +137,15 @@ fn wins(campaign: Size, hours: [Hour]) -> Tally {
   tally.total(hours.map(hour => hour.wins.get(campaign) else Tally {}))
 }
 
+spec fn have_met(first: Size, second: Size, hours: [Hour]) -> Bool {
+  any hour in hours { hour.meetings.has((first, second)) }
+}
+
 // Returns none if the two seldom met. Even a rare meeting can make a replay drift, which isn't a
 // chase.
 fn meetings_of_rivals(first: Size, second: Size, hours: [Hour]) -> Int? {
+  claim if result is not none { have_met(first, second, hours) }
+
   meetings = hours.sum(hour => hour.meetings.get((first, second)) else 0)
   is_frequent = [first, second].all(campaign => {
     meetings * 100 >= min_meeting_percent * wins(campaign, hours).ads

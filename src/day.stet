@@ -39,6 +39,13 @@ pub data Hour {
 }
 
 fn Hour.record(edit self, sale: Sale, pushes_aside: Bool) {
+  claim every pair, _ in @meetings {
+    (old @meetings).has(pair)
+      or (sale.runner_up is some(rival)
+        and (pair == (sale.winner.campaign, rival.campaign)
+          or pair == (rival.campaign, sale.winner.campaign)))
+  }
+
   winner = sale.winner.campaign
   @shown.add(sale.winner.relevance, pushes_aside)
   @wins.get_or_insert(winner, Tally {}).add(sale.winner.relevance, pushes_aside)
@@ -84,6 +91,7 @@ pub fn play(world: World, seed: Int, take bidders: List<Bidder>) -> Day {
   claim result.billed_each_click(world)
   claim result.charged_on_time(world, minutes_per_day)
   claim result.bid_until_spent(world)
+  claim result.met_only_rivals(world)
   claim every campaign in result.campaigns { campaign.billing.is_settled() }
   claim every campaign in result.campaigns {
     if campaign.lowest_relevance is some(lowest) { lowest >= world.auction.relevance_floor }
@@ -105,7 +113,7 @@ pub fn play(world: World, seed: Int, take bidders: List<Bidder>) -> Day {
     day.begin_minute(now, edit bidders)
     for visitor in Crowd(world, seed, now) {
       invariant day.keeps_rules(world) and day.has_bids_until(now + 1)
-      invariant day.is_charged_until(now, world)
+      invariant day.is_charged_until(now, world) and _rest.is_from(world)
       invariant visits.arrivals(day.visits) + visits.arriving(_rest.remaining(), now)
         == visits.arrivals_before(now + 1, world, seed)
       invariant if respect_maximums(old bidders, world) { day.bid_within_maximums(world) }
@@ -153,7 +161,7 @@ fn CampaignDay.begin_minute(edit self, now: Minute, edit bidder: Bidder) {
 }
 
 fn Day.serve(edit self, visitor: Visitor, now: Minute, world: World) {
-  proved require @keeps_rules(world) and @has_bids_until(now + 1)
+  proved require @keeps_rules(world) and @has_bids_until(now + 1) and visitor.is_from(world)
 
   claim @keeps_rules(world) and @has_bids_until(now + 1)
   claim if (old self).bid_within_maximums(world) { @bid_within_maximums(world) }
@@ -169,6 +177,9 @@ fn Day.serve(edit self, visitor: Visitor, now: Minute, world: World) {
   @visits = proof_only(@visits + [Visit { minute: now, visitor, bids, offers, sale: sold }])
   sale = sold else return
   relevance = sale.winner.relevance
+  prove if sale.runner_up is some(rival) {
+    world.share_an_audience(sale.winner.campaign, rival.campaign)
+  }
 
   unpaced = auction.sell(@offers(visitor, at => world.campaigns[at].opening_bid), world.auction)
   pushes_aside = unpaced is some(other) and other.winner.relevance > relevance

@@ -103,6 +103,13 @@ pub spec fn Day.bid_until_spent(self, world: World) -> Bool {
   }
 }
 
+// Campaigns are only counted as meeting if they bid on the same audience.
+pub spec fn Day.met_only_rivals(self, world: World) -> Bool {
+  every hour in @hours {
+    every (one, other), _ in hour.meetings { world.share_an_audience(one, other) }
+  }
+}
+
 // All that's proved of a finished day.
 pub spec fn Day.was_played_by_the_rules(self, world: World, seed: Int) -> Bool {
   @met_visitors_of(world, seed)
@@ -114,6 +121,7 @@ pub spec fn Day.was_played_by_the_rules(self, world: World, seed: Int) -> Bool {
     and @billed_each_click(world)
     and @charged_on_time(world, minutes_per_day)
     and @bid_until_spent(world)
+    and @met_only_rivals(world)
     and every at, campaign in @campaigns {
       campaign.bids.size == minutes_per_day
         and campaign.billing.account.budget == world.campaigns[at].budget
@@ -131,6 +139,7 @@ spec fn Day.keeps_rules(self, world: World) -> Bool {
     and @held_each_auction(world)
     and @counted_each_ad()
     and @billed_each_click(world)
+    and @met_only_rivals(world)
 }
 
 // The clicks that were due before `now` have been charged, and the rest are waiting for their

@@ -26,6 +26,13 @@ pub fn rehearse(scenario: Scenario, seed: Int) -> Rehearsal {
   claim every trial in result.trials { trial.day.met_visitors_of(scenario.world, seed) }
   claim every trial in result.trials { trial.day.was_played_by_the_rules(scenario.world, seed) }
 
+  // Campaigns with no audience in common are never said to chase one another.
+  claim every trial in result.trials {
+    every each in trial.findings.chases {
+      scenario.world.share_an_audience(each.first.campaign, each.second.campaign)
+    }
+  }
+
   trials = scenario.controllers.map(controller => try_controller(scenario, controller, seed))
   Rehearsal { world: scenario.world, seed, trials }
 }

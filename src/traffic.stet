@@ -32,6 +32,8 @@ pub type Crowd { groups: List<Group>, clicks: Clicks, rng: Rng, group: Size = 0,
 data Group { typical: List<Interest>, spread: Fraction, size: Int }
 
 pub fn Crowd.new(world: World, seed: Int, minute: Minute) -> Crowd {
+  claim result.is_from(world)
+
   groups = world.audiences.map(audience => Group {
     typical: typical_interests(world, audience),
     spread: audience.relevance_spread,
@@ -45,6 +47,11 @@ pub Crowd is Iterator {
   fn next(edit self) -> Visitor? {
     claim if result is some(visitor) { (old self).remaining() == [visitor] + @remaining() }
     claim if result is none { (old self).remaining().is_empty() }
+    claim every world: World {
+      if (old self).is_from(world) {
+        @is_from(world) and if result is some(visitor) { visitor.is_from(world) }
+      }
+    }
 
     while @group < @groups.size {
       invariant @remaining() == (old self).remaining()
@@ -63,6 +70,10 @@ pub Crowd is Iterator {
 }
 
 fn Group.draw(self, clicks: Clicks, edit rng: Rng) -> Visitor {
+  claim every interest in result.interests {
+    any typical in @typical { typical.campaign == interest.campaign }
+  }
+
   var interests = @typical.map(interest => varied(interest, @spread, edit rng))
   rng.shuffle(edit interests)
   Visitor {
@@ -73,6 +84,11 @@ fn Group.draw(self, clicks: Clicks, edit rng: Rng) -> Visitor {
 }
 
 fn typical_interests(world: World, audience: Audience) -> List<Interest> {
+  claim every interest in result {
+    world.campaigns.get(interest.campaign) is some(campaign)
+      and campaign.relevance.get(audience.name) == interest.relevance
+  }
+
   var interests = List<Interest>()
   for at, campaign in world.campaigns {
     relevance = campaign.relevance.get(audience.name) else continue
@@ -85,6 +101,20 @@ fn typical_interests(world: World, audience: Audience) -> List<Interest> {
 fn varied(interest: Interest, spread: Fraction, edit rng: Rng) -> Interest {
   drawn = interest.relevance.units + rng.between(-spread.units, spread.units)
   Interest { ..interest, relevance: Fraction.units(drawn.clamp(0, fraction_scale)) }
+}
+
+// All the campaigns that are interested in this visitor bid on one audience.
+pub spec fn Visitor.is_from(self, world: World) -> Bool {
+  any audience in 0..world.audiences.size { all_bid_on(audience, @interests, world) }
+}
+
+pub spec fn Crowd.is_from(self, world: World) -> Bool {
+  @groups.size == world.audiences.size
+    and every audience, group in @groups { all_bid_on(audience, group.typical, world) }
+}
+
+spec fn all_bid_on(audience: Int, interests: [Interest], world: World) -> Bool {
+  every interest in interests { world.bids_on(interest.campaign, audience) }
 }
 
 // Who comes in this minute, in order. Only the world and the seed decide that.

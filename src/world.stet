@@ -17,6 +17,17 @@ pub data World {
   campaigns: List<Campaign>,
 }
 
+// Campaigns and audiences are given by their places in the lists.
+pub spec fn World.bids_on(self, campaign: Int, audience: Int) -> Bool {
+  @campaigns.get(campaign) is some(bidder)
+    and @audiences.get(audience) is some(target)
+    and bidder.relevance.has(target.name)
+}
+
+pub spec fn World.share_an_audience(self, one: Int, other: Int) -> Bool {
+  any audience in 0..@audiences.size { @bids_on(one, audience) and @bids_on(other, audience) }
+}
+
 // An ad is clicked with a chance of `rate` times its relevance.
 pub data Clicks { rate: Fraction, min_delay_minutes: Size, max_delay_minutes: Size }
   where min_delay_minutes <= max_delay_minutes, "min_delay_minutes is above max_delay_minutes"
