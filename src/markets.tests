@@ -1,0 +1,76 @@
+// Looks for false chases in generated markets, where it's known who can't affect whom.
+import random { Rng }
+import ./chase { Findings }
+import ./day { Bidder }
+import ./pacing { Controller, Gain, Pacer, Proportional, Rule, Step }
+import ./samples
+import ./units { Fraction, Money }
+import ./world { Campaign, World }
+
+const islands: List<Text> = ["runners", "cooks"]
+
+fn island_of(campaign: Int) -> Str { islands[campaign % islands.size] }
+
+data Market { world: World, bidders: List<Bidder>, seed: Int }
+
+// Everyone also bids on an audience that never comes, and on the other island, below the floor. So
+// all have audiences in common, but nobody can affect the other island.
+fn Market.new(seed: Int) -> Market {
+  var rng = random.new(seed)
+  audiences = islands.map(name => samples.audience(name, rng.between(60, 180), spread: 0.2))
+  campaigns = List.filled_by(rng.between(3, 6), at => any_campaign(at, edit rng))
+  var world =
+    samples.world(audiences + [samples.audience("nobody", 0)], campaigns, delay: rng.below(30))
+  world.clicks.max_delay_minutes += rng.below(30)
+
+  Market { world, bidders: world.campaigns.map(each => any_bidder(each, world, edit rng)), seed }
+}
+
+fn any_campaign(at: Int, edit rng: Rng) -> Campaign {
+  relevance = Fraction.units(rng.between(5000, 10_000))
+  var campaign = samples.campaign("ad", rng.between(5000, 40_000), island_of(at), relevance)
+  campaign.relevance[island_of(at + 1)] = 0.0999
+  campaign.relevance["nobody"] = 1
+  campaign
+}
+
+fn any_bidder(campaign: Campaign, world: World, edit rng: Rng) -> Bidder {
+  every_minutes = rng.between(5, 30)
+  gain = Gain.units(rng.between(50_000, 400_000))
+  rule: Rule = match rng.below(5) {
+    0 => return :scripted(List.filled_by(1440, now => Money(20 + now / every_minutes % 2 * 30)))
+    1 | 2 => :step(Step { size: gain })
+    else => :proportional(Proportional { gain })
+  }
+
+  :paced(Pacer(Controller { name: "tried", rule, every_minutes }, campaign, world))
+}
+
+fn Market.findings(self) -> Findings {
+  chase.investigate(@world, @seed, @bidders, day.play(@world, @seed, @bidders))
+}
+
+// Takes one campaign out altogether, which owes nothing to how chases are found.
+fn Market.affects(self, one: Size, other: Size) -> Bool {
+  var without = copy @bidders
+  without[one] = :scripted(List.filled(1440, 0))
+  day.play(@world, @seed, without).campaigns[other].bids
+    != day.play(@world, @seed, @bidders).campaigns[other].bids
+}
+
+test "campaigns that don't affect each other are never said to chase" (seed: Int) {
+  set_time_limit(120s)
+  market = Market(seed)
+  for (first, second) in market.findings().pairs() {
+    expect first < second and island_of(first) == island_of(second)
+    expect market.bidders[first] is :paced(_) and market.bidders[second] is :paced(_)
+    expect market.affects(first, second) and market.affects(second, first)
+  }
+}
+
+test "these markets often have real chases, and swings on both islands" {
+  set_time_limit(120s)
+  found = List.filled_by(20, seed => Market(seed).findings())
+  expect found.count(each => not each.chases.is_empty()) >= 10
+  expect found.count(each => each.oscillations[..2].all(swings => not swings.is_empty())) >= 10
+}
