@@ -98,7 +98,15 @@ pub type Pacer {
   claim if @state is :step(state) { state.max_bid == @max_bid and state.rounds_down_to(@bid) }
 
 pub fn Pacer.new(take controller: Controller, campaign: Campaign, world: World) -> Pacer {
-  claim result.max_bid == campaign.max_bid
+  claim result.max_bid == campaign.max_bid and result.bid == campaign.opening_bid
+  claim result.controller == old controller
+  claim result.last_check == 0 and result.last_remaining == campaign.budget
+  claim (result.state is :fixed) == (result.controller.rule is :fixed)
+  claim if result.controller.rule is :step(Step { size }) {
+    min_halves = min(world.auction.reserve_price, campaign.opening_bid)
+    result.state is :step(state)
+      and state.opens_with(size, campaign.opening_bid, min_halves, campaign.max_bid)
+  }
 
   hour_weights = hour_weights_for(controller.plan, campaign, world)
   state = State.new(controller.rule, campaign, world)
@@ -128,7 +136,21 @@ fn hour_weights_for(plan: Plan, campaign: Campaign, world: World) -> List<i128> 
 
 // Corrects the bid if a check is due. `remaining` is the part of the budget that isn't charged yet.
 pub fn Pacer.advance(edit self, now: Minute, remaining: Money) {
+  spec is_due = now - (old @last_check) >= (old @controller.every_minutes)
+
   claim @max_bid == old @max_bid
+    and @controller == old @controller
+    and @hour_weights == old @hour_weights
+  claim if is_due {
+    @last_check == now and @last_remaining == remaining
+  } else {
+    identical(self, old self)
+  }
+
+  claim if old @state is :fixed { @state is :fixed and @bid == old @bid }
+  claim if is_due and old @state is :step(earlier) {
+    @state is :step(state) and state.follows(earlier, (old self).pace_at(now, remaining))
+  }
 
   if now - @last_check < @controller.every_minutes { return }
 
@@ -158,7 +180,31 @@ fn Pacer.correct(edit self, stretch: Stretch) {
 }
 
 fn Pacer.weight_from(self, minute: Minute) -> i128 {
+  claim result == @weight_left(minute)
+
   hour = minute / minutes_per_hour
   @hour_weights[hour] * (minutes_per_hour - minute % minutes_per_hour)
     + @hour_weights[hour + 1..].sum() * minutes_per_hour
+}
+
+// How what's been charged since the last check compares with the plan. The bid holds if nothing was
+// planned.
+spec fn Pacer.pace_at(self, now: Minute, remaining: Money) -> Pace {
+  to_midnight = @weight_left(@last_check)
+  planned = @last_remaining * (to_midnight - @weight_left(now))
+  charged = (@last_remaining - remaining) * to_midnight
+  if planned <= 0 or charged == planned {
+    :on_plan
+  } else if charged < planned {
+    :behind
+  } else {
+    :ahead
+  }
+}
+
+// Each minute from this one to midnight has its hour's weight.
+spec fn Pacer.weight_left(self, minute: Minute) -> Int {
+  hour = minute / minutes_per_hour
+  weight = @hour_weights.get(hour) else return 0
+  @hour_weights[hour..].sum() * minutes_per_hour - weight * (minute % minutes_per_hour)
 }

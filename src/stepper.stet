@@ -40,13 +40,34 @@ pub spec fn Stepper.rounds_down_to(self, bid: Int) -> Bool {
   bid * @denominator.value() <= @numerator.value() < (bid + 1) * @denominator.value()
 }
 
+pub spec fn Stepper.opens_with(self, size: Gain, bid: Int, min_halves: Int, max_bid: Int) -> Bool {
+  @is_at(bid, 1)
+    and @up.value() * gain_scale == (gain_scale + size.units) * @down.value()
+    and @min_halves == min_halves
+    and @max_bid == max_bid
+}
+
+// Whether this is one step on from `earlier`.
+pub spec fn Stepper.follows(self, earlier: Stepper, pace: Pace) -> Bool {
+  (above, below) = (earlier.numerator.value(), earlier.denominator.value())
+  has_moved = match pace {
+    :behind => @is_nearest_to(above * @up.value(), below * @down.value())
+    :on_plan => identical(self, earlier)
+    :ahead => @is_nearest_to(above * @down.value(), below * @up.value())
+  }
+
+  has_moved
+    and @up == earlier.up
+    and @down == earlier.down
+    and @min_halves == earlier.min_halves
+    and @max_bid == earlier.max_bid
+}
+
 // The lowest bid is half of `min_halves`.
 pub fn Stepper.new(size: Gain, opening_bid: Price, min_halves: Price, max_bid: Price) -> Stepper {
   require min_halves <= opening_bid <= max_bid
 
-  claim result.is_at(opening_bid, 1)
-  claim result.up.value() * gain_scale == (gain_scale + size.units) * result.down.value()
-  claim result.min_halves == min_halves and result.max_bid == max_bid
+  claim result.opens_with(size, opening_bid, min_halves, max_bid)
 
   common = size.units.gcd(gain_scale)
   Stepper {
@@ -60,22 +81,7 @@ pub fn Stepper.new(size: Gain, opening_bid: Price, min_halves: Price, max_bid: P
 }
 
 pub fn Stepper.step(edit self, pace: Pace) {
-  claim @up == old @up and @down == old @down
-  claim @min_halves == old @min_halves and @max_bid == old @max_bid
-  claim if pace is :on_plan { identical(self, old self) }
-  claim if pace is :behind {
-    @is_nearest_to(
-      (old @numerator).value() * @up.value(),
-      (old @denominator).value() * @down.value(),
-    )
-  }
-
-  claim if pace is :ahead {
-    @is_nearest_to(
-      (old @numerator).value() * @down.value(),
-      (old @denominator).value() * @up.value(),
-    )
-  }
+  claim @follows(old self, pace)
 
   match pace {
     :behind => @move_to(@numerator.mul(@up), @denominator.mul(@down))
