@@ -39,6 +39,8 @@ pub data Hour {
 }
 
 fn Hour.record(edit self, sale: Sale, pushes_aside: Bool) {
+  claim @visitors == old @visitors and @shown.ads == old @shown.ads + 1
+  claim @shown.relevance_units == old @shown.relevance_units + sale.winner.relevance.units
   claim every pair, _ in @meetings {
     (old @meetings).has(pair)
       or (sale.runner_up is some(rival)
@@ -88,6 +90,7 @@ pub fn play(world: World, seed: Int, take bidders: List<Bidder>) -> Day {
   claim if respect_maximums(old bidders, world) { result.bid_within_maximums(world) }
   claim result.kept_the_floor(world)
   claim result.counted_each_ad()
+  claim result.counted_each_hour()
   claim result.billed_each_click(world)
   claim result.charged_on_time(world, minutes_per_day)
   claim result.bid_until_spent(world)
@@ -163,7 +166,12 @@ fn CampaignDay.begin_minute(edit self, now: Minute, edit bidder: Bidder) {
 fn Day.serve(edit self, visitor: Visitor, now: Minute, world: World) {
   proved require @keeps_rules(world) and @has_bids_until(now + 1) and visitor.is_from(world)
 
-  claim @keeps_rules(world) and @has_bids_until(now + 1)
+  claim @held_each_auction(world) and @has_bids_until(now + 1)
+  claim @counted_each_ad()
+  claim @counted_each_hour()
+  claim @billed_each_click(world)
+  claim @met_only_rivals(world)
+  claim @keeps_rules(world)
   claim if (old self).bid_within_maximums(world) { @bid_within_maximums(world) }
   claim if (old self).is_charged_until(now, world) { @is_charged_until(now, world) }
   claim visits.arrivals(@visits) == visits.arrivals(old @visits) + [(now, visitor)]

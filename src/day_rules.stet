@@ -72,6 +72,15 @@ spec fn is_lowest_shown(relevance: Fraction?, campaign: Int, record: [Visit]) ->
     and every visit in record { lowest <= (visit.shown_by(campaign) else 1) }
 }
 
+// An hour's visitors, ads and total relevance are those of the visits in it.
+pub spec fn Day.counted_each_hour(self) -> Bool {
+  @hours.size == hours_per_day and every at, hour in @hours {
+    hour.visitors == @visits.count(visit => visit.minute / minutes_per_hour == at)
+      and hour.shown.ads == @visits.count(visit => visit.shown_in(at) is not none)
+      and hour.shown.relevance_units == @visits.sum(visit => visit.shown_in(at)?.units else 0)
+  }
+}
+
 // Each click was billed once, to the winner, at the auction's price, and nothing else was.
 pub spec fn Day.billed_each_click(self, world: World) -> Bool {
   rate = world.clicks.rate
@@ -118,6 +127,7 @@ pub spec fn Day.was_played_by_the_rules(self, world: World, seed: Int) -> Bool {
     and @bid_within_maximums(world)
     and @kept_the_floor(world)
     and @counted_each_ad()
+    and @counted_each_hour()
     and @billed_each_click(world)
     and @charged_on_time(world, minutes_per_day)
     and @bid_until_spent(world)
@@ -138,6 +148,7 @@ spec fn Day.keeps_rules(self, world: World) -> Bool {
     })
     and @held_each_auction(world)
     and @counted_each_ad()
+    and @counted_each_hour()
     and @billed_each_click(world)
     and @met_only_rivals(world)
 }

@@ -1,7 +1,7 @@
 // A day's record of who came and what they were shown. Only claims read it, so it's never built.
 import ./auction { Offer, Sale, Terms }
 import ./traffic { Visitor }
-import ./units { Fraction, Minute, Money, minutes_per_day }
+import ./units { Fraction, Minute, Money, minutes_per_day, minutes_per_hour }
 import ./world { World }
 
 pub data Visit {
@@ -32,6 +32,11 @@ pub spec fn offers_for(visitor: Visitor, bids: [Money?]) -> [Offer] {
 pub spec fn Visit.shown_by(self, campaign: Int) -> Fraction? {
   sale = try @sale
   if sale.winner.campaign == campaign { sale.winner.relevance } else { none }
+}
+
+// The relevance of the ad, if one was shown in this hour.
+pub spec fn Visit.shown_in(self, hour: Int) -> Fraction? {
+  if @minute / minutes_per_hour == hour { @sale?.winner.relevance } else { none }
 }
 
 // The auction's price, if this campaign won and the visitor clicked.
