@@ -1,4 +1,4 @@
-import ./pacing { Controller, Proportional }
+import ./pacing { Controller, Proportional, Rule }
 import ./samples
 import ./world { Campaign }
 
@@ -98,4 +98,44 @@ test "charges agree with a plain list of clicks" (entrants: [Entrant; 3], seed: 
     expect account.spent == min(arrived[at], entrant.budget)
     expect account.written_off == max(arrived[at] - entrant.budget, 0)
   }
+}
+
+test "a controller sees only what's been charged, and stops with its campaign" (
+  budget: u16,
+  rule: Rule,
+  delay: u8,
+) {
+  world = samples.world(
+    [samples.audience("runners", 60)],
+    [samples.campaign("shoes", budget, "runners", 1)],
+    delay: delay,
+  )
+  var pacer =
+    Pacer(Controller { name: "hourly", rule, every_minutes: 60 }, world.campaigns[0], world)
+  shoes = play(world, 1, [:paced(pacer)]).campaigns[0]
+  for hour in 0..24 {
+    remaining = budget - shoes.billing.account.spent_by_period[..hour].sum()
+    if remaining > 0 { pacer.advance(hour * 60, remaining) }
+    expect shoes.bids[hour * 60..(hour + 1) * 60].all(bid => bid == pacer.bid)
+  }
+}
+
+test "a meeting is between the top two, whichever of them wins" {
+  world = town(List.filled(3, samples.campaign("ad", 1_000_000, "runners", 0.5)))
+  bid = each(40, 60)
+  hour = play(world, 1, [always_bids(bid), always_bids(30), always_bids(50)]).hours[7]
+  expect hour.meetings.keys() == [(0, 2)] and hour.meetings.values() == [60]
+  expect hour.wins.keys() == [if bid > 50 { 0 } else { 2 }]
+
+  // An ad that's only as relevant isn't pushed aside.
+  expect hour.wins.values() == [Tally { ads: 60, relevance_units: 300_000, pushed_aside: 0 }]
+}
+
+test "an ad whose money has run out isn't pushed aside" {
+  world = town([
+    samples.campaign("shoes", 95, "runners", 1),
+    samples.campaign("loans", 1_000_000, "runners", 0.4),
+  ])
+  loans = play(world, 1, [always_bids(50), always_bids(50)]).campaigns[1]
+  expect loans.shown.ads == 1415 and loans.shown.pushed_aside == 0
 }

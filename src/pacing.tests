@@ -1,4 +1,5 @@
 import ./samples
+import ./units { Fraction }
 
 const quarter_steps = Rule.step(Step { size: 0.25 })
 
@@ -77,4 +78,16 @@ test "a step holds only when exactly on plan, however large the budget" {
   })
 
   expect bids == [62, 50, 40]
+}
+
+test "a traffic plan counts an audience only if the ad can reach the floor for some of it" {
+  shoes = samples.campaign("shoes", 14_400, "runners", 0.2)
+  bids = [Fraction(0.0999), Fraction(0.1)].map(spread => {
+    town = samples.world([samples.audience("runners", 60, spread)], [shoes])
+    var pacer = Pacer(Controller { name: "tried", rule: quarter_steps }, shoes, town)
+    pacer.advance(10, shoes.budget)
+    pacer.bid
+  })
+
+  expect bids == [50, 62]
 }

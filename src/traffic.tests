@@ -47,3 +47,31 @@ test "the chance of a click is the rate times the relevance" {
   expect visitors.all(visitor => visitor.clicks(1, 1) and not visitor.clicks(1, 0))
   expect 340 < visitors.count(visitor => visitor.clicks(0.5, 0.4)) < 460
 }
+
+test "each audience sends its own visitors, even after one that's empty" (
+  per_hour: [u8; 3],
+  seed: Int,
+) {
+  names = ["runners", "cooks", "readers"]
+  world = samples.world(
+    List.filled_by(3, at => samples.audience(names[at], per_hour[at])),
+    names.map(name => samples.campaign("ad", 100, name, 0.5)),
+  )
+
+  var came = [0; 3]
+  for minute in 60..120 {
+    for visitor in Crowd(world, seed, minute) {
+      expect visitor.interests.size == 1 and visitor.interests[0].relevance == 0.5
+      came[visitor.interests[0].campaign] += 1
+    }
+  }
+
+  expect came[..] == per_hour.map(count => Int(count))
+}
+
+test "tastes reach both ends of the spread" {
+  tastes = visitors_at(1, 0)
+    .flat_map(visitor => visitor.interests.filter(each => each.campaign == 2))
+    .map(each => each.relevance)
+  expect tastes.any(taste => taste < 0.401) and tastes.any(taste => taste > 0.599)
+}
