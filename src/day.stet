@@ -173,21 +173,15 @@ fn Day.serve(edit self, visitor: Visitor, now: Minute, world: World) {
   claim @met_only_rivals(world)
   claim @keeps_rules(world)
   claim if (old self).bid_within_maximums(world) { @bid_within_maximums(world) }
-  claim if (old self).is_charged_until(now, world) { @is_charged_until(now, world) }
+  claim if (old self).charged_on_time(world, now) { @charged_on_time(world, now) }
+  claim if (old self).bid_until_spent(world) { @bid_until_spent(world) }
+  claim if (old self).awaits_later_clicks(now, world) { @awaits_later_clicks(now, world) }
   claim visits.arrivals(@visits) == visits.arrivals(old @visits) + [(now, visitor)]
 
   hour = now / minutes_per_hour
   @hours[hour].visitors += 1
-  offers = @offers(visitor, at => @campaigns[at].bids[now])
-  sold = auction.sell(offers, world.auction)
-  spec bids = @campaigns.map(campaign => campaign.live_bid(now))
-  prove offers == visits.offers_for(visitor, bids)
-  @visits = proof_only(@visits + [Visit { minute: now, visitor, bids, offers, sale: sold }])
-  sale = sold else return
+  sale = @hold_auction(visitor, now, world) else return
   relevance = sale.winner.relevance
-  prove if sale.runner_up is some(rival) {
-    world.share_an_audience(sale.winner.campaign, rival.campaign)
-  }
 
   unpaced = auction.sell(@offers(visitor, at => world.campaigns[at].opening_bid), world.auction)
   pushes_aside = unpaced is some(other) and other.winner.relevance > relevance
@@ -201,13 +195,36 @@ fn Day.serve(edit self, visitor: Visitor, now: Minute, world: World) {
   }
 }
 
+// Sells the slot at this minute's bids, and notes the visit.
+fn Day.hold_auction(edit self, visitor: Visitor, now: Minute, world: World) -> Sale? {
+  proved require @has_bids_until(now + 1)
+
+  claim @visits.last() is some(visit)
+    and visit.sale == result
+    and visit.was_auctioned(world.auction)
+  claim if visitor.is_from(world) and result is some(sold) and sold.runner_up is some(rival) {
+    world.share_an_audience(sold.winner.campaign, rival.campaign)
+  }
+
+  offers = @offers(visitor, at => @campaigns[at].bids[now])
+  sale = auction.sell(offers, world.auction)
+  spec bids = @campaigns.map(campaign => campaign.live_bid(now))
+  prove offers == visits.offers_for(visitor, bids)
+  @visits = proof_only(@visits + [Visit { minute: now, visitor, bids, offers, sale }])
+  sale
+}
+
 // Those of the campaigns that still have money.
 fn Day.offers(self, visitor: Visitor, bid_of: fn(Size) -> Money) -> List<Offer> {
-  visitor.interests.filter_map(interest => {
+  var offers = List<Offer>()
+  offers.reserve(visitor.interests.size)
+  for interest in visitor.interests {
     campaign = interest.campaign
-    if @campaigns[campaign].ran_out_at is not none { return none }
-    Offer { campaign, bid: bid_of(campaign), relevance: interest.relevance }
-  })
+    if @campaigns[campaign].ran_out_at is not none { continue }
+    offers.push(Offer { campaign, bid: bid_of(campaign), relevance: interest.relevance })
+  }
+
+  offers
 }
 
 fn Day.end_minute(edit self, now: Minute) {

@@ -156,7 +156,11 @@ spec fn Day.keeps_rules(self, world: World) -> Bool {
 // The clicks that were due before `now` have been charged, and the rest are waiting for their
 // minute.
 spec fn Day.is_charged_until(self, now: Int, world: World) -> Bool {
-  @charged_on_time(world, now) and @bid_until_spent(world) and every at, campaign in @campaigns {
+  @charged_on_time(world, now) and @bid_until_spent(world) and @awaits_later_clicks(now, world)
+}
+
+spec fn Day.awaits_later_clicks(self, now: Int, world: World) -> Bool {
+  every at, campaign in @campaigns {
     campaign.billing.has_reached(now) and every end in now..=minutes_per_day {
       campaign.billing.due_before(end) == visits.due_before(end, @visits, at, world.clicks.rate)
     }
