@@ -206,6 +206,14 @@ fn Day.hold_auction(edit self, visitor: Visitor, now: Minute, world: World) -> S
     world.share_an_audience(sold.winner.campaign, rival.campaign)
   }
 
+  // A new visit doesn't change what was due before it.
+  claim every at in 0..@campaigns.size {
+    rate = world.clicks.rate
+    every end in 0..=now {
+      visits.due_before(end, @visits, at, rate) == visits.due_before(end, old @visits, at, rate)
+    }
+  }
+
   offers = @offers(visitor, at => @campaigns[at].bids[now])
   sale = auction.sell(offers, world.auction)
   spec bids = @campaigns.map(campaign => campaign.live_bid(now))

@@ -66,16 +66,8 @@ pub fn steadied(bids: [Money], oscillations: [Oscillation]) -> List<Money> {
 
   var steady = copy bids
   for each in oscillations {
-    invariant every most: Money {
-      if is_within(bids, most) { is_within(steady, most) }
-    }
-
     cycle = 2 * (each.end() - each.start()) / (each.turns.size - 1)
     for now in each.start()..=each.end() {
-      invariant every most: Money {
-        if is_within(bids, most) { is_within(steady, most) }
-      }
-
       around = bids[max(now - cycle, 0)..min(now + cycle, bids.size)]
       steady[now] = Int(around.sum(bid => i128(bid)) / around.size)
     }

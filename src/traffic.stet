@@ -54,8 +54,6 @@ pub Crowd is Iterator {
     }
 
     while @group < @groups.size {
-      invariant @remaining() == (old self).remaining()
-
       if @served < @groups[@group].size {
         @served += 1
         return @groups[@group].draw(@clicks, edit @rng)
