@@ -54,8 +54,10 @@ fn Rivalry.rival_of(self, campaign: Size) -> Size? {
   if campaign == @first { @second } else if campaign == @second { @first } else { none }
 }
 
-// `played` is the day that this world, seed and bidders gave.
 pub fn investigate(world: World, seed: Int, bidders: [Bidder], played: Day) -> Findings {
+  // A replay of some other day would differ everywhere, and that would pass for a response.
+  proved require identical(played, day.play(world, seed, bidders))
+
   // Two campaigns are only said to chase if steadying either changes the other's bids.
   claim every each in result.chases {
     original = Original { world, seed, bidders, played, oscillations: result.oscillations }
