@@ -145,3 +145,30 @@ test "following a rival that doesn't react isn't chasing" {
   found = investigate(town, 1, bidders, day.play(town, 1, bidders))
   expect found.swinging() == [true, true] and found.pairs() == []
 }
+
+test "a chase's numbers are those of a replay, over just its own minutes" {
+  town = samples.world(
+    [samples.audience("runners", 500, spread: 0.2)],
+    List.filled(2, advertiser("runners")),
+  )
+  bidders = [Gain(0.2), Gain(0.3)].map(gain => {
+    controller = Controller { name: "tried", rule: :proportional(Proportional { gain }) }
+    Bidder.paced(Pacer(controller, town.campaigns[0], town))
+  })
+
+  played = day.play(town, 5, bidders)
+  found = investigate(town, 5, bidders, played)
+  Chase { first, second, start, end, .. } = found.chases[0]
+  (one, rival) = each((first, second.campaign), (second, first.campaign))
+
+  var changed = copy bidders
+  changed[rival] =
+    :scripted(oscillation.steadied(played.campaigns[rival].bids, found.oscillations[rival]))
+  actual = played.campaigns[one.campaign].bids
+  replayed = day.play(town, 5, changed).campaigns[one.campaign].bids
+  expect one.response == distance(actual[start..end], replayed[start..end])
+  for (bids, swing) in [(actual, one.swing), (replayed, one.swing_if_rival_steady)] {
+    trend = oscillation.steadied(bids, found.oscillations[one.campaign])
+    expect swing == distance(bids[start..end], trend[start..end])
+  }
+}

@@ -76,6 +76,13 @@ test "--json writes null for what there's none of" with scenarios {
   })
 }
 
+test "the seed is 1 by default, and may be negative" with scenarios {
+  with_tool(() => {
+    expect run_command("tiny.json").stdout.starts_with("Seed 1. ")
+    expect run_command("tiny.json --seed -3").stdout.starts_with("Seed -3. ")
+  })
+}
+
 test "bad input is explained, and exits with 2" with scenarios {
   with_tool(() => {
     expect run_command("x")

@@ -91,3 +91,34 @@ test "a traffic plan counts an audience only if the ad can reach the floor for s
 
   expect bids == [50, 62]
 }
+
+test "a traffic plan adds up the campaign's audiences, hour by hour" {
+  var shoes = samples.campaign("shoes", 15_000, "runners", 0.8), owls = samples.audience("owls", 0)
+  shoes.relevance["owls"] = 0.8
+  owls.hourly_visitors[0] = 60
+  town =
+    samples.world([samples.audience("runners", 60), owls, samples.audience("cooks", 600)], [shoes])
+
+  // 20 of its 1,500 visitors come in the first ten minutes.
+  bids = [199, 200, 201].map(charged => {
+    var pacer = Pacer(Controller { name: "tried", rule: quarter_steps }, shoes, town)
+    pacer.advance(10, shoes.budget - charged)
+    pacer.bid
+  })
+
+  expect bids == [62, 50, 40]
+}
+
+test "a proportional controller that's on plan keeps every digit of a large bid" {
+  large = 100_000_000_000_000_001
+  shoes = Campaign {
+    ..samples.campaign("shoes", 14_400, "runners", 0.8),
+    opening_bid: large,
+    max_bid: 2 * large,
+  }
+
+  controller = Controller { name: "tried", rule: :proportional(Proportional { gain: 0.5 }) }
+  var pacer = Pacer(controller, shoes, samples.world([samples.audience("runners", 60)], [shoes]))
+  pacer.advance(10, 14_300)
+  expect pacer.bid == large
+}

@@ -75,3 +75,11 @@ test "tastes reach both ends of the spread" {
     .map(each => each.relevance)
   expect tastes.any(taste => taste < 0.401) and tastes.any(taste => taste > 0.599)
 }
+
+test "each hour has its own count, spread evenly" (counts: [Size; 24]) {
+  audience = Audience { name: "runners", hourly_visitors: copy counts[..] }
+  for hour, count in counts {
+    by_minute = List.filled_by(60, past => arrivals(audience, hour * 60 + past))
+    expect by_minute.sum() == count and by_minute.all(each => 0 <= each - count / 60 <= 1)
+  }
+}
