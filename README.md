@@ -56,18 +56,26 @@ Each visitor sees at most one ad. The highest bid × relevance wins, and a click
 The example takes under a second. Each oscillating campaign that has a rival adds a replay: on four cores, three controllers on 40 campaigns and 2.3 million visitors took 11 seconds.
 
 ## What's proved, and what's tested
-Proved, for every input:
-- In a played day, no campaign is charged more than its budget, counting late clicks and those after midnight.
-- Each recorded click's price ends up charged or written off, nothing is written off while the campaign can pay, and the spending curve adds up to what was spent.
-- An auction's winner is never below the relevance floor, no offer that clears the floor has a higher bid × relevance, and the price is between the reserve and the winner's bid.
-- A controller never bids more than its campaign's maximum.
-- A step multiplies the unrounded bid by exactly 1 + size when behind, divides it when ahead and holds it on plan, stopping at either limit. The bid that's offered is that value, rounded down. The comparison of a charge with its plan is exact.
+The proofs start from a scenario that has been read, and stop at the numbers that are about to be printed. They cover every run that finishes, and don't rule out a crash. [src/day_rules.stet](src/day_rules.stet) has the rules of a day.
+
+Proved of each controller's day, for every scenario and seed:
+- It meets the same visitors as every other's, in the same minutes and order, with the same tastes, readiness to click and delays. That they're drawn in the scenario's numbers and ranges is only tested.
+- No campaign is charged more than its budget, counting late clicks and those after midnight.
+- No visitor sees an ad that's below the floor for them.
+- Each visitor gets one auction, among the interested campaigns that still have money, at the reported bids. The slot stays empty only if no offer reaches both the floor and the reserve. The highest bid × relevance wins, and a tie never goes to the less relevant ad.
+- The price is the least whole bid that matches the runner-up, or else the reserve. It's never more than the winner's bid, and no bid is more than its campaign's maximum.
+- Each click is billed once, to the winner, at that price. All of it ends up charged or written off, and nothing is written off while the campaign can pay.
+- A click is in the spending curve for the hour in which its delay ends, as far as the budget goes. The curve and what comes after midnight add up to what was spent. A campaign bids until its budget has been charged, and no longer.
+- The count and total relevance of each campaign's and each hour's ads, and a campaign's lowest relevance, are those of the ads that were shown. Dividing them into averages is only tested.
+- Two campaigns are only said to chase if they bid on the same audience, and if replaying the day with either held steady changes the other's bids. A replay has the same visitors, and keeps the rules above. How a bid is steadied is only tested.
+
+Proved of one controller, given what's left of the budget at each check:
+- A fixed controller keeps its opening bid.
+- A step controller starts at the opening bid, with the scenario's size and limits, and moves only when a check is due. It multiplies the unrounded bid by exactly 1 + size when behind, divides it when ahead and holds it on plan, stopping at either limit. The bid that's offered is that value, rounded down. The comparison of a charge with its plan is exact, but the weight that a plan gives each hour is only tested.
 - As many steps down as up, in any order and touching neither limit, give the bid back.
 
-Only tested:
-- That controllers meet the same visitors, and that a seed repeats its report.
-- That each auction gets the right bids and relevances, and each click is recorded at the right price and time.
-- That a step controller gets the scenario's size and lowest bid, and steps at each check on the right charge and plan. Its bids are compared with an exact model's.
-- The exact price, ties, and the fixed and proportional rules.
-- Finding oscillations, chases and ads that were pushed aside.
-- Reading the scenario and printing the reports.
+Also only tested:
+- That each campaign gets the right controller, which is told what's been charged and whose bid is the one played. Step bids are compared with an exact model's too.
+- The proportional rule, and the draw between equal ads.
+- Finding oscillations and ads that were pushed aside, that real chases are found, and a chase's limits and numbers. Generated markets check that campaigns which share an audience, but can't affect each other, aren't said to chase.
+- Reading the scenario, summing up and printing the reports, and that a second run prints the same.
