@@ -1,6 +1,6 @@
 import ./billing { Billing }
 import ./day { CampaignDay }
-import ./pacing { Controller, Gain, Pacer, Proportional }
+import ./pacing { Controller, Gain, Pacer, Proportional, Step }
 import ./samples
 import ./world { Campaign }
 
@@ -171,4 +171,26 @@ test "a chase's numbers are those of a replay, over just its own minutes" {
     trend = oscillation.steadied(bids, found.oscillations[one.campaign])
     expect swing == distance(bids[start..end], trend[start..end])
   }
+}
+
+test "a campaign that has run out in the replay before a chase begins isn't said to be in it" {
+  var runners = samples.audience("runners", 0, spread: 0.05)
+  runners.hourly_visitors = [
+    600, 400, 400, 400, 600, 1000, 1600, 2000, 2000, 1800, 1800, 2000,
+    2200, 2000, 1800, 1800, 2000, 2400, 2800, 3000, 2800, 2400, 1600, 1000,
+  ]
+  campaigns: List<Campaign> = [
+    Campaign { ..samples.campaign("ad", 99_200, "runners", 0.8), opening_bid: 15, max_bid: 100 },
+    Campaign { ..samples.campaign("ad", 268_700, "runners", 0.4), opening_bid: 35, max_bid: 100 },
+    Campaign { ..samples.campaign("ad", 186_400, "runners", 0.9), opening_bid: 30, max_bid: 250 },
+    Campaign { ..samples.campaign("ad", 145_900, "runners", 0.5), opening_bid: 35, max_bid: 100 },
+  ]
+  town = samples.world([runners], campaigns, delay: 0)
+  stepper = Controller { name: "stepper", rule: :step(Step { size: 0.2 }) }
+  bidders = town.campaigns.map(campaign => Bidder.paced(Pacer(stepper, campaign, town)))
+
+  // The first campaign only oscillates from 11:30. With the last held steady, it's out by 08:04.
+  found = investigate(town, 1, bidders, day.play(town, 1, bidders))
+  expect found.oscillations[0].map(each => each.start()) == [690]
+  expect found.pairs() == [(1, 3), (2, 3)]
 }
