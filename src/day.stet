@@ -84,6 +84,11 @@ pub fn play(world: World, seed: Int, take bidders: List<Bidder>) -> Day {
       and campaign.bids.size == minutes_per_day
   }
 
+  // The record has no bid that wasn't offered, so nothing can be measured on one.
+  claim every campaign in result.campaigns {
+    campaign.bids.size == (campaign.ran_out_at else minutes_per_day)
+  }
+
   claim result.met_visitors_of(world, seed)
   claim result.held_each_auction(world)
   claim result.charged_within_bids()

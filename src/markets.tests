@@ -1,7 +1,8 @@
-// Looks for false chases in generated markets, where it's known who can't affect whom.
+// Checks the chases in generated markets, where it's known who can't affect whom.
 import random { Rng }
 import ./chase { Findings }
-import ./day { Bidder }
+import ./day { Bidder, Day }
+import ./oscillation { Oscillation }
 import ./pacing { Controller, Gain, Pacer, Proportional, Rule, Step }
 import ./samples
 import ./units { Fraction, Money }
@@ -73,4 +74,69 @@ test "these markets often have real chases, and swings on both islands" {
   found = List.filled_by(20, seed => Market(seed).findings())
   expect found.count(each => not each.chases.is_empty()) >= 10
   expect found.count(each => each.oscillations[..2].all(swings => not swings.is_empty())) >= 10
+}
+
+// The bids of the minutes in which a campaign still had money.
+fn offered(played: Day, at: Size) -> List<Int> {
+  campaign = played.campaigns[at]
+  List.filled_by(campaign.ran_out_at else 1440, now => Int(campaign.bids[now]))
+}
+
+// During an oscillation, it's the average of the bids from a cycle earlier to a cycle later.
+fn trend(bids: [Int], oscillations: [Oscillation]) -> List<Int> {
+  List.filled_by(bids.size, now => {
+    each = oscillations.first_where(each => each.start() <= now <= each.end()) else return bids[now]
+    cycle = 2 * (each.end() - each.start()) / (each.turns.size - 1)
+    around = bids.first_items(now + cycle)[max(now - cycle, 0)..]
+    around.sum() / around.size
+  })
+}
+
+fn share_apart(one: [Int], other: [Int], minutes: [Int]) -> F64 {
+  apart = minutes.sum(now => (one[now] - other[now]).abs())
+  if apart == 0 {
+    0.0
+  } else {
+    F64(2 * apart) / F64(minutes.sum(now => one[now] + other[now]))
+  }
+}
+
+// Returns how many of the chasers ran out in their replay before the chase was over.
+fn Market.expect_modeled_numbers(self) -> Int {
+  played = day.play(@world, @seed, @bidders)
+  Findings { oscillations, chases } = @findings()
+  var cut_short = 0
+  for found in chases {
+    for (one, rival) in [
+      (found.first, found.second.campaign),
+      (found.second, found.first.campaign),
+    ] {
+      steady = trend(offered(played, rival), oscillations[rival])
+      var changed = copy @bidders
+      changed[rival] =
+        :scripted(List.filled_by(1440, now => Money(steady[min(now, steady.size - 1)])))
+      actual = offered(played, one.campaign)
+      replayed = offered(day.play(@world, @seed, changed), one.campaign)
+      minutes =
+        List.filled_by(replayed.size, now => now).filter(now => found.start <= now < found.end)
+      if replayed.size < found.end { cut_short += 1 }
+
+      own = oscillations[one.campaign]
+      expect one.response == share_apart(actual, replayed, minutes) and one.response >= 0.05
+      expect one.swing == share_apart(actual, trend(actual, own), minutes)
+      expect one.swing_if_rival_steady == share_apart(replayed, trend(replayed, own), minutes)
+    }
+  }
+
+  cut_short
+}
+
+test "a chase's numbers come from just the bids that were offered" (seed: Int) {
+  set_time_limit(120s)
+  _ = Market(seed).expect_modeled_numbers()
+}
+
+test "in these markets, a chaser often runs out in the replay" {
+  set_time_limit(120s)
+  expect List.filled_by(40, seed => Market(seed).expect_modeled_numbers()).sum() >= 5
 }
