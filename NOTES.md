@@ -12,7 +12,7 @@
 
 ## Other rules
 - Time moves by the minute. An hour's visitors are spread evenly over it, and a click is charged at the end of the minute in which its delay ends.
-- A campaign bids until its whole budget has been charged. Its controller sees only charged clicks, and then stops, so the JSON repeats its last bid.
+- A campaign bids until its whole budget has been charged. Its controller sees only charged clicks, and then stops, so the JSON repeats its last bid, or its opening bid if it made none.
 - If a budget can't cover a late click, the campaign pays what it has left, and the network writes off the rest, which the report shows. No money is held back for ads that might still be clicked.
 - Clicks that arrive after midnight are charged to the same budget, but aren't in the hourly curve. If they use it up, it ran out "overnight".
 - A campaign with a budget of 0 never bids, and isn't counted as out early.
@@ -22,6 +22,7 @@
 - A traffic plan counts only the audiences in which the ad can clear the floor. While no spending is planned, the bid holds.
 - A *turn* is a high or a low of a bid with a swing of 20% or more on both sides. A bid *oscillates* during four or more turns, each no further from the last than two hours plus three times the sum of the longest click delay and the controller's interval.
 - Two campaigns *chase* one another where their oscillations overlap by two turns each, they take the top two places in at least 10% of each one's wins, and steadying either moves the other's bids by at least 5% on average.
+- Only bids that were offered count toward a trend or a chase. A campaign that runs out in a replay is compared until then, and isn't in a chase that begins later.
 - A chase's counts of auctions and ads cover the whole hours that it touches.
 - Each curve is scaled from zero to its own peak, and a dot means zero. Bids are drawn every 20 minutes, so faster swings show only in the findings and the JSON.
 - A scenario is refused if it has an unknown field, a repeated or unknown name, or no audiences, campaigns or controllers.

@@ -39,7 +39,8 @@ pub data Chase {
   shown: Tally,
 }
 
-// Each of these distances is an average over the chase, as a share of the bid.
+// Each of these distances is a share of the bid, averaged over the minutes of the chase in which
+// the campaign also bids in the replay.
 pub data Chaser {
   campaign: Size,
   response: F64,  // between its bids with the rival swinging and with the rival steady
@@ -58,11 +59,12 @@ pub fn investigate(world: World, seed: Int, bidders: [Bidder], played: Day) -> F
   // A replay of some other day would differ everywhere, and that would pass for a response.
   proved require identical(played, day.play(world, seed, bidders))
 
-  // Two campaigns are only said to chase if steadying either changes the other's bids.
+  // Two campaigns are only said to chase if steadying either changes the other's bids meanwhile.
   claim every each in result.chases {
     original = Original { world, seed, bidders, played, oscillations: result.oscillations }
     (first, second) = (each.first.campaign, each.second.campaign)
-    original.sways(first, second) and original.sways(second, first)
+    original.sways(first, second, each.start, each.end)
+      and original.sways(second, first, each.start, each.end)
   }
 
   claim every each in result.chases {
@@ -71,7 +73,7 @@ pub fn investigate(world: World, seed: Int, bidders: [Bidder], played: Day) -> F
 
   everyone = List.filled_by(bidders.size, at => Size(at))
   oscillations = everyone.map(at => {
-    oscillation.find(played.campaigns[at].live_bids(), max_gap(bidders[at], world))
+    oscillation.find(played.campaigns[at].bids, max_gap(bidders[at], world))
   })
 
   rivalries = everyone.flat_map(first => {
@@ -156,7 +158,7 @@ fn meetings_of_rivals(first: Size, second: Size, hours: [Hour]) -> Int? {
   if meetings > 0 and is_frequent { meetings } else { none }
 }
 
-// Returns none if the campaign bids much the same when its rival is steady.
+// Returns none if the campaign bids much the same when its rival is steady, or has run out by then.
 fn chaser(
   campaign: Size,
   oscillations: [Oscillation],
@@ -167,24 +169,28 @@ fn chaser(
   claim if result is some(found) {
     found.campaign == campaign
       and bids_if_rival_steady.get(campaign) is some(bids)
-      and bids != played.campaigns[campaign].bids
+      and replay.differ_between(rivalry.start, rivalry.end, played.campaigns[campaign].bids, bids)
   }
 
   actual = played.campaigns[campaign].bids
   replayed = bids_if_rival_steady.get(campaign) else panic("a replay keeps each rival's bids")
-  response = rivalry.distance(actual, replayed)
+  start = rivalry.start
+  end = min(rivalry.end, replayed.size)
+  if end <= start { return none }
+
+  response = distance(actual[start..end], replayed[start..end])
   if response < min_response { return none }
 
   Chaser {
     campaign,
     response,
-    swing: rivalry.distance(actual, oscillation.steadied(actual, oscillations)),
-    swing_if_rival_steady: rivalry.distance(replayed, oscillation.steadied(replayed, oscillations)),
+    swing: swing(actual, oscillations, start, end),
+    swing_if_rival_steady: swing(replayed, oscillations, start, end),
   }
 }
 
-fn Rivalry.distance(self, one: [Money], other: [Money]) -> F64 {
-  distance(one[@start..@end], other[@start..@end])
+fn swing(bids: [Money], oscillations: [Oscillation], start: Size, end: Size) -> F64 {
+  distance(bids[start..end], oscillation.steadied(bids, oscillations)[start..end])
 }
 
 // How far apart two curves are, as a share of their average height.

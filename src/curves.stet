@@ -42,7 +42,7 @@ fn axis() -> Text {
 // The bid at the start of each column, or 0 once the money has run out.
 fn sampled_bids(campaign: CampaignDay) -> List<Int> {
   List.filled_by(hours_per_day * columns_per_hour, column => {
-    campaign.live_bids().get(column * minutes_per_column) else 0
+    campaign.bids.get(column * minutes_per_column) else 0
   })
 }
 

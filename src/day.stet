@@ -20,14 +20,11 @@ pub data Day {
 
 pub data CampaignDay {
   billing: Billing,
-  bids: List<Money> = [],      // one for each minute
+  bids: List<Money> = [],      // one for each minute, until it ran out
   ran_out_at: Minute? = none,  // the first minute that it began with no money
   shown: Tally = Tally {},
   lowest_relevance: Fraction? = none,
 }
-
-// Its bids until the money ran out.
-pub fn CampaignDay.live_bids(self) -> [Money] { @bids[..@ran_out_at else minutes_per_day] }
 
 pub data Hour {
   visitors: Int = 0,
@@ -56,7 +53,8 @@ fn Hour.record(edit self, sale: Sale, pushes_aside: Bool) {
   }
 }
 
-// What sets a campaign's bid: a controller, or a list with a bid for each minute.
+// What sets a campaign's bid: a controller, or a list with a bid for each minute. If the campaign
+// outlasts the list, its last bid holds.
 pub type Bidder = paced(Pacer) | scripted(List<Money>)
 
 fn Bidder.bid_at(edit self, now: Minute, remaining: Money) -> Money {
@@ -66,11 +64,10 @@ fn Bidder.bid_at(edit self, now: Minute, remaining: Money) -> Money {
 
   match edit self {
     :paced(pacer) => {
-      // A controller stops with its campaign.
-      if remaining > 0 { pacer.advance(now, remaining) }
+      pacer.advance(now, remaining)
       pacer.bid
     }
-    :scripted(bids) => bids[now]
+    :scripted(bids) => bids[min(now, bids.size - 1)]
   }
 }
 
@@ -81,7 +78,6 @@ pub fn play(world: World, seed: Int, take bidders: List<Bidder>) -> Day {
   claim every at, campaign in result.campaigns {
     campaign.billing.account.spent <= campaign.billing.account.budget
       and campaign.billing.account.budget == world.campaigns[at].budget
-      and campaign.bids.size == minutes_per_day
   }
 
   // The record has no bid that wasn't offered, so nothing can be measured on one.
@@ -163,9 +159,10 @@ fn Day.begin_minute(edit self, now: Minute, edit bidders: [Bidder]) {
 }
 
 fn CampaignDay.begin_minute(edit self, now: Minute, edit bidder: Bidder) {
+  if @ran_out_at is not none { return }
+
   remaining = @billing.account.remaining()
-  if remaining == 0 and @ran_out_at is none { @ran_out_at = now }
-  @bids.push(bidder.bid_at(now, remaining))
+  if remaining == 0 { @ran_out_at = now } else { @bids.push(bidder.bid_at(now, remaining)) }
 }
 
 fn Day.serve(edit self, visitor: Visitor, now: Minute, world: World) {
@@ -221,7 +218,7 @@ fn Day.hold_auction(edit self, visitor: Visitor, now: Minute, world: World) -> S
 
   offers = @offers(visitor, at => @campaigns[at].bids[now])
   sale = auction.sell(offers, world.auction)
-  spec bids = @campaigns.map(campaign => campaign.live_bid(now))
+  spec bids = @campaigns.map(campaign => campaign.bids.get(now))
   prove offers == visits.offers_for(visitor, bids)
   @visits = proof_only(@visits + [Visit { minute: now, visitor, bids, offers, sale }])
   sale

@@ -113,11 +113,16 @@ test "a controller sees only what's been charged, and stops with its campaign" (
   var pacer =
     Pacer(Controller { name: "hourly", rule, every_minutes: 60 }, world.campaigns[0], world)
   shoes = play(world, 1, [:paced(pacer)]).campaigns[0]
-  for hour in 0..24 {
-    remaining = budget - shoes.billing.account.spent_by_period[..hour].sum()
-    if remaining > 0 { pacer.advance(hour * 60, remaining) }
-    expect shoes.bids[hour * 60..(hour + 1) * 60].all(bid => bid == pacer.bid)
+  expect shoes.bids.size == (shoes.ran_out_at else 1440)
+  for hour, bids in shoes.bids.chunks(60) {
+    pacer.advance(hour * 60, budget - shoes.billing.account.spent_by_period[..hour].sum())
+    expect bids.all(bid => bid == pacer.bid)
   }
+}
+
+test "a script's last bid holds once it ends" {
+  world = town([samples.campaign("shoes", 1_000_000, "runners", 1)])
+  expect play(world, 1, [:scripted([30, 40])]).campaigns[0].bids == [30] + List.filled(1439, 40)
 }
 
 test "a meeting is between the top two, whichever of them wins" {

@@ -10,19 +10,15 @@ pub spec fn Day.held_each_auction(self, world: World) -> Bool {
   every visit in @visits {
     visit.was_auctioned(world.auction)
       and visit.bids.size == @campaigns.size
-      and every at, campaign in @campaigns { visit.bids[at] == campaign.live_bid(visit.minute) }
+      and every at, campaign in @campaigns { visit.bids[at] == campaign.bids.get(visit.minute) }
   }
-}
-
-spec fn CampaignDay.live_bid(self, minute: Int) -> Money? {
-  if @ran_out_at is some(end) and end <= minute { none } else { @bids.get(minute) }
 }
 
 // No click costs more than the bid that the report gives for its campaign and minute.
 pub spec fn Day.charged_within_bids(self) -> Bool {
   every visit in @visits {
     if visit.sale is some(sale) {
-      @campaigns.get(sale.winner.campaign)?.live_bid(visit.minute) is some(bid)
+      @campaigns.get(sale.winner.campaign)?.bids.get(visit.minute) is some(bid)
         and sale.price <= bid
     }
   }
@@ -105,9 +101,10 @@ pub spec fn Day.charged_on_time(self, world: World, end: Int) -> Bool {
 // A campaign bids in just those minutes that begin before its clicks have used up its budget.
 pub spec fn Day.bid_until_spent(self, world: World) -> Bool {
   every at, campaign in @campaigns {
-    every minute in 0..campaign.bids.size {
+    last = campaign.ran_out_at else (campaign.bids.size - 1)
+    every minute in 0..=last {
       due = visits.due_before(minute, @visits, at, world.clicks.rate)
-      (campaign.live_bid(minute) is not none) == (due < campaign.billing.account.budget)
+      (minute < campaign.bids.size) == (due < campaign.billing.account.budget)
     }
   }
 }
@@ -133,7 +130,7 @@ pub spec fn Day.was_played_by_the_rules(self, world: World, seed: Int) -> Bool {
     and @bid_until_spent(world)
     and @met_only_rivals(world)
     and every at, campaign in @campaigns {
-      campaign.bids.size == minutes_per_day
+      campaign.bids.size == (campaign.ran_out_at else minutes_per_day)
         and campaign.billing.account.budget == world.campaigns[at].budget
         and campaign.billing.is_settled()
         and campaign.billing.account.spent <= world.campaigns[at].budget
@@ -167,18 +164,18 @@ spec fn Day.awaits_later_clicks(self, now: Int, world: World) -> Bool {
   }
 }
 
-// The bids are set for this many minutes, and no visit is later.
+// The bids are set for this many minutes, or until the money ran out, and no visit is later.
 spec fn Day.has_bids_until(self, end: Int) -> Bool {
   (every campaign in @campaigns {
-    campaign.bids.size == end and (campaign.ran_out_at else -1) < end
+    campaign.bids.size == (campaign.ran_out_at else end) and (campaign.ran_out_at else -1) < end
   }) and every visit in @visits { visit.minute < end }
 }
 
-// It has one more bid than `earlier`, and has run out if it has no money left.
+// It has run out if it has no money left, and otherwise has one more bid than `earlier`.
 spec fn CampaignDay.has_begun(self, minute: Minute, earlier: CampaignDay) -> Bool {
   is_spent = @billing.account.spent == @billing.account.budget
   identical(self, CampaignDay { ..earlier, bids: @bids, ran_out_at: @ran_out_at })
-    and @bids.size == earlier.bids.size + 1
+    and @bids.size == earlier.bids.size + if @ran_out_at is none { 1 } else { 0 }
     and earlier.bids.is_prefix_of(@bids)
     and @ran_out_at
       == if is_spent and earlier.ran_out_at is none { minute } else { earlier.ran_out_at }

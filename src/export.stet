@@ -4,7 +4,7 @@ import ./account { after_midnight }
 import ./chase { Chase }
 import ./rehearsal { Rehearsal, Trial }
 import ./tally { Tally }
-import ./units { Fraction, Minute, Money }
+import ./units { Fraction, Minute, Money, minutes_per_day }
 import ./world { World }
 
 data Report { seed: Int, controllers: List<ControllerReport> }
@@ -100,8 +100,13 @@ fn campaign_report(at: Size, trial: Trial, world: World) -> CampaignReport {
         turns: each.turns.size,
       }
     }),
-    bid_by_minute: campaign.bids,
+    bid_by_minute: until_midnight(campaign.bids, world.campaigns[at].opening_bid),
   }
+}
+
+// Every campaign's list is as long as the day, so one that ran out repeats its last bid.
+fn until_midnight(bids: [Money], opening_bid: Money) -> List<Money> {
+  List.filled_by(minutes_per_day, now => bids.get(now) else bids.last() else opening_bid)
 }
 
 // An i128 would be written in quotes, unlike the other amounts.

@@ -57,7 +57,7 @@ pub fn find(bids: [Money], max_gap: Int) -> List<Oscillation> {
 }
 
 // Takes out the swings and keeps the trend. During an oscillation, each bid becomes the average
-// from one cycle before it to one cycle after.
+// from one cycle before it to one cycle after. A replay's bids may end before an oscillation does.
 pub fn steadied(bids: [Money], oscillations: [Oscillation]) -> List<Money> {
   claim result.size == bids.size
   claim every most: Money {
@@ -67,7 +67,7 @@ pub fn steadied(bids: [Money], oscillations: [Oscillation]) -> List<Money> {
   var steady = copy bids
   for each in oscillations {
     cycle = 2 * (each.end() - each.start()) / (each.turns.size - 1)
-    for now in each.start()..=each.end() {
+    for now in each.start()..min(each.end() + 1, bids.size) {
       around = bids[max(now - cycle, 0)..min(now + cycle, bids.size)]
       steady[now] = Int(around.sum(bid => i128(bid)) / around.size)
     }

@@ -38,6 +38,14 @@ test "clicks after midnight are kept out of the curve, and can use a budget up o
   )
 }
 
+test "the JSON repeats a campaign's last bid, or the opening bid if it made none" {
+  var rehearsed = rehearsal_with(100)
+  rehearsed.trials[0].day.campaigns[0].bids = [50, 70]
+  printed = export.text(rehearsed)
+  expect printed.contains(`"bid_by_minute":` + "[50{",70".repeat(1439)}]")
+  expect printed.contains(`"bid_by_minute":` + "[50{",50".repeat(1439)}]")
+}
+
 test "a campaign is out early if it had money, and has none before 23:00" {
   expect rehearsal_with(13_590).rows().has("unpaced 13,590 100.0% 200 1 1.000 1.000 83.1% 0.0% 0")
   expect rehearsal_with(13_591).rows().has("unpaced 13,591 100.0% 209 0 1.000 1.000 83.3% 0.0% 0")

@@ -38,9 +38,16 @@ pub fn Original.replayed_bids(self, steady: Size, rival: Size) -> List<Money>? {
   @replay(steady).campaigns[rival].bids
 }
 
-// Whether steadying one campaign changes the other's bids.
-pub spec fn Original.sways(self, steady: Size, other: Size) -> Bool {
+// Whether steadying one campaign changes a bid that the other makes from `start` until `end`.
+pub spec fn Original.sways(self, steady: Size, other: Size, start: Int, end: Int) -> Bool {
   @replayed_bids(steady, other) is some(replayed)
     and @played.campaigns.get(other) is some(actual)
-    and replayed != actual.bids
+    and differ_between(start, end, actual.bids, replayed)
+}
+
+// Only the minutes in which both have a bid count.
+pub spec fn differ_between(start: Int, end: Int, one: [Money], other: [Money]) -> Bool {
+  any now in start..end {
+    one.get(now) is some(bid) and other.get(now) is some(other_bid) and bid != other_bid
+  }
 }
