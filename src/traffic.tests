@@ -83,3 +83,8 @@ test "each hour has its own count, spread evenly" (counts: [Size; 24]) {
     expect by_minute.sum() == count and by_minute.all(each => 0 <= each - count / 60 <= 1)
   }
 }
+
+test "sixty audiences with one visitor an hour don't all send it in the same minute" {
+  world = samples.world(List.filled(60, samples.audience("niche", 1)), [])
+  expect List.filled_by(60, minute => Crowd(world, 1, minute).count()).all(count => count <= 2)
+}
