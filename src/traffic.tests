@@ -88,3 +88,25 @@ test "sixty audiences with one visitor an hour don't all send it in the same min
   world = samples.world(List.filled(60, samples.audience("niche", 1)), [])
   expect List.filled_by(60, minute => Crowd(world, 1, minute).count()).all(count => count <= 2)
 }
+
+type QuietCount = Int where 0 <= it < 60
+type AudienceCount = Int where 0 <= it <= 300
+
+// A campaign may bid on any stretch of the list, so each has to be even by itself.
+test "like audiences that are quiet keep within three visitors of an even flow between them" (
+  per_hour: QuietCount,
+  size: AudienceCount,
+  listed_before: AudienceCount,
+  seed: Int,
+) {
+  audiences = List.filled(listed_before, samples.audience("other", 0))
+    + List.filled(size, samples.audience("niche", per_hour))
+  world = samples.world(audiences, [])
+  var came = 0
+  for past in 0..60 {
+    came += Crowd(world, seed, 120 + past).count()
+    expect (came * 60 - size * per_hour * (past + 1)).abs() <= 3 * 60
+  }
+
+  expect came == size * per_hour
+}
