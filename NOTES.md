@@ -12,6 +12,7 @@
 
 ## Other rules
 - Time moves by the minute. An hour's visitors are spread evenly over it, and a click is charged at the end of the minute in which its delay ends.
+- Audiences with under 60 visitors in an hour take turns, by their places in the list, so that they don't come in bursts.
 - A campaign bids until its whole budget has been charged. Its controller sees only charged clicks, and then stops, so the JSON repeats its last bid, or its opening bid if it made none.
 - If a budget can't cover a late click, the campaign pays what it has left, and the network writes off the rest, which the report shows. No money is held back for ads that might still be clicked.
 - Clicks that arrive after midnight are charged to the same budget, but aren't in the hourly curve. If they use it up, it ran out "overnight".

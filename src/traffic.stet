@@ -18,11 +18,19 @@ pub fn Visitor.clicks(self, relevance: Fraction, rate: Fraction) -> Bool {
   relevance.units * rate.units >= @click_threshold
 }
 
-// An hour's visitors are spread evenly over its minutes.
-pub fn arrivals(audience: Audience, minute: Minute) -> Int {
+// An hour's visitors are spread evenly over its minutes. `place` is the audience's in the list.
+pub fn arrivals(audience: Audience, place: Size, minute: Minute) -> Int {
   in_hour = audience.hourly_visitors[minute / minutes_per_hour]
   past = minute % minutes_per_hour
-  in_hour * (past + 1) / minutes_per_hour - in_hour * past / minutes_per_hour
+  lead = if in_hour < minutes_per_hour { head_start(place) } else { 0 }
+  (lead + in_hour * (past + 1)) / minutes_per_hour - (lead + in_hour * past) / minutes_per_hour
+}
+
+// Audiences that skip minutes would all skip the same ones, and come in bursts. So each starts some
+// sixtieths of a visitor ahead. Steps of the golden ratio keep any run of places well apart.
+fn head_start(place: Size) -> Int {
+  million = 1_000_000
+  place % million * 618_034 % million * minutes_per_hour / million
 }
 
 // One minute's visitors, an audience at a time. Each is only drawn when it's asked for.
@@ -34,10 +42,13 @@ data Group { typical: List<Interest>, spread: Fraction, size: Int }
 pub fn Crowd.new(world: World, seed: Int, minute: Minute) -> Crowd {
   claim result.is_from(world)
 
-  groups = world.audiences.map(audience => Group {
-    typical: typical_interests(world, audience),
-    spread: audience.relevance_spread,
-    size: arrivals(audience, minute),
+  groups = List.filled_by(world.audiences.size, place => {
+    audience = world.audiences[place]
+    Group {
+      typical: typical_interests(world, audience),
+      spread: audience.relevance_spread,
+      size: arrivals(audience, place, minute),
+    }
   })
 
   Crowd { groups, clicks: world.clicks, rng: random.stream(seed, minute) }

@@ -15,9 +15,9 @@ fn town() -> World {
 
 fn visitors_at(seed: Int, minute: Minute) -> List<Visitor> { Crowd(town(), seed, minute).list() }
 
-test "an hour has exactly the visitors that were asked for" (per_hour: Size) {
+test "an hour has exactly the visitors that were asked for" (per_hour: Size, place: Size) {
   audience = samples.audience("runners", per_hour)
-  expect List.filled_by(60, minute => arrivals(audience, 120 + minute)).sum() == per_hour
+  expect List.filled_by(60, minute => arrivals(audience, place, 120 + minute)).sum() == per_hour
 }
 
 test "the seed and the minute decide who comes" {
@@ -76,10 +76,10 @@ test "tastes reach both ends of the spread" {
   expect tastes.any(taste => taste < 0.401) and tastes.any(taste => taste > 0.599)
 }
 
-test "each hour has its own count, spread evenly" (counts: [Size; 24]) {
+test "each hour has its own count, spread evenly" (counts: [Size; 24], place: Size) {
   audience = Audience { name: "runners", hourly_visitors: copy counts[..] }
   for hour, count in counts {
-    by_minute = List.filled_by(60, past => arrivals(audience, hour * 60 + past))
+    by_minute = List.filled_by(60, past => arrivals(audience, place, hour * 60 + past))
     expect by_minute.sum() == count and by_minute.all(each => 0 <= each - count / 60 <= 1)
   }
 }
