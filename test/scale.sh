@@ -26,11 +26,14 @@ scenario() {
   }'
 }
 
-# Each of these takes about a second.
 expect_quick() {
   scenario "$1" "$2" > day.json
   timeout 30 "$PROGRAM" day.json > out || { echo "$1 audiences, $2 campaigns: exit code $?"; exit 1; }
   grep -qF "Visitors: $3," out || { echo "expected $3 visitors, but got: $(head -1 out)"; exit 1; }
 }
 
+# Each list is long by itself, and then both are. None takes more than a few seconds.
+expect_quick 10000 1 240,000
+expect_quick 1 5000 24
+expect_quick 10000 2500 240,000
 expect_quick 5000 5000 120,000
