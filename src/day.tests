@@ -61,10 +61,11 @@ test "charges agree with a plain list of clicks" (entrants: [Entrant; 3], seed: 
   world.clicks.max_delay_minutes = delay
   day = play(world, seed, entrants.map(each => always_bids(each.bid)))
 
+  expected = Traffic(world)
   var waiting = List<(Int, Sale)>(), arrived = [0; 3]
   for now in 0..1440 + 256 {
     if now < 1440 {
-      for visitor in Crowd(world, seed, now) {
+      for visitor in expected.crowd(seed, now) {
         offers = visitor.interests
           .filter(each => arrived[each.campaign] < entrants[each.campaign].budget)
           .map(each => Offer {

@@ -33,25 +33,37 @@ fn head_start(place: Size) -> Int {
   place % million * 618_034 % million * minutes_per_hour / million
 }
 
-// One minute's visitors, an audience at a time. Each is only drawn when it's asked for.
-pub type Crowd { groups: List<Group>, clicks: Clicks, rng: Rng, group: Size = 0, served: Int = 0 }
+// What's known of the visitors before the day begins. It's made once, since that takes a look at
+// every campaign for every audience.
+pub type Traffic { groups: List<Group>, clicks: Clicks }
 
-// The visitors that one audience sends in a minute.
-data Group { typical: List<Interest>, spread: Fraction, size: Int }
+// An audience, with the campaigns that bid on it.
+data Group { audience: Audience, typical: List<Interest> }
 
-pub fn Crowd.new(world: World, seed: Int, minute: Minute) -> Crowd {
+pub fn Traffic.new(world: World) -> Traffic {
   claim result.is_from(world)
 
-  groups = List.filled_by(world.audiences.size, place => {
-    audience = world.audiences[place]
-    Group {
-      typical: typical_interests(world, audience),
-      spread: audience.relevance_spread,
-      size: arrivals(audience, place, minute),
-    }
-  })
+  groups =
+    world.audiences.map(audience => Group { audience, typical: typical_interests(world, audience) })
+  Traffic { groups, clicks: world.clicks }
+}
 
-  Crowd { groups, clicks: world.clicks, rng: random.stream(seed, minute) }
+// One minute's visitors, an audience at a time. Each is only drawn when it's asked for.
+pub type Crowd {
+  traffic: read Traffic,
+  sizes: List<Int>,  // how many each group sends
+  rng: Rng,
+  group: Size = 0,
+  served: Int = 0,
+}
+
+pub fn Traffic.crowd(self, seed: Int, minute: Minute) -> Crowd {
+  claim every world: World {
+    if @is_from(world) { result.is_from(world) }
+  }
+
+  sizes = List.filled_by(@groups.size, place => arrivals(@groups[place].audience, place, minute))
+  Crowd { traffic: self, sizes, rng: random.stream(seed, minute) }
 }
 
 pub Crowd is Iterator {
@@ -64,10 +76,10 @@ pub Crowd is Iterator {
       }
     }
 
-    while @group < @groups.size {
-      if @served < @groups[@group].size {
+    while @group < @sizes.size {
+      if @served < @sizes[@group] {
         @served += 1
-        return @groups[@group].draw(@clicks, edit @rng)
+        return @traffic.groups[@group].draw(@traffic.clicks, edit @rng)
       }
 
       @group += 1
@@ -83,7 +95,7 @@ fn Group.draw(self, clicks: Clicks, edit rng: Rng) -> Visitor {
     any typical in @typical { typical.campaign == interest.campaign }
   }
 
-  var interests = @typical.map(interest => varied(interest, @spread, edit rng))
+  var interests = @typical.map(interest => varied(interest, @audience.relevance_spread, edit rng))
   rng.shuffle(edit interests)
   Visitor {
     interests,
@@ -117,7 +129,9 @@ pub spec fn Visitor.is_from(self, world: World) -> Bool {
   any audience in 0..world.audiences.size { all_bid_on(audience, @interests, world) }
 }
 
-pub spec fn Crowd.is_from(self, world: World) -> Bool {
+pub spec fn Crowd.is_from(self, world: World) -> Bool { @traffic.is_from(world) }
+
+pub spec fn Traffic.is_from(self, world: World) -> Bool {
   @groups.size == world.audiences.size
     and every audience, group in @groups { all_bid_on(audience, group.typical, world) }
 }
@@ -128,31 +142,35 @@ spec fn all_bid_on(audience: Int, interests: [Interest], world: World) -> Bool {
 
 // Who comes in this minute, in order. Only the world and the seed decide that.
 pub spec fn visitors_in(world: World, seed: Int, minute: Minute) -> [Visitor] {
-  crowd = gathered(world, seed, minute) else return []
+  traffic = traffic_of(world) else return []
+  crowd = gathered(traffic, seed, minute) else return []
   crowd.remaining()
 }
 
 pub spec fn Crowd.remaining(self) -> [Visitor] {
-  visitors_from(@groups, @clicks, @group, @served, @rng)
+  visitors_from(@traffic, @sizes, @group, @served, @rng)
 }
 
 spec fn visitors_from(
-  groups: [Group],
-  clicks: Clicks,
+  traffic: Traffic,
+  sizes: [Int],
   group: Int,
   served: Int,
   rng: Rng,
 ) -> [Visitor] {
-  decreases (groups.size - group, (groups.get(group)?.size else 0) - served)
+  decreases (sizes.size - group, (sizes.get(group) else 0) - served)
 
-  if not (0 <= group < groups.size) { return [] }
-  if served >= groups[group].size { return visitors_from(groups, clicks, group + 1, 0, rng) }
-  (visitor, later) = drawn(groups[group], clicks, rng) else return []
-  [visitor] + visitors_from(groups, clicks, group, served + 1, later)
+  if not (0 <= group < sizes.size) { return [] }
+  if served >= sizes[group] { return visitors_from(traffic, sizes, group + 1, 0, rng) }
+  source = traffic.groups.get(group) else return []
+  (visitor, later) = drawn(source, traffic.clicks, rng) else return []
+  [visitor] + visitors_from(traffic, sizes, group, served + 1, later)
 }
 
-// These two let a spec call the real code. To a proof they're none if that call doesn't return.
-fn gathered(world: World, seed: Int, minute: Minute) -> Crowd? { Crowd(world, seed, minute) }
+// These let a spec call the real code. To a proof they're none if that call doesn't return.
+fn traffic_of(world: World) -> Traffic? { Traffic(world) }
+
+fn gathered(traffic: Traffic, seed: Int, minute: Minute) -> Crowd? { traffic.crowd(seed, minute) }
 
 fn drawn(group: Group, clicks: Clicks, rng: Rng) -> (Visitor, Rng)? {
   var later = rng

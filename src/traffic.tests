@@ -13,7 +13,9 @@ fn town() -> World {
   town
 }
 
-fn visitors_at(seed: Int, minute: Minute) -> List<Visitor> { Crowd(town(), seed, minute).list() }
+fn visitors_at(seed: Int, minute: Minute) -> List<Visitor> {
+  Traffic(town()).crowd(seed, minute).list()
+}
 
 test "an hour has exactly the visitors that were asked for" (per_hour: Size, place: Size) {
   audience = samples.audience("runners", per_hour)
@@ -60,7 +62,7 @@ test "each audience sends its own visitors, even after one that's empty" (
 
   var came = [0; 3]
   for minute in 60..120 {
-    for visitor in Crowd(world, seed, minute) {
+    for visitor in Traffic(world).crowd(seed, minute) {
       expect visitor.interests.size == 1 and visitor.interests[0].relevance == 0.5
       came[visitor.interests[0].campaign] += 1
     }
@@ -86,7 +88,9 @@ test "each hour has its own count, spread evenly" (counts: [Size; 24], place: Si
 
 test "sixty audiences with one visitor an hour don't all send it in the same minute" {
   world = samples.world(List.filled(60, samples.audience("niche", 1)), [])
-  expect List.filled_by(60, minute => Crowd(world, 1, minute).count()).all(count => count <= 2)
+  expect List
+    .filled_by(60, minute => Traffic(world).crowd(1, minute).count())
+    .all(count => count <= 2)
 }
 
 type QuietCount = Int where 0 <= it < 60
@@ -104,7 +108,7 @@ test "like audiences that are quiet keep within three visitors of an even flow b
   world = samples.world(audiences, [])
   var came = 0
   for past in 0..60 {
-    came += Crowd(world, seed, 120 + past).count()
+    came += Traffic(world).crowd(seed, 120 + past).count()
     expect (came * 60 - size * per_hour * (past + 1)).abs() <= 3 * 60
   }
 
