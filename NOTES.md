@@ -1,5 +1,11 @@
 # Notes
 
+## Open questions
+- **Should a chase be measured after the steadied rival has run out?** A steadied bid no longer answers to spending, so it can use its budget up early. The rest of the replay then shows the rival gone, and not steady, yet counts as "held steady". That touches about one such line in ten, in random markets. Stopping the comparison there would be truer to the words, but would find fewer chases.
+- **Should a traffic plan count visitors that an ad can hardly win?** An audience counts in full if the ad can clear the floor for anyone in it. With a floor of 0.3, a relevance of 0.15 and a spread of 0.15, a campaign saved for a large evening audience and spent 16% of its budget. At 0.1499 it spent it all by noon. The plan could count just the share of visitors for whom the ad clears the floor, and the reserve at its maximum bid. That would change paced bids.
+- **Should a pair's meetings count whichever of them won?** They do, so a campaign can be in a chase though its rival never came second to it. Asking that each be second in 10% of the other's wins would drop about one chase in nine.
+- **Should the bid curve show what happens between its columns?** A bid that alternates between 9 and 13 every ten minutes is drawn flat, with a peak of 9. In the example, the eager watches has a peak of 58, and bids up to 63. The peak could be the day's highest bid, and each column the highest or the average of its 20 minutes.
+
 ## Rules that must always hold
 1. No campaign is charged more than its budget, even when late clicks arrive.
 2. Money is counted in whole units, and none goes missing: each click's price is charged or written off, once.
@@ -15,15 +21,15 @@
 - Audiences with under 60 visitors in an hour take turns, by their places in the list, so that they don't come in bursts.
 - A campaign bids until its whole budget has been charged. Its controller sees only charged clicks, and then stops, so the JSON repeats its last bid, or its opening bid if it made none.
 - If a budget can't cover a late click, the campaign pays what it has left, and the network writes off the rest, which the report shows. No money is held back for ads that might still be clicked.
-- Clicks that arrive after midnight are charged to the same budget, but aren't in the hourly curve. If they use it up, it ran out "overnight".
+- Clicks that arrive after midnight are charged to the same budget, but aren't in the hourly curve. If they use it up, or the day's last minute does, it ran out "overnight".
 - A campaign with a budget of 0 never bids, and isn't counted as out early.
 - The floor applies to each visitor. So with a `relevance_spread`, an ad that's a little under the floor for an audience can still be shown to the visitors for whom it clears it.
 - An ad that's exactly at the floor may win. A tie goes to the more relevant ad, and then by a seeded draw.
 - Only the bid that's offered is rounded down to a whole unit, and a controller carries the fraction on to its next check. A bid can fall to half of the reserve or of the opening bid, whichever is less, and then wins nothing. One that would pass a limit stops exactly on it, and goes on from there.
 - A traffic plan counts only the audiences in which the ad can clear the floor. While no spending is planned, the bid holds.
 - A *turn* is a high or a low of a bid with a swing of 20% or more on both sides. A bid *oscillates* during four or more turns, each no further from the last than two hours plus three times the sum of the longest click delay and the controller's interval.
-- Two campaigns *chase* one another where their oscillations overlap by two turns each, they take the top two places in at least 10% of each one's wins, and steadying either moves the other's bids by at least 5% on average.
+- Two campaigns *chase* one another where their oscillations overlap by two turns each, the auctions in which they take the top two places, in either order, number at least 10% of each one's wins, and steadying either moves the other's bids by at least 5% on average.
 - Only bids that were offered count toward a trend or a chase. A campaign that runs out in a replay is compared until then, and isn't in a chase that begins later.
 - A chase's counts of auctions and ads cover the whole hours that it touches.
-- Each curve is scaled from zero to its own peak, and a dot means zero. Bids are drawn every 20 minutes, so faster swings show only in the findings and the JSON.
+- Each curve is scaled from zero to its own peak, and a dot means zero. Bids are drawn every 20 minutes, and their peak is the highest that's drawn, so faster swings show only in the findings and the JSON.
 - A scenario is refused if it has an unknown field, a repeated or unknown name, or no audiences, campaigns or controllers.
