@@ -21,12 +21,12 @@ Unpaced, the good campaigns run out and leave the evening to a poor match. Both 
         With watches held steady, shoes bids 16.1% differently, and swings by 11.7% instead of 13.5%.
         With shoes held steady, watches bids 7.7% differently, and swings by 20.6% instead of 21.6%.
 
-"Held steady" is a replay of the day with that campaign's bid smoothed. A swing is a bid's average distance from its trend. A campaign that runs out during the replay is only compared until then. If a swing shrinks a lot in the replay, the rival was causing it. If it doesn't, the controller also overshoots by itself, or has other rivals.
+"Held steady" is a replay of the day with that campaign's bid smoothed. A swing is a bid's average distance from its trend. If it shrinks a lot in the replay, the rival was causing it. If it doesn't, the controller also overshoots by itself, or has other rivals. A campaign that runs out during the replay is only compared until then. But if the steadied rival runs out, the numbers also include the time without it.
 
 `--json` gives the exact numbers, with spending by the hour and bids by the minute. `average_relevance` and `lowest_relevance` are null if no ad was shown, and `ran_out_at_minute` if the campaign bid all day. The seed is 1 by default, and the scenario `-` is standard input. Bad input exits with 2, and lost output with 3.
 
 ## The scenario
-Start from [examples/weekday.json](examples/weekday.json). Money is in whole units, and bids are for a click. Relevances, spreads and the click rate are from 0 to 1, with up to four places.
+Start from [examples/weekday.json](examples/weekday.json). Money is in whole units, and bids are for a click. Relevances, spreads and the click rate are from 0 to 1, with up to four places. A rule's numbers may have six.
 
 | Field | Meaning |
 |-|-|
@@ -59,7 +59,7 @@ The example takes under a second. Each oscillating campaign that has a rival add
 The proofs start from a scenario that has been read, and stop at the numbers that are about to be printed. They cover every run that finishes, and don't rule out a crash. [src/day_rules.stet](src/day_rules.stet) has the rules of a day.
 
 Proved of each controller's day, for every scenario and seed:
-- It meets the same visitors as every other's, in the same minutes and order, with the same tastes, readiness to click and delays. That they're drawn in the scenario's numbers and ranges is only tested.
+- It meets the same visitors as every other's, in the same minutes and order, with the same tastes, readiness to click and delays. That they're drawn in the scenario's numbers and ranges, and that each is offered to every campaign that bids on its audience, is only tested.
 - No campaign is charged more than its budget, counting late clicks and those after midnight.
 - No visitor sees an ad that's below the floor for them.
 - Each visitor gets one auction, among the interested campaigns that still have money, at the reported bids. The slot stays empty only if no offer reaches both the floor and the reserve. The highest bid × relevance wins, and a tie never goes to the less relevant ad.
