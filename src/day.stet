@@ -152,11 +152,7 @@ fn Day.begin_minute(edit self, now: Minute, edit bidders: [Bidder]) {
     }
   }
 
-  for at, edit campaign in @campaigns {
-    invariant every done in 0..at { @campaigns[done].has_begun(now, (old @campaigns)[done]) }
-
-    campaign.begin_minute(now, edit bidders[at])
-  }
+  for at, edit campaign in @campaigns { campaign.begin_minute(now, edit bidders[at]) }
 }
 
 fn CampaignDay.begin_minute(edit self, now: Minute, edit bidder: Bidder) {

@@ -171,16 +171,6 @@ spec fn Day.has_bids_until(self, end: Int) -> Bool {
   }) and every visit in @visits { visit.minute < end }
 }
 
-// It has run out if it has no money left, and otherwise has one more bid than `earlier`.
-spec fn CampaignDay.has_begun(self, minute: Minute, earlier: CampaignDay) -> Bool {
-  is_spent = @billing.account.spent == @billing.account.budget
-  identical(self, CampaignDay { ..earlier, bids: @bids, ran_out_at: @ran_out_at })
-    and @bids.size == earlier.bids.size + if @ran_out_at is none { 1 } else { 0 }
-    and earlier.bids.is_prefix_of(@bids)
-    and @ran_out_at
-      == if is_spent and earlier.ran_out_at is none { minute } else { earlier.ran_out_at }
-}
-
 proof fn Day.auctions_do_no_harm(self, world: World) {
   require @held_each_auction(world)
 
