@@ -2,7 +2,7 @@
 
 ## Open questions
 - **Should a chase be measured after the steadied rival has run out?** A steadied bid no longer answers to spending, so it can use its budget up early. The rest of the replay then shows the rival gone, and not steady, yet counts as "held steady". That touches about one such line in ten, in random markets. Stopping the comparison there would be truer to the words, but would find fewer chases.
-- **Should a traffic plan count visitors that an ad can hardly win?** An audience counts in full if the ad can clear the floor for anyone in it. With a floor of 0.3, a relevance of 0.15 and a spread of 0.15, a campaign saved for a large evening audience and spent 16% of its budget. At 0.1499 it spent it all by noon. The plan could count just the share of visitors for whom the ad clears the floor, and the reserve at its maximum bid. That would change paced bids.
+- **Should a traffic plan count visitors that an ad can hardly win?** An audience counts in full if the ad can clear the floor for anyone in it. With a floor of 0.3, a relevance of 0.15 and a spread of 0.15, a campaign saved for a large evening audience and spent 16% of its budget. At 0.1499 it spent it all. The plan could count just the share of visitors for whom the ad clears the floor, and the reserve at its maximum bid. That would change paced bids.
 - **Should a pair's meetings count whichever of them won?** They do, so a campaign can be in a chase though its rival never came second to it. Asking that each be second in 10% of the other's wins would drop about one chase in nine.
 - **Should the bid curve show what happens between its columns?** A bid that alternates between 9 and 13 every ten minutes is drawn flat, with a peak of 9. In the example, the eager watches has a peak of 58, and bids up to 63. The peak could be the day's highest bid, and each column the highest or the average of its 20 minutes.
 
