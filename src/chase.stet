@@ -59,7 +59,8 @@ pub fn investigate(world: World, seed: Int, bidders: [Bidder], played: Day) -> F
   // A replay of some other day would differ everywhere, and that would pass for a response.
   proved require identical(played, day.play(world, seed, bidders))
 
-  // Two campaigns are only said to chase if steadying either changes the other's bids meanwhile.
+  // Two campaigns are only said to chase if steadying either changes the other's bids meanwhile,
+  // while both still have money.
   claim every each in result.chases {
     original = Original { world, seed, bidders, played, oscillations: result.oscillations }
     (first, second) = (each.first.campaign, each.second.campaign)
@@ -89,7 +90,7 @@ pub fn investigate(world: World, seed: Int, bidders: [Bidder], played: Day) -> F
   })
 
   prove every at, answer in answers {
-    every rival, bids in answer { original.replayed_bids(at, rival) == bids }
+    every rival, bids in answer { original.are_bids_against(at, rival, bids) }
   }
 
   chases = rivalries.filter_map(rivalry => {

@@ -101,11 +101,13 @@ fn share_apart(one: [Int], other: [Int], minutes: [Int]) -> F64 {
   }
 }
 
-// Returns how many of the chasers ran out in their replay before the chase was over.
-fn Market.expect_modeled_numbers(self) -> Int {
+type Role = chaser | steadied_rival
+
+// Returns who ran out first, for each replay that ended before its chase was over.
+fn Market.expect_modeled_numbers(self) -> List<Role> {
   played = day.play(@world, @seed, @bidders)
   Findings { oscillations, chases } = @findings()
-  var cut_short = 0
+  var first_out = List<Role>()
   for found in chases {
     for (one, rival) in [
       (found.first, found.second.campaign),
@@ -116,10 +118,14 @@ fn Market.expect_modeled_numbers(self) -> Int {
       changed[rival] =
         :scripted(List.filled_by(1440, now => Money(steady[min(now, steady.size - 1)])))
       actual = offered(played, one.campaign)
-      replayed = offered(day.play(@world, @seed, changed), one.campaign)
+      replay = day.play(@world, @seed, changed)
+      rival_minutes = offered(replay, rival).size
+      replayed = offered(replay, one.campaign).first_items(rival_minutes)
       minutes =
         List.filled_by(replayed.size, now => now).filter(now => found.start <= now < found.end)
-      if replayed.size < found.end { cut_short += 1 }
+      if replayed.size < found.end {
+        first_out.push(if replayed.size == rival_minutes { :steadied_rival } else { :chaser })
+      }
 
       own = oscillations[one.campaign]
       expect one.response == share_apart(actual, replayed, minutes) and one.response >= 0.05
@@ -128,15 +134,17 @@ fn Market.expect_modeled_numbers(self) -> Int {
     }
   }
 
-  cut_short
+  first_out
 }
 
-test "a chase's numbers come from just the bids that were offered" (seed: Int) {
+test "a chase's numbers come from just the minutes in which both were bidding" (seed: Int) {
   set_time_limit(120s)
   _ = Market(seed).expect_modeled_numbers()
 }
 
-test "in these markets, a chaser often runs out in the replay" {
+test "in these markets, either of a pair often runs out first in the replay" {
   set_time_limit(120s)
-  expect List.filled_by(40, seed => Market(seed).expect_modeled_numbers()).sum() >= 5
+  first_out =
+    List.filled_by(40, seed => seed).flat_map(seed => Market(seed).expect_modeled_numbers())
+  for role in Role.all { expect first_out.count(each => each == role) >= 5 }
 }

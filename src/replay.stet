@@ -1,7 +1,7 @@
 // Plays a day again, with the swings taken out of one campaign's bids.
 import ./day { Bidder, Day }
 import ./oscillation { Oscillation }
-import ./units { Money }
+import ./units { Money, minutes_per_day }
 import ./world { World }
 
 // A played day, with what it came from and each campaign's oscillations in it.
@@ -26,23 +26,44 @@ fn Original.replay(self, steady: Size) -> Day {
 
 // What each rival bids in the replay.
 pub fn Original.bids_if_steady(self, steady: Size, rivals: [Size]) -> Map<Size, List<Money>> {
-  claim every rival, bids in result { @replayed_bids(steady, rival) == bids }
+  claim every rival, bids in result { @are_bids_against(steady, rival, bids) }
 
   if rivals.is_empty() { return Map() }
   replayed = @replay(steady)
   Map.of(rivals, rival => (rival, replayed.campaigns[rival].bids))
 }
 
-// The same for one rival, for claims. To a proof it's none if the replay doesn't return.
-pub fn Original.replayed_bids(self, steady: Size, rival: Size) -> List<Money>? {
-  @replay(steady).campaigns[rival].bids
+// For claims. To a proof it's none if the replay doesn't return.
+fn Original.replayed(self, steady: Size) -> Day? { @replay(steady) }
+
+// Whether these are the other's bids in the replay, for just the minutes in which both have money.
+pub spec fn Original.are_bids_against(self, steady: Size, other: Size, bids: [Money]) -> Bool {
+  @replayed(steady) is some(replayed)
+    and replayed.campaigns.get(other) is some(answer)
+    and bids.size == first_out(replayed, steady, other)
+    and bids == answer.bids.first_items(bids.size)
 }
 
-// Whether steadying one campaign changes a bid that the other makes from `start` until `end`.
+// Whether steadying one campaign changes a bid that the other makes from `start` until `end`,
+// before either has run out in the replay.
 pub spec fn Original.sways(self, steady: Size, other: Size, start: Int, end: Int) -> Bool {
-  @replayed_bids(steady, other) is some(replayed)
+  @replayed(steady) is some(replayed)
+    and replayed.campaigns.get(other) is some(answer)
     and @played.campaigns.get(other) is some(actual)
-    and differ_between(start, end, actual.bids, replayed)
+    and differ_between(
+      start,
+      min(end, first_out(replayed, steady, other)),
+      actual.bids,
+      answer.bids,
+    )
+}
+
+// The first minute that either campaign began with no money, or else midnight.
+spec fn first_out(played: Day, one: Size, other: Size) -> Size {
+  min(
+    played.campaigns.get(one)?.ran_out_at else minutes_per_day,
+    played.campaigns.get(other)?.ran_out_at else minutes_per_day,
+  )
 }
 
 // Only the minutes in which both have a bid count.
