@@ -1,7 +1,6 @@
 # Notes
 
 ## Open questions
-- **Should a chase be measured after the steadied rival has run out?** A steadied bid no longer answers to spending, so it can use its budget up early. The rest of the replay then shows the rival gone, and not steady, yet counts as "held steady". That touches about one such line in ten, in random markets. Stopping the comparison there would be truer to the words, but would find fewer chases.
 - **Should a traffic plan count visitors that an ad can hardly win?** An audience counts in full if the ad can clear the floor for anyone in it. With a floor of 0.3, a relevance of 0.15 and a spread of 0.15, a campaign saved for a large evening audience and spent 16% of its budget. At 0.1499 it spent it all. The plan could count just the share of visitors for whom the ad clears the floor, and the reserve at its maximum bid. That would change paced bids.
 - **Should a pair's meetings count whichever of them won?** They do, so a campaign can be in a chase though its rival never came second to it. Asking that each be second in 10% of the other's wins would drop about one chase in nine.
 - **Should the bid curve show what happens between its columns?** A bid that alternates between 9 and 13 every ten minutes is drawn flat, with a peak of 9. In the example, the eager watches has a peak of 58, and bids up to 63. The peak could be the day's highest bid, and each column the highest or the average of its 20 minutes.
@@ -15,6 +14,7 @@
 6. Campaigns that don't affect each other are never said to chase one another.
 7. Every bid of a step controller is the exact value, rounded down.
 8. As many steps down as up, in any order and touching neither limit, give the bid back.
+9. No number in a chase rests on a minute of a replay in which either of the pair had run out.
 
 ## Other rules
 - Time moves by the minute. An hour's visitors are spread evenly over it, and a click is charged at the end of the minute in which its delay ends.
@@ -29,7 +29,7 @@
 - A traffic plan counts only the audiences in which the ad can clear the floor. While no spending is planned, the bid holds.
 - A *turn* is a high or a low of a bid with a swing of 20% or more on both sides. A bid *oscillates* during four or more turns, each no further from the last than two hours plus three times the sum of the longest click delay and the controller's interval.
 - Two campaigns *chase* one another where their oscillations overlap by two turns each, the auctions in which they take the top two places, in either order, number at least 10% of each one's wins, and steadying either moves the other's bids by at least 5% on average.
-- Only bids that were offered count toward a trend or a chase. A campaign that runs out in a replay is compared until then, and isn't in a chase that begins later.
+- Only bids that were offered count toward a trend or a chase. For a pair, a replay ends as soon as either of the two has run out in it. The response and both swings cover only the chase's minutes before then, and if there are none, there's no chase. The replay's trend uses no later bid. The real day's trend, and a chase's times, meetings and ads, aren't cut short.
 - A chase's counts of auctions and ads cover the whole hours that it touches.
 - Each curve is scaled from zero to its own peak, and a dot means zero. Bids are drawn every 20 minutes, and their peak is the highest that's drawn, so faster swings show only in the findings and the JSON.
 - A scenario is refused if it has an unknown field, a repeated or unknown name, or no audiences, campaigns or controllers.

@@ -19,9 +19,9 @@ Unpaced, the good campaigns run out and leave the evening to a poor match. Both 
       shoes and watches: 00:30-22:40
         Top two in 136,962 auctions. Of their 182,460 ads, 27.9% pushed a better one aside.
         With watches held steady, shoes bids 16.1% differently, and swings by 11.7% instead of 13.5%.
-        With shoes held steady, watches bids 7.7% differently, and swings by 20.6% instead of 21.6%.
+        With shoes held steady, watches bids 7.7% differently, and swings by 20.3% instead of 21.6%.
 
-"Held steady" is a replay of the day with that campaign's bid smoothed. A swing is a bid's average distance from its trend. If it shrinks a lot in the replay, the rival was causing it. If it doesn't, the controller also overshoots by itself, or has other rivals. A campaign that runs out during the replay is only compared until then. But if the steadied rival runs out, the numbers also include the time without it.
+"Held steady" is a replay of the day with that campaign's bid smoothed. A swing is a bid's average distance from its trend. If it shrinks a lot in the replay, the rival was causing it. If it doesn't, the controller also overshoots by itself, or has other rivals. If either of the two runs out during the replay, that line's numbers cover only the minutes before then.
 
 `--json` gives the exact numbers, with spending by the hour and bids by the minute. `average_relevance` and `lowest_relevance` are null if no ad was shown, and `ran_out_at_minute` if the campaign bid all day. The seed is 1 by default, and the scenario `-` is standard input. Bad input exits with 2, and lost output with 3.
 
@@ -67,7 +67,7 @@ Proved of each controller's day, for every scenario and seed:
 - Each click is billed once, to the winner, at that price. All of it ends up charged or written off, and nothing is written off while the campaign can pay.
 - A click is in the spending curve for the hour in which its delay ends, as far as the budget goes. The curve and what comes after midnight add up to what was spent. A campaign bids until its budget has been charged, and no longer.
 - The count and total relevance of each campaign's and each hour's ads, and a campaign's lowest relevance, are those of the ads that were shown. Dividing them into averages is only tested.
-- Two campaigns are only said to chase if they bid on the same audience, and if replaying the day with either held steady changes a bid that the other makes during the chase. A replay has the same visitors, and keeps the rules above. How a bid is steadied is only tested.
+- Two campaigns are only said to chase if they bid on the same audience, and if replaying the day with either held steady changes a bid that the other makes during the chase, before either has run out in that replay. The replayed bids that a chase is measured on end just when the first of the two runs out. A replay has the same visitors, and keeps the rules above. How a bid is steadied, and working out the numbers from the bids, are only tested.
 
 Proved of one controller, given what's left of the budget at each check:
 - A fixed controller keeps its opening bid.

@@ -39,8 +39,8 @@ pub data Chase {
   shown: Tally,
 }
 
-// Each of these distances is a share of the bid, averaged over the minutes of the chase in which
-// the campaign also bids in the replay.
+// Each of these distances is a share of the bid, averaged over the minutes of the chase before
+// either of the pair has run out in the replay.
 pub data Chaser {
   campaign: Size,
   response: F64,  // between its bids with the rival swinging and with the rival steady
@@ -159,7 +159,8 @@ fn meetings_of_rivals(first: Size, second: Size, hours: [Hour]) -> Int? {
   if meetings > 0 and is_frequent { meetings } else { none }
 }
 
-// Returns none if the campaign bids much the same when its rival is steady, or has run out by then.
+// Returns none if the campaign bids much the same when its rival is steady, or if either has run
+// out in the replay before the rivalry begins.
 fn chaser(
   campaign: Size,
   oscillations: [Oscillation],

@@ -165,11 +165,14 @@ test "a chase's numbers are those of a replay, over just its own minutes" {
   changed[rival] =
     :scripted(oscillation.steadied(played.campaigns[rival].bids, found.oscillations[rival]))
   actual = played.campaigns[one.campaign].bids
-  replayed = day.play(town, 5, changed).campaigns[one.campaign].bids
-  expect one.response == distance(actual[start..end], replayed[start..end])
+  replay = day.play(town, 5, changed)
+  replayed =
+    replay.campaigns[one.campaign].bids.first_items(replay.campaigns[rival].ran_out_at else 1440)
+  until = min(end, replayed.size)
+  expect one.response == distance(actual[start..until], replayed[start..until])
   for (bids, swing) in [(actual, one.swing), (replayed, one.swing_if_rival_steady)] {
     trend = oscillation.steadied(bids, found.oscillations[one.campaign])
-    expect swing == distance(bids[start..end], trend[start..end])
+    expect swing == distance(bids[start..until], trend[start..until])
   }
 }
 

@@ -24,13 +24,15 @@ fn Original.replay(self, steady: Size) -> Day {
   day.play(@world, @seed, changed)
 }
 
-// What each rival bids in the replay.
+// What each rival bids in the replay, until it or the steadied campaign runs out. Any later bid
+// would answer that campaign's absence, and not its steadiness.
 pub fn Original.bids_if_steady(self, steady: Size, rivals: [Size]) -> Map<Size, List<Money>> {
   claim every rival, bids in result { @are_bids_against(steady, rival, bids) }
 
   if rivals.is_empty() { return Map() }
   replayed = @replay(steady)
-  Map.of(rivals, rival => (rival, replayed.campaigns[rival].bids))
+  steady_minutes = replayed.campaigns[steady].bids.size
+  Map.of(rivals, rival => (rival, copy replayed.campaigns[rival].bids.first_items(steady_minutes)))
 }
 
 // For claims. To a proof it's none if the replay doesn't return.
