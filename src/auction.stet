@@ -26,7 +26,7 @@ fn Offer.outranks(self, other: Offer) -> Bool {
 // The claims have their own terms, so that a slip in the helpers above can't change them too.
 spec fn Offer.worth(self) -> Int { @bid * @relevance.units }
 
-spec fn Offer.qualifies(self, terms: Terms) -> Bool {
+pub spec fn Offer.qualifies(self, terms: Terms) -> Bool {
   @relevance >= terms.relevance_floor and @worth() >= terms.reserve_price * fraction_scale
 }
 

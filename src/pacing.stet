@@ -2,9 +2,10 @@
 // only the clicks that have been charged, so they always act on old news.
 import big { Integer }
 import json { Json }
+import ./auction { Offer, Terms }
 import ./stepper { Pace, Stepper }
-import ./units { Minute, Money, hours_per_day, minutes_per_hour }
-import ./world { Campaign, Name, World }
+import ./units { Fraction, Minute, Money, fraction_scale, hours_per_day, minutes_per_hour }
+import ./world { Audience, Campaign, Name, World }
 
 pub data Controller { name: Name, rule: Rule, every_minutes: Interval = 10, plan: Plan = :traffic }
 
@@ -101,6 +102,11 @@ pub fn Pacer.new(take controller: Controller, campaign: Campaign, world: World) 
   claim result.max_bid == campaign.max_bid and result.bid == campaign.opening_bid
   claim result.controller == old controller
   claim result.last_check == 0 and result.last_remaining == campaign.budget
+  claim every hour in 0..hours_per_day {
+    result.hour_weights.get(hour) is some(weight)
+      and weight == planned_weight(result.controller.plan, hour, campaign, world)
+  }
+
   claim (result.state is :fixed) == (result.controller.rule is :fixed)
   claim if result.controller.rule is :step(Step { size }) {
     min_halves = min(world.auction.reserve_price, campaign.opening_bid)
@@ -207,4 +213,27 @@ spec fn Pacer.weight_left(self, minute: Minute) -> Int {
   hour = minute / minutes_per_hour
   weight = @hour_weights.get(hour) else return 0
   @hour_weights[hour..].sum() * minutes_per_hour - weight * (minute % minutes_per_hour)
+}
+
+spec fn planned_weight(plan: Plan, hour: Int, campaign: Campaign, world: World) -> Int {
+  match plan {
+    :even => 1
+    :traffic => world.audiences.sum(audience => {
+      (audience.hourly_visitors.get(hour) else 0) * counted_share(campaign, audience, world.auction)
+    })
+  }
+}
+
+// Tries the maximum bid at every relevance that a visitor can have. The share is in a Fraction's
+// units, rounded down.
+spec fn counted_share(campaign: Campaign, audience: Audience, terms: Terms) -> Int {
+  typical = campaign.relevance.get(audience.name) else return 0
+  spread = audience.relevance_spread.units
+  drawn = range_list(typical.units - spread, typical.units + spread + 1)
+  drawn.count(units => could_show(campaign, units, terms)) * fraction_scale / drawn.size
+}
+
+spec fn could_show(campaign: Campaign, units: Int, terms: Terms) -> Bool {
+  relevance = Fraction.units(min(max(units, 0), fraction_scale))
+  Offer { campaign: 0, bid: campaign.max_bid, relevance }.qualifies(terms)
 }

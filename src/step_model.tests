@@ -3,19 +3,60 @@ import big { Integer }
 import random
 import ./pacing { Controller, Gain, Pacer, Plan, Rule, Step }
 import ./samples
-import ./units { Money, Price }
+import ./units { Fraction, Money, Price }
 import ./world { Audience, Campaign }
 
 data Setup { opening_bid: Price, max_bid: Price, reserve: Price, size: Gain }
   where opening_bid <= max_bid
 
-fn Setup.pacer(self, budget: Money, visitors: [Size], every_minutes: Size, plan: Plan) -> Pacer {
-  var shoes = samples.campaign("shoes", budget, "runners", 0.8)
-  shoes = Campaign { ..shoes, opening_bid: @opening_bid, max_bid: @max_bid }
-  var town = samples.world([Audience { name: "runners", hourly_visitors: copy visitors }], [shoes])
+// An audience, and the campaign's relevance to it.
+data Target { visitors: [Size; 24], relevance: Fraction, spread: Fraction }
+
+fn Setup.pacer(self, budget: Money, targets: [Target], every_minutes: Size, plan: Plan) -> Pacer {
+  var shoes = Campaign {
+    name: "shoes",
+    budget,
+    opening_bid: @opening_bid,
+    max_bid: @max_bid,
+    relevance: Map(),
+  }
+
+  var town = samples.world([], [])
+  for at, target in targets {
+    shoes.relevance["audience {at}"] = target.relevance
+    town.audiences.push(Audience {
+      name: "audience {at}",
+      hourly_visitors: copy target.visitors[..],
+      relevance_spread: target.spread,
+    })
+  }
+
   town.auction.reserve_price = @reserve
   rule = Rule.step(Step { size: @size })
   Pacer(Controller { name: "tried", rule, every_minutes, plan }, shoes, town)
+}
+
+// In ten-thousandths, with the samples' floor of 0.3.
+fn Setup.share_of(self, target: Target) -> Int {
+  var tried = 0, reached = 0
+  for step in -target.spread.units..=target.spread.units {
+    relevance = (target.relevance.units + step).clamp(0, 10_000)
+    tried += 1
+    if relevance >= 3000 and i128(relevance) * @max_bid >= i128(@reserve) * 10_000 { reached += 1 }
+  }
+
+  reached * 10_000 / tried
+}
+
+fn Setup.hour_weights(self, targets: [Target], plan: Plan) -> List<i128> {
+  if plan is :even { return List.filled(24, i128(1)) }
+  var weights = List.filled(24, i128(0))
+  for target in targets {
+    share = @share_of(target)
+    for hour, visitors in target.visitors { weights[hour] += i128(visitors) * share }
+  }
+
+  weights
 }
 
 // Works each bid out afresh, from the opening bid or the last limit that it passed, and the net
@@ -59,15 +100,15 @@ type Minutes = Int where 1 <= it <= 200
 test "every bid is the exact value, rounded down" (
   setup: Setup,
   budget: Money,
-  visitors: [Size; 24],
+  targets: [Target; 3],
   every_minutes: Minutes,
   plan: Plan,
   spendings: List<Spending>,
 ) {
-  var pacer = setup.pacer(budget, visitors, every_minutes, plan), model = Model(setup)
+  var pacer = setup.pacer(budget, targets, every_minutes, plan), model = Model(setup)
   var remaining = budget
-  weights =
-    List.filled_by(1440, minute => i128(if plan is :even { 1 } else { visitors[minute / 60] }))
+  by_hour = setup.hour_weights(targets, plan)
+  weights = List.filled_by(1440, minute => by_hour[minute / 60])
   for at, spending in spendings.first_items(1439 / every_minutes) {
     start = at * every_minutes
     now = start + every_minutes
@@ -95,7 +136,7 @@ test "every bid is the exact value, rounded down" (
 // The bid after each minute, if the campaign is behind (1) or ahead (-1) in it.
 fn Setup.bids_after(self, directions: [Int]) -> List<Int> {
   var remaining = Int.max_value(), bids = List<Int>()
-  var pacer = @pacer(remaining, [60; 24], 1, :even)
+  var pacer = @pacer(remaining, [], 1, :even)
   for start, direction in directions {
     if direction < 0 { remaining -= remaining / (1440 - start) + 1 }
     pacer.advance(start + 1, remaining)
