@@ -1,7 +1,6 @@
 # Notes
 
 ## Open questions
-- **Should a traffic plan count visitors that an ad can hardly win?** An audience counts in full if the ad can clear the floor for anyone in it. With a floor of 0.3, a relevance of 0.15 and a spread of 0.15, a campaign saved for a large evening audience and spent 16% of its budget. At 0.1499 it spent it all. The plan could count just the share of visitors for whom the ad clears the floor, and the reserve at its maximum bid. That would change paced bids.
 - **Should a pair's meetings count whichever of them won?** They do, so a campaign can be in a chase though its rival never came second to it. Asking that each be second in 10% of the other's wins would drop about one chase in nine.
 - **Should the bid curve show what happens between its columns?** A bid that alternates between 9 and 13 every ten minutes is drawn flat, with a peak of 9. In the example, the eager watches has a peak of 58, and bids up to 63. The peak could be the day's highest bid, and each column the highest or the average of its 20 minutes.
 
@@ -15,6 +14,7 @@
 7. Every bid of a step controller is the exact value, rounded down.
 8. As many steps down as up, in any order and touching neither limit, give the bid back.
 9. No number in a chase rests on a minute of a replay in which either of the pair had run out.
+10. An audience that an ad can't be shown to, even at its maximum bid, has no weight in its traffic plan.
 
 ## Other rules
 - Time moves by the minute. An hour's visitors are spread evenly over it, and a click is charged at the end of the minute in which its delay ends.
@@ -26,7 +26,7 @@
 - The floor applies to each visitor. So with a `relevance_spread`, an ad that's a little under the floor for an audience can still be shown to the visitors for whom it clears it.
 - An ad that's exactly at the floor may win. A tie goes to the more relevant ad, and then by a seeded draw.
 - Only the bid that's offered is rounded down to a whole unit, and a controller carries the fraction on to its next check. A bid can fall to half of the reserve or of the opening bid, whichever is less, and then wins nothing. One that would pass a limit stops exactly on it, and goes on from there.
-- A traffic plan counts only the audiences in which the ad can clear the floor. While no spending is planned, the bid holds.
+- While no spending is planned, the bid holds. So on a traffic plan, a campaign whose share of every audience rounds down to 0 keeps its opening bid.
 - A *turn* is a high or a low of a bid with a swing of 20% or more on both sides. A bid *oscillates* during four or more turns, each no further from the last than two hours plus three times the sum of the longest click delay and the controller's interval.
 - Two campaigns *chase* one another where their oscillations overlap by two turns each, the auctions in which they take the top two places, in either order, number at least 10% of each one's wins, and steadying either moves the other's bids by at least 5% on average.
 - Only bids that were offered count toward a trend or a chase. For a pair, a replay ends as soon as either of the two has run out in it. The response and both swings cover only the chase's minutes before then, and if there are none, there's no chase. The replay's trend uses no later bid. The real day's trend, and a chase's times, meetings and ads, aren't cut short.

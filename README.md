@@ -43,6 +43,8 @@ Start from [examples/weekday.json](examples/weekday.json). Money is in whole uni
 | `controllers[].every_minutes` | How often it corrects the bid. Default 10. |
 | `controllers[].plan` | `"traffic"` (the default) shares the remaining money over the campaign's remaining visitors, and `"even"` over the remaining time. |
 
+A traffic plan counts only the share of each audience that the ad could be shown to, whatever its rivals bid. It takes every relevance from the campaign's less the spread to the campaign's plus the spread, in steps of 0.0001 and with both ends, counting one below 0 as 0 and one above 1 as 1. The share is the part of those that reach the floor and, times `max_bid`, reach the reserve, rounded down to four places. Equal is enough for both. So with a floor of 0.3, a relevance of 0.15 and a spread of 0.15, it's at most 1 in 3,001, or 0.0003. An hour's weight is the sum of each audience's visitors times its share.
+
 At each check, the *shortfall* is 1 − charged ÷ planned, since the last check.
 
 | Rule | What it does to the bid |
@@ -70,8 +72,9 @@ Proved of each controller's day, for every scenario and seed:
 - Two campaigns are only said to chase if they bid on the same audience, and if replaying the day with either held steady changes a bid that the other makes during the chase, before either has run out in that replay. The replayed bids that a chase is measured on end just when the first of the two runs out. A replay has the same visitors, and keeps the rules above. How a bid is steadied, and working out the numbers from the bids, are only tested.
 
 Proved of one controller, given what's left of the budget at each check:
+- A traffic plan gives each hour exactly the weight that's described above, so an audience that the ad can't be shown to at its maximum bid has none. An even plan weighs all hours alike.
 - A fixed controller keeps its opening bid.
-- A step controller starts at the opening bid, with the scenario's size and limits, and moves only when a check is due. It multiplies the unrounded bid by exactly 1 + size when behind, divides it when ahead and holds it on plan, stopping at either limit. The bid that's offered is that value, rounded down. The comparison of a charge with its plan is exact, but the weight that a plan gives each hour is only tested.
+- A step controller starts at the opening bid, with the scenario's size and limits, and moves only when a check is due. It multiplies the unrounded bid by exactly 1 + size when behind, divides it when ahead and holds it on plan, stopping at either limit. The bid that's offered is that value, rounded down. The comparison of a charge with its plan is exact.
 - As many steps down as up, in any order and touching neither limit, give the bid back.
 
 Also only tested:

@@ -92,6 +92,17 @@ pub fn sell(offers: [Offer], terms: Terms) -> Sale? {
 
 fn leads(offer: Offer, holder: Offer?) -> Bool { offer.outranks(holder else return true) }
 
+// The least relevance at which this bid reaches both the floor and the reserve, if any does.
+pub fn Terms.least_relevance(self, bid: Price) -> Fraction? {
+  claim every relevance: Fraction {
+    Offer { campaign: 0, bid, relevance }.qualifies(self)
+      == (result is some(least) and relevance >= least)
+  }
+
+  if bid < @reserve_price { return none }
+  max(@relevance_floor, Fraction.units(Int((@reserve_score() + bid - 1) / bid)))
+}
+
 // The least whole bid that reaches this score.
 fn least_bid(score: i128, relevance: Fraction) -> Money {
   require score > 0 and relevance > 0

@@ -43,7 +43,11 @@ fn Stretch.pace(self) -> Pace {
 // The share of the planned spending that didn't happen: 1 if nothing was charged, 0 on plan, and -1
 // at twice the plan. It's approximate, so even its sign may differ from the pace.
 fn Stretch.shortfall(self) -> F64 {
-  planned = F64(@available) * F64(@weight) / F64(@weight_to_midnight)
+  // A traffic plan's weights are in a Fraction's units. Where they're whole visitors, counting them
+  // that way keeps the product exact for far larger budgets, so that a bid that's on plan holds.
+  is_whole = @weight % fraction_scale == 0 and @weight_to_midnight % fraction_scale == 0
+  unit = if is_whole { fraction_scale } else { 1 }
+  planned = F64(@available) * F64(@weight / unit) / F64(@weight_to_midnight / unit)
   1.0 - F64(@charged) / planned
 }
 
@@ -130,14 +134,39 @@ fn hour_weights_for(plan: Plan, campaign: Campaign, world: World) -> List<i128> 
   match plan {
     :even => List.filled(hours_per_day, i128(1))
     :traffic => {
-      reachable = world.audiences.filter(audience => {
-        relevance = campaign.relevance.get(audience.name) else return false
-        relevance + audience.relevance_spread >= world.auction.relevance_floor
-      })
+      var weights = List.filled(hours_per_day, i128(0))
+      for audience in world.audiences {
+        share = reachable_share(campaign, audience, world.auction)
+        if share == 0 { continue }
+        for hour, edit weight in weights {
+          weight += i128(audience.hourly_visitors[hour]) * share.units
+        }
+      }
 
-      List.filled_by(hours_per_day, hour => reachable.sum(each => i128(each.hourly_visitors[hour])))
+      weights
     }
   }
+}
+
+// The share of an audience that the ad could be shown to at its maximum bid, rounded down.
+fn reachable_share(campaign: Campaign, audience: Audience, terms: Terms) -> Fraction {
+  claim result.units == counted_share(campaign, audience, terms)
+
+  // No money is saved for an audience in which the ad can't be shown to anyone.
+  claim if result > 0 {
+    campaign.relevance.get(audience.name) is some(typical)
+      and could_show(campaign, typical.units + audience.relevance_spread.units, terms)
+  }
+
+  typical = campaign.relevance.get(audience.name) else return 0
+  least = terms.least_relevance(campaign.max_bid) else return 0
+  spread = audience.relevance_spread.units
+  (lowest, highest) = (typical.units - spread, typical.units + spread)
+
+  // `least` is above 0 and at most 1, so stopping a relevance at 0 or 1 never takes it across.
+  reaching = max(highest + 1 - max(lowest, least.units), 0)
+  proof count_from_least(campaign, terms, least.units, lowest, highest + 1)
+  Fraction.units(reaching * fraction_scale / (highest - lowest + 1))
 }
 
 // Corrects the bid if a check is due. `remaining` is the part of the budget that isn't charged yet.
@@ -236,4 +265,14 @@ spec fn counted_share(campaign: Campaign, audience: Audience, terms: Terms) -> I
 spec fn could_show(campaign: Campaign, units: Int, terms: Terms) -> Bool {
   relevance = Fraction.units(min(max(units, 0), fraction_scale))
   Offer { campaign: 0, bid: campaign.max_bid, relevance }.qualifies(terms)
+}
+
+proof fn count_from_least(campaign: Campaign, terms: Terms, least: Int, start: Int, end: Int) {
+  require every units in start..end { could_show(campaign, units, terms) == (units >= least) }
+  decreases end - start
+
+  claim range_list(start, end).count(units => could_show(campaign, units, terms))
+    == max(end - max(start, least), 0)
+
+  if start < end { count_from_least(campaign, terms, least, start, end - 1) }
 }

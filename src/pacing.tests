@@ -1,5 +1,5 @@
 import ./samples
-import ./units { Fraction }
+import ./units { Price }
 
 const quarter_steps = Rule.step(Step { size: 0.25 })
 
@@ -92,6 +92,23 @@ test "a traffic plan counts an audience only if the ad can reach the floor for s
   expect bids == [50, 62]
 }
 
+fn share_with(relevance: Fraction, spread: Fraction, max_bid: Price) -> Fraction {
+  shoes = Campaign { ..samples.campaign("shoes", 1, "runners", relevance), opening_bid: 1, max_bid }
+  terms = Terms { relevance_floor: 0.3, reserve_price: 10 }
+  reachable_share(shoes, samples.audience("runners", 60, spread), terms)
+}
+
+test "a share is rounded down, and equalling the floor or the reserve is enough" {
+  expect share_with(0.15, 0.15, 150) == 0.0003 and share_with(0.1499, 0.15, 150) == 0
+  expect share_with(0.5, 0, 20) == 1 and share_with(0.4999, 0, 20) == 0
+  expect share_with(0.5, 0.0001, 20) == 0.6666
+  expect share_with(0, 1, Int.max_value()) == 0.35
+}
+
+test "a relevance above 1 counts as 1" {
+  expect share_with(1, 0.0001, 10) == 0.6666 and share_with(1, 1, 9) == 0
+}
+
 test "a traffic plan adds up the campaign's audiences, hour by hour" {
   var shoes = samples.campaign("shoes", 15_000, "runners", 0.8), owls = samples.audience("owls", 0)
   shoes.relevance["owls"] = 0.8
@@ -121,4 +138,14 @@ test "a proportional controller that's on plan keeps every digit of a large bid"
   var pacer = Pacer(controller, shoes, samples.world([samples.audience("runners", 60)], [shoes]))
   pacer.advance(10, 14_300)
   expect pacer.bid == large
+}
+
+test "a proportional controller that's on plan holds its bid, with a large budget and audience" {
+  planned = each(1_000_000_001..1_000_000_041)
+  shoes = samples.campaign("shoes", 144 * planned, "runners", 0.8)
+  town = samples.world([samples.audience("runners", 6001)], [shoes])
+  controller = Controller { name: "tried", rule: :proportional(Proportional { gain: 1 }) }
+  var pacer = Pacer(controller, shoes, town)
+  pacer.advance(10, shoes.budget - planned)
+  expect pacer.bid == 50
 }
