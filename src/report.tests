@@ -134,3 +134,18 @@ test "a traffic plan stops relevances at 1, and holds the bid of an ad that can'
   expect evenly.has("loans 30,000 28,974 0 - 2,856 847 0.592 1")
   expect evenly.has("pans ▄▅▆▇{"█".repeat(68)} 19")
 }
+
+test "a bid's peak counts the minutes between the curve's columns" {
+  campaigns: List<Campaign> = [
+    Campaign { ..samples.campaign("shoes", 5000, "all", 0.8), opening_bid: 9, max_bid: 100 },
+    Campaign { ..samples.campaign("paused", 0, "all", 0.8), max_bid: 100 },
+  ]
+  var town = samples.world([samples.audience("all", 60)], campaigns, delay: 0)
+  town.auction.reserve_price = 8
+
+  // Shoes bids 9 at the start of each column, and 13 ten minutes later.
+  printed = rows(town, stepper(0.5))
+  heading = printed.find("Bid") else panic("the bids have a heading")
+  expect printed[heading + 1] == "shoes {"▆".repeat(62)}{"·".repeat(10)} 13"
+  expect printed[heading + 2] == "paused {"·".repeat(72)} 0"
+}
