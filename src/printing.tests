@@ -9,7 +9,7 @@ import ./report
 import ./samples
 import ./scenario { Scenario }
 import ./tally { Tally }
-import ./units { Money }
+import ./units { Minute, Money }
 
 // Shoes gets a click a minute, at a price of 10 that's charged 20 minutes later.
 fn rehearsal_with(budget: Money) -> Rehearsal {
@@ -103,4 +103,30 @@ test "each number of an oscillation and of a chase is in its place" {
       + `{"name":"broke","response":0.4,"swing":0.5,"swing_if_rival_steady":0.6}],`
       + `"start_minute":40,"end_minute":140,"meetings":70,`
       + `"shown":{"ads":80,"average_relevance":0.75,"pushed_aside":20}}]`
+}
+
+type MinutesBidding = Int where 0 <= it <= 1440
+
+test "a bid's row is scaled to the highest bid of any minute, and prints it" (
+  usual: u16,
+  others: List<(Minute, u32)>,
+  minutes: MinutesBidding,
+) {
+  var bids = List.filled(1440, Money(usual)), rehearsed = rehearsal_with(100)
+  for (now, bid) in others { bids[now] = bid }
+  bids.truncate(minutes)
+  rehearsed.trials[0].day.campaigns[0].bids = bids
+
+  rows = rehearsed.rows()
+  heading = rows.find("Bid") else panic("the bids have a heading")
+  words = rows[heading + 1].words().list()
+  peak = words[2].replace(",", "").to_int() else panic("a row ends with its peak")
+  expect bids.all(bid => bid <= peak) and (bids.has(peak) or (bids.is_empty() and peak == 0))
+
+  // A bar is the nearest eighth of the peak, and only zero is a dot.
+  marks = "·▁▂▃▄▅▆▇█".char_list()
+  expect words[1].char_list() == List.filled_by(72, column => {
+    bid = bids.get(column * 20) else 0
+    marks[if bid == 0 { 0 } else { max((16 * bid + peak) / (2 * peak), 1) }]
+  })
 }
