@@ -2,7 +2,6 @@
 
 ## Open questions
 - **Should a pair's meetings count whichever of them won?** They do, so a campaign can be in a chase though its rival never came second to it. Asking that each be second in 10% of the other's wins would drop about one chase in nine.
-- **Should the bid curve show what happens between its columns?** A bid that alternates between 9 and 13 every ten minutes is drawn flat, with a peak of 9. In the example, the eager watches has a peak of 58, and bids up to 63. The peak could be the day's highest bid, and each column the highest or the average of its 20 minutes.
 
 ## Rules that must always hold
 1. No campaign is charged more than its budget, even when late clicks arrive.
@@ -15,6 +14,7 @@
 8. As many steps down as up, in any order and touching neither limit, give the bid back.
 9. No number in a chase rests on a minute of a replay in which either of the pair had run out.
 10. An audience that an ad can't be shown to, even at its maximum bid, has no weight in its traffic plan.
+11. No campaign offers a bid above its Peak.
 
 ## Other rules
 - Time moves by the minute. An hour's visitors are spread evenly over it, and a click is charged at the end of the minute in which its delay ends.
@@ -31,5 +31,5 @@
 - Two campaigns *chase* one another where their oscillations overlap by two turns each, the auctions in which they take the top two places, in either order, number at least 10% of each one's wins, and steadying either moves the other's bids by at least 5% on average.
 - Only bids that were offered count toward a trend or a chase. For a pair, a replay ends as soon as either of the two has run out in it. The response and both swings cover only the chase's minutes before then, and if there are none, there's no chase. The replay's trend uses no later bid. The real day's trend, and a chase's times, meetings and ads, aren't cut short.
 - A chase's counts of auctions and ads cover the whole hours that it touches.
-- Each curve is scaled from zero to its own peak, and a dot means zero. Bids are drawn every 20 minutes, and their peak is the highest that's drawn, so faster swings show only in the findings and the JSON.
+- Each curve is scaled from zero to its own peak, and a dot means zero. A bid's Peak is the highest that the campaign offered in any minute, or 0 if it offered none. Each column shows the bid at the start of its 20 minutes, so a row may have no full bar.
 - A scenario is refused if it has an unknown field, a repeated or unknown name, or no audiences, campaigns or controllers.

@@ -81,4 +81,5 @@ Also only tested:
 - That each campaign gets the right controller, which is told what's been charged and whose bid is the one played. Step bids are compared with an exact model's too.
 - The proportional rule, and the draw between equal ads.
 - Finding oscillations and ads that were pushed aside, that real chases are found, and a chase's limits and numbers. Generated markets check that campaigns which share an audience, but can't affect each other, aren't said to chase.
+- That a bid's Peak is the highest that was offered, on generated bids.
 - Reading the scenario, summing up and printing the reports, and that a second run prints the same.

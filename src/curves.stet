@@ -13,19 +13,15 @@ pub fn draw(day: Day, world: World) -> Text {
   var rows: List<List<Text>> = [["Spent each hour", axis(), "Peak"]]
   for at, campaign in day.campaigns {
     spent = campaign.billing.account.spent_by_period[..hours_per_day]
-    rows.push(count_row(world.campaigns[at].name, spent.map(each => Int(each)), columns_per_hour))
+    rows.push(hourly_row(world.campaigns[at].name, spent.map(each => Int(each))))
   }
 
   rows.push(["Bid"])
-  for at, campaign in day.campaigns {
-    rows.push(count_row(world.campaigns[at].name, sampled_bids(campaign), 1))
-  }
+  for at, campaign in day.campaigns { rows.push(bid_row(world.campaigns[at].name, campaign)) }
 
   rows.push(["Ads each hour"])
-  rows.push(count_row("shown", day.hours.map(hour => hour.shown.ads), columns_per_hour))
-  rows.push(
-    count_row("pushed aside", day.hours.map(hour => hour.shown.pushed_aside), columns_per_hour)
-  )
+  rows.push(hourly_row("shown", day.hours.map(hour => hour.shown.ads)))
+  rows.push(hourly_row("pushed aside", day.hours.map(hour => hour.shown.pushed_aside)))
   rows.push(relevance_row(day))
   unicode.format_table(rows, [:left, :left, :right])
 }
@@ -39,16 +35,23 @@ fn axis() -> Text {
   labels
 }
 
-// The bid at the start of each column, or 0 once the money has run out.
-fn sampled_bids(campaign: CampaignDay) -> List<Int> {
-  List.filled_by(hours_per_day * columns_per_hour, column => {
-    campaign.bids.get(column * minutes_per_column) else 0
+// Each column has the bid at its start, or 0 once the money has run out. The peak may fall between
+// two columns.
+fn bid_row(label: Str, campaign: CampaignDay) -> List<Text> {
+  sampled = List.filled_by(hours_per_day * columns_per_hour, column => {
+    Int(campaign.bids.get(column * minutes_per_column) else 0)
   })
+
+  curve_row(label, sampled, campaign.bids.max() else 0, 1)
 }
 
-fn count_row(label: Str, counts: [Int], width: Size) -> List<Text> {
+fn hourly_row(label: Str, counts: [Int]) -> List<Text> {
   peak = counts.max() else panic("a curve covers the whole day")
-  ["  {label}", sparkline(counts, peak, width), peak.with_commas()]
+  curve_row(label, counts, peak, columns_per_hour)
+}
+
+fn curve_row(label: Str, values: [Int], peak: Int, width: Size) -> List<Text> {
+  ["  {label}", sparkline(values, peak, width), peak.with_commas()]
 }
 
 // These are numbers, because the differences that matter are smaller than a bar's step.
