@@ -1,7 +1,7 @@
 # Notes
 
 ## Open questions
-- **Should a pair's meetings count whichever of them won?** They do, so a campaign can be in a chase though its rival never came second to it. Asking that each be second in 10% of the other's wins would drop about one chase in nine.
+None.
 
 ## Rules that must always hold
 1. No campaign is charged more than its budget, even when late clicks arrive.
@@ -28,7 +28,7 @@
 - Only the bid that's offered is rounded down to a whole unit, and a controller carries the fraction on to its next check. A bid can fall to half of the reserve or of the opening bid, whichever is less, and then wins nothing. One that would pass a limit stops exactly on it, and goes on from there.
 - While no spending is planned, the bid holds. So on a traffic plan, a campaign whose share of every audience rounds down to 0 keeps its opening bid.
 - A *turn* is a high or a low of a bid with a swing of 20% or more on both sides. A bid *oscillates* during four or more turns, each no further from the last than two hours plus three times the sum of the longest click delay and the controller's interval.
-- Two campaigns *chase* one another where their oscillations overlap by two turns each, the auctions in which they take the top two places, in either order, number at least 10% of each one's wins, and steadying either moves the other's bids by at least 5% on average.
+- Two campaigns *chase* one another where their oscillations overlap by two turns each, the auctions in which they take the top two places, whichever of them wins, number at least 10% of each one's wins, and steadying either moves the other's bids by at least 5% on average.
 - Only bids that were offered count toward a trend or a chase. For a pair, a replay ends as soon as either of the two has run out in it. The response and both swings cover only the chase's minutes before then, and if there are none, there's no chase. The replay's trend uses no later bid. The real day's trend, and a chase's times, meetings and ads, aren't cut short.
 - A chase's counts of auctions and ads cover the whole hours that it touches.
 - Each curve is scaled from zero to its own peak, and a dot means zero. A bid's Peak is the highest that the campaign offered in any minute, or 0 if it offered none. Each column shows the bid at the start of its 20 minutes, so a row may have no full bar.
