@@ -15,6 +15,8 @@ None.
 9. No number in a chase rests on a minute of a replay in which either of the pair had run out.
 10. An audience that an ad can't be shown to, even at its maximum bid, has no weight in its traffic plan.
 11. No campaign offers a bid above its Peak.
+12. No controller foresees a surprise: before the first hour that it changes, every bid and charge is as on the forecast day with that seed.
+13. Each day of a stress test has the same figures as that traffic and seed run alone.
 
 ## Other rules
 - Time moves by the minute. An hour's visitors are spread evenly over it, and a click is charged at the end of the minute in which its delay ends.
@@ -33,3 +35,8 @@ None.
 - A chase's counts of auctions and ads cover the whole hours that it touches.
 - Each curve is scaled from zero to its own peak, and a dot means zero. A bid's Peak is the highest that the campaign offered in any minute, or 0 if it offered none. Each column shows the bid at the start of its 20 minutes, so a row may have no full bar.
 - A scenario is refused if it has an unknown field, a repeated or unknown name, or no audiences, campaigns or controllers.
+- Whichever options are given, a scenario is refused if a surprise is named "forecast", has no changes, covers an audience's hour twice (even with the same percent), or takes a count above the most that `hourly_visitors` may hold. An empty list of surprises is allowed.
+- `--surprise forecast` is refused, like any other name that isn't listed. A stress test is refused if its last seed is above the most that `--seed` takes.
+- A day's figures are held against the goals before they're rounded, so "!90.0%" can miss a goal of 0.9. An evening without ads is the worst, and shows as "!-" if the minimum is above 0. If every budget is 0, budget used is "-" and meets its goal.
+- Of the controllers that pass the most days, the best has the highest average relevance over all its days' ads, compared exactly, with no ads lowest. After that it's the first listed. If none passes a day, there's no best.
+- In a stress test, counts have commas, but seeds and goals are printed as they'd be typed.
