@@ -1,10 +1,13 @@
-// Reads a scenario, and checks what its types can't: that its names are unique and all known.
+// Reads a scenario, and checks what its types can't: that its names are unique and all known, and
+// that each surprise gives one day.
 import format
 import json { Json }
 import ./pacing { Controller }
+import ./surprise { Surprise, forecast_name }
 import ./world { Campaign, World }
 
-pub data Scenario { world: World, controllers: List<Controller> }
+// `world` has the forecast's visitors.
+pub data Scenario { world: World, controllers: List<Controller>, surprises: List<Surprise> = [] }
 
 // The controller that paces this campaign while `candidate` is being tried.
 pub fn Scenario.controller_for(self, campaign: Campaign, candidate: Controller) -> Controller {
@@ -14,7 +17,11 @@ pub fn Scenario.controller_for(self, campaign: Campaign, candidate: Controller) 
 
 pub data Invalid { message: Text }
 
-data ScenarioFile { world: format.Flat<World>, controllers: List<Controller> }
+data ScenarioFile {
+  world: format.Flat<World>,
+  controllers: List<Controller>,
+  surprises: List<Surprise> = [],
+}
 
 ScenarioFile is Json
 
@@ -37,7 +44,32 @@ pub fn parse(source: [u8]) -> Scenario {
     }
   }
 
-  Scenario { world, controllers: file.controllers }
+  if not file.surprises.is_empty() {
+    _ = unique_names("surprises", file.surprises.map(each => each.name))
+  }
+
+  for at, each in file.surprises { check_surprise("surprises[{at}]", each, world, audiences) }
+
+  Scenario { world, controllers: file.controllers, surprises: file.surprises }
+}
+
+fn check_surprise(path: Str, given: Surprise, forecast: World, audiences: Set<Text>) {
+  name = json.quote(given.name)
+  if given.name == forecast_name { fail invalid(path, "can't be named {name}") }
+  if given.changes.is_empty() { fail invalid(path, "{name} has no changes") }
+  for at, change in given.changes {
+    if change.audience is some(audience) and not audiences.has(audience) {
+      fail invalid("{path}.changes[{at}].audience", "no audience is named {json.quote(audience)}")
+    }
+  }
+
+  if given.overlap() is some(hour) {
+    fail invalid(path, "two changes in {name} cover the same audience in hour {hour}")
+  }
+
+  _ = given.applied_to(forecast) catch e {
+    fail invalid(path, "{name} gives {json.quote(e.audience)} too many visitors in hour {e.hour}")
+  }
 }
 
 fn unique_names(path: Str, names: [Text]) -> Set<Text> {

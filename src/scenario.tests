@@ -52,3 +52,66 @@ test "a campaign's own controller has to be listed" {
   expect refusal(`"loans",`, `"loans", "controller": "wild",`)
     == `"campaigns[3].controller": no controller is named "wild"`
 }
+
+// The example, with these fields after its controllers, and no others.
+fn with_fields(fields: Str) -> List<u8> {
+  (start, _) = weekday.cut_bytes(`"controllers"`)
+  concat([start, `"controllers": [{"name": "unpaced", "rule": {"type": "fixed"}}], `, fields, "}"])
+}
+
+fn refusal_of(fields: Str) -> Text {
+  _ = parse(with_fields(fields)) catch e { return e.message }
+  "accepted"
+}
+
+fn heatwave(changes: Str) -> Text {
+  `"surprises": [{"name": "heatwave", "changes": [` + changes + "]}]"
+}
+
+test "a change covers every audience all day by default" {
+  expect parse(with_fields(heatwave(`{"percent": 80}`))).surprises[0].changes
+    == [surprise.Change { audience: none, from_hour: 0, to_hour: 24, percent: 80 }]
+  expect parse(with_fields(`"surprises": []`)).surprises.is_empty()
+}
+
+test "a surprise needs a name of its own, some changes and known audiences" {
+  expect refusal_of(heatwave(`{"percent": 80}`).replace("heatwave", "forecast"))
+    == `"surprises[0]": can't be named "forecast"`
+  one = `{"name": "rain", "changes": [{"percent": 80}]}`
+  expect refusal_of("\"surprises\": [{one}, {one}]") == `"surprises": two are named "rain"`
+  expect refusal_of(heatwave("")) == `"surprises[0]": "heatwave" has no changes`
+  expect refusal_of(heatwave(`{"audience": "chefs", "percent": 80}`))
+    == `"surprises[0].changes[0].audience": no audience is named "chefs"`
+}
+
+test "a change's numbers have to be whole and in range" {
+  change = `"surprises[0].changes[0]`
+  expect refusal_of(heatwave("\{\"percent\": {each(0, 1000)}}")) == "accepted"
+  expect refusal_of(heatwave("\{\"percent\": {each(-1, 1001)}}"))
+    == change + `.percent": must be 0 to 1000`
+  expect refusal_of(heatwave(`{"percent": 1.5}`)) == change + `.percent": must be a whole number`
+  expect refusal_of(heatwave(`{"from_hour": -1, "percent": 1}`))
+    == change + `.from_hour": must be 0 to 24`
+  expect refusal_of(heatwave(`{"to_hour": 25, "percent": 1}`))
+    == change + `.to_hour": must be 0 to 24`
+  hours = each(`"from_hour": 24`, `"to_hour": 0`, `"from_hour": 9, "to_hour": 8`)
+  expect refusal_of(heatwave("\{{hours}, \"percent\": 1}"))
+    == change + `": from_hour isn't below to_hour`
+}
+
+test "two changes may touch, but not cover the same audience in the same hour" {
+  afternoon = `{"from_hour": 12, "to_hour": 18, "percent": 80}, `
+  expect refusal_of(
+    heatwave(afternoon + `{"audience": "runners", "from_hour": 17, "percent": 120}`)
+  ) == `"surprises[0]": two changes in "heatwave" cover the same audience in hour 17`
+  expect refusal_of(
+    heatwave(afternoon + `{"audience": "runners", "from_hour": 18, "percent": 120}`)
+  ) == "accepted"
+}
+
+test "a surprise can't give a count that a forecast couldn't have" {
+  source = with_fields(heatwave(`{"percent": 101}`)).replace("15000", "{Size.largest()}")
+  expect parse(source) fails Invalid {
+    message: `"surprises[0]": "heatwave" gives "runners" too many visitors in hour 19`,
+  }
+}
