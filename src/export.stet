@@ -7,7 +7,8 @@ import ./tally { Tally }
 import ./units { Fraction, Minute, Money, minutes_per_day }
 import ./world { World }
 
-data Report { seed: Int, controllers: List<ControllerReport> }
+// `surprise` is left out on the forecast day.
+data Report { seed: Int, surprise: Text?, controllers: List<ControllerReport> }
 
 Report is Json
 
@@ -55,7 +56,7 @@ data ChaserReport { name: Text, response: F64, swing: F64, swing_if_rival_steady
 
 pub fn text(rehearsal: Rehearsal) -> Text {
   controllers = rehearsal.trials.map(trial => controller_report(trial, rehearsal.world))
-  json.encode(Report { seed: rehearsal.seed, controllers }) + "\n"
+  json.encode(Report { seed: rehearsal.seed, surprise: rehearsal.surprise, controllers }) + "\n"
 }
 
 fn controller_report(trial: Trial, world: World) -> ControllerReport {

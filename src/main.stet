@@ -1,5 +1,6 @@
 import cli
 import io
+import json
 import system
 import ./export
 import ./rehearsal
@@ -10,6 +11,7 @@ import ./scenario
 data Options {
   scenario: cli.FileOrDash,  // a JSON file, or - for standard input
   seed: Int = 1,             // chooses the day's visitors
+  surprise: Text?,           // play this one of the scenario's surprises, in place of the forecast
   json: Bool,                // print the exact numbers as JSON
 }
 
@@ -30,7 +32,12 @@ fn main() -> u8 {
 
   given = scenario.parse(source) catch e { return complain(bad_input, e.message) }
 
-  rehearsed = rehearsal.rehearse(given, options.seed)
+  surprise = given.surprises.first_where(each => each.name == options.surprise)
+  if options.surprise is some(name) and surprise is none {
+    return complain(bad_input, "no surprise is named {json.quote(name)}")
+  }
+
+  rehearsed = rehearsal.rehearse(given, options.seed, surprise)
   output = if options.json { export.text(rehearsed) } else { report.text(rehearsed) }
   io.with_stdout(print => print(output)) catch e {
     return complain(lost_output, "the output is incomplete: {e}")

@@ -3,6 +3,7 @@ import ./chase { Findings }
 import ./day { Bidder, Day }
 import ./pacing { Controller, Pacer }
 import ./scenario { Scenario }
+import ./surprise { Surprise }
 import ./tally { Tally }
 import ./units { minutes_per_hour }
 import ./world { Name, World }
@@ -13,42 +14,48 @@ pub const first_evening_hour = 18
 // has lasted the day if it gets this far.
 pub const lasts_until = 23 * minutes_per_hour
 
-pub data Rehearsal { world: World, seed: Int, trials: List<Trial> }
+// `world` has the visitors who really came.
+pub data Rehearsal { world: World, seed: Int, surprise: Name?, trials: List<Trial> }
 
 pub data Trial { controller: Name, day: Day, findings: Findings }
 
-pub fn rehearse(scenario: Scenario, seed: Int) -> Rehearsal {
-  claim identical(result.world, scenario.world) and result.seed == seed
+pub fn rehearse(scenario: Scenario, seed: Int, surprise: Surprise? = none) -> Rehearsal {
+  claim scenario.is_real_world(surprise, result.world) and result.seed == seed
   claim result.trials.size == scenario.controllers.size
   claim every at, trial in result.trials { trial.controller == scenario.controllers[at].name }
 
   // Controllers are compared on the same visitors.
-  claim every trial in result.trials { trial.day.met_visitors_of(scenario.world, seed) }
-  claim every trial in result.trials { trial.day.was_played_by_the_rules(scenario.world, seed) }
+  claim every trial in result.trials { trial.day.met_visitors_of(result.world, seed) }
+  claim every trial in result.trials { trial.day.was_played_by_the_rules(result.world, seed) }
 
   // Campaigns with no audience in common are never said to chase one another.
   claim every trial in result.trials {
     every each in trial.findings.chases {
-      scenario.world.share_an_audience(each.first.campaign, each.second.campaign)
+      result.world.share_an_audience(each.first.campaign, each.second.campaign)
     }
   }
 
-  trials = scenario.controllers.map(controller => try_controller(scenario, controller, seed))
-  Rehearsal { world: scenario.world, seed, trials }
+  world = scenario.real_world(surprise)
+  trials = scenario.controllers.map(controller => try_controller(scenario, controller, world, seed))
+  Rehearsal { world, seed, surprise: surprise?.name, trials }
 }
 
-fn try_controller(scenario: Scenario, controller: Controller, seed: Int) -> Trial {
-  world = scenario.world
-  bidders = world.campaigns.map(campaign => {
-    Bidder.paced(Pacer(scenario.controller_for(campaign, controller), campaign, world))
-  })
-
-  played = day.play(world, seed, bidders)
+fn try_controller(scenario: Scenario, controller: Controller, real: World, seed: Int) -> Trial {
+  bidders = bidders_for(scenario, controller)
+  played = day.play(real, seed, bidders)
   Trial {
     controller: controller.name,
     day: played,
-    findings: chase.investigate(world, seed, bidders, played),
+    findings: chase.investigate(real, seed, bidders, played),
   }
+}
+
+// Plans are made from the forecast. This isn't given the real day, so that none can foresee it.
+fn bidders_for(scenario: Scenario, controller: Controller) -> List<Bidder> {
+  forecast = scenario.world
+  forecast.campaigns.map(campaign => {
+    Bidder.paced(Pacer(scenario.controller_for(campaign, controller), campaign, forecast))
+  })
 }
 
 pub fn Trial.spent(self) -> i128 { @day.campaigns.sum(each => i128(each.billing.account.spent)) }

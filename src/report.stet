@@ -23,7 +23,8 @@ pub fn text(rehearsal: Rehearsal) -> Text {
 fn heading(rehearsal: Rehearsal) -> Text {
   visitors = rehearsal.trials[0].visitors().with_commas()
   floor = rehearsal.world.auction.relevance_floor.text().without_trailing_zeros()
-  "Seed {rehearsal.seed}. Visitors: {visitors}, the same for each controller. Relevance floor: {floor}.\n"
+  surprise = rehearsal.surprise.map(name => " Surprise: {name}.") else ""
+  "Seed {rehearsal.seed}. Visitors: {visitors}, the same for each controller. Relevance floor: {floor}.{surprise}\n"
 }
 
 fn comparison(rehearsal: Rehearsal) -> Text {

@@ -15,6 +15,18 @@ pub fn Scenario.controller_for(self, campaign: Campaign, candidate: Controller) 
   @controllers.first_where(each => each.name == name) else panic("parse checks the name")
 }
 
+// The world in which the visitors really come. With no surprise, it's the forecast.
+pub fn Scenario.real_world(self, on: Surprise?) -> World {
+  claim @is_real_world(on, result)
+
+  given = on else return @world
+  given.applied_to(@world) catch _ { panic("parse checks the counts") }
+}
+
+pub spec fn Scenario.is_real_world(self, on: Surprise?, real: World) -> Bool {
+  if on is some(given) { given.turns(@world, real) } else { identical(real, @world) }
+}
+
 pub data Invalid { message: Text }
 
 data ScenarioFile {

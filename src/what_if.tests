@@ -1,0 +1,126 @@
+// Runs the real main on scenarios with surprises.
+import json
+import server/scenarios { CommandResult, run_command }
+import ./main
+
+const market_fields = `
+  "auction": {"relevance_floor": 0.3, "reserve_price": 10},
+  "clicks": {"rate": 0.5, "min_delay_minutes": 10, "max_delay_minutes": 30},
+  "audiences": [
+    {"name": "runners", "relevance_spread": 0.15, "hourly_visitors": [
+      300, 200, 200, 200, 300, 500, 800, 1000, 1000, 900, 900, 1000,
+      1100, 1000, 900, 900, 1000, 1200, 1400, 1500, 1400, 1200, 800, 500]},
+    {"name": "cooks", "relevance_spread": 0.15, "hourly_visitors": [
+      201, 101, 101, 101, 101, 201, 401, 501, 501, 601, 701, 901,
+      901, 701, 701, 801, 1101, 1401, 1401, 1201, 901, 701, 501, 301]}
+  ],
+  "campaigns": [
+    {"name": "shoes", "budget": 120000, "opening_bid": 40, "max_bid": 150, "relevance": {"runners": 0.8}},
+    {"name": "watches", "budget": 90000, "opening_bid": 45, "max_bid": 150, "relevance": {"runners": 0.7}},
+    {"name": "pans", "budget": 100000, "opening_bid": 40, "max_bid": 150, "relevance": {"cooks": 0.8}},
+    {"name": "loans", "budget": 45000, "opening_bid": 60, "max_bid": 250,
+      "relevance": {"runners": 0.4, "cooks": 0.4}}
+  ]
+  `
+
+// Four campaigns on two audiences. `rest` has the controllers, and any other fields.
+fn market(rest: Str) -> Text { "\{{market_fields}, {rest}}" }
+
+// One campaign, with 121 visitors an hour.
+fn lone(budget: Int, rest: Str) -> Text {
+  """
+    \{
+      "auction": \{"relevance_floor": 0.3, "reserve_price": 10},
+      "clicks": \{"rate": 1, "min_delay_minutes": 0, "max_delay_minutes": 0},
+      "audiences": [\{"name": "runners", "hourly_visitors": [121{",121".repeat(23)}]}],
+      "campaigns": [\{"name": "shoes", "budget": {budget}, "opening_bid": 20, "max_bid": 60,
+        "relevance": \{"runners": 0.5}}],
+      {rest}
+    }
+    """
+}
+
+fn list(field: Str, items: [Str]) -> Text { "\"{field}\": [{items.join(", ")}]" }
+
+const hasty = `{"name": "hasty", "rule": {"type": "step", "size": 0.12}}`
+const paced = `{"name": "paced", "rule": {"type": "step", "size": 0.1}, "every_minutes": 30}`
+
+const busy_evening = `{"name": "busy evening", "changes": [{"from_hour": 18, "percent": 150}]}`
+const race_day = `
+  {"name": "race day", "changes": [
+    {"audience": "runners", "from_hour": 9, "to_hour": 12, "percent": 250},
+    {"audience": "runners", "from_hour": 12, "to_hour": 14, "percent": 0},
+    {"audience": "cooks", "percent": 75}]}
+  `
+const outage = `
+  {"name": "outage", "changes": [
+    {"from_hour": 6, "to_hour": 9, "percent": 0},
+    {"audience": "runners", "from_hour": 9, "to_hour": 10, "percent": 50}]}
+  `
+
+fn fields(controllers: [Str], surprises: [Str]) -> Text {
+  "{list("controllers", controllers)}, {list("surprises", surprises)}"
+}
+
+fn with_day(source: Str, scene: fn()) {
+  scenarios.run(main.main, autostart: false, files: [("day.json", source)], scene)
+}
+
+fn printed(options: Str) -> Text {
+  result = run_command("day.json {options}")
+  expect result.exit_code == 0 and result.stderr == ""
+  result.stdout
+}
+
+fn refused(message: Str) -> CommandResult {
+  CommandResult { exit_code: 2, stderr: "rehearse: {message}\n" }
+}
+
+test "--surprise gives the usual report for the real day" with scenarios {
+  with_day(market(fields([hasty], [busy_evening, race_day])), () => {
+    lines =
+      printed(`--surprise "race day" --seed 2`).lines().map(line => line.words().list().join(" "))
+    expect lines[0]
+      == "Seed 2. Visitors: 33,550, the same for each controller. Relevance floor: 0.3. "
+        + "Surprise: race day."
+    expect lines[4] == "hasty 349,081 98.3% 7,807 3 0.754 0.789 75.1% 20.9% 4"
+    expect lines.last_items(4) == [
+      "pans and loans: 00:40-17:30",
+      "Top two in 6,228 auctions. Of their 10,249 ads, 26.5% pushed a better one aside.",
+      "With loans held steady, pans bids 26.5% differently, and swings by 20.0% instead of 21.6%.",
+      "With pans held steady, loans bids 25.6% differently, and swings by 17.4% instead of 19.3%.",
+    ]
+  })
+}
+
+test "--json names the surprise, and counts the visitors who came" with scenarios {
+  with_day(lone(20_000, fields([paced], [outage])), () => {
+    text = printed("--surprise outage --json")
+    expect text.starts_with(`{"seed":1,"surprise":"outage","controllers":[{"name":"paced",`)
+    expect text.contains(`"spent_by_hour":[560,560,480,440,560,520,0,0,0,700,1080,1100,1100,`)
+
+    report = json.parse(text)
+    hours = report.at("controllers").item(0).at("hours")
+    expect List.filled_by(24, hour => hours.item(hour).at("visitors").int())
+      == List.filled(6, 121) + [0, 0, 0, 60] + List.filled(14, 121)
+  })
+}
+
+test "surprises change neither report unless one is asked for" with scenarios {
+  with_day(lone(20_000, fields([paced], [outage])), () => {
+    options = each("", "--json")
+    expect printed(options)
+      == run_command("- {options}", input: lone(20_000, fields([paced], []))).stdout
+  })
+}
+
+test "an unknown surprise is refused, and so is a bad one that isn't asked for" with scenarios {
+  with_day(lone(20_000, fields([paced], [outage])), () => {
+    name = each("blizzard", "forecast")
+    expect run_command("day.json --surprise {name}") == refused("no surprise is named \"{name}\"")
+
+    overlapping = lone(20_000, fields([paced], [outage.replace(`"to_hour": 9`, `"to_hour": 10`)]))
+    expect run_command("-", input: overlapping)
+      == refused(`"surprises[0]": two changes in "outage" cover the same audience in hour 9`)
+  })
+}
