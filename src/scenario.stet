@@ -2,12 +2,18 @@
 // that each surprise gives one day.
 import format
 import json { Json }
+import ./goals { Goals }
 import ./pacing { Controller }
 import ./surprise { Surprise, forecast_name }
 import ./world { Campaign, World }
 
 // `world` has the forecast's visitors.
-pub data Scenario { world: World, controllers: List<Controller>, surprises: List<Surprise> = [] }
+pub data Scenario {
+  world: World,
+  controllers: List<Controller>,
+  surprises: List<Surprise> = [],
+  goals: Goals = Goals {},
+}
 
 // The controller that paces this campaign while `candidate` is being tried.
 pub fn Scenario.controller_for(self, campaign: Campaign, candidate: Controller) -> Controller {
@@ -33,6 +39,7 @@ data ScenarioFile {
   world: format.Flat<World>,
   controllers: List<Controller>,
   surprises: List<Surprise> = [],
+  goals: Goals = Goals {},
 }
 
 ScenarioFile is Json
@@ -62,7 +69,7 @@ pub fn parse(source: [u8]) -> Scenario {
 
   for at, each in file.surprises { check_surprise("surprises[{at}]", each, world, audiences) }
 
-  Scenario { world, controllers: file.controllers, surprises: file.surprises }
+  Scenario { world, controllers: file.controllers, surprises: file.surprises, goals: file.goals }
 }
 
 fn check_surprise(path: Str, given: Surprise, forecast: World, audiences: Set<Text>) {

@@ -115,3 +115,32 @@ test "a surprise can't give a count that a forecast couldn't have" {
     message: `"surprises[0]": "heatwave" gives "runners" too many visitors in hour 19`,
   }
 }
+
+test "each goal has a default" {
+  defaults = Goals {
+    max_out_early: 0,
+    min_budget_used: 0.9,
+    min_evening_relevance: 0,
+    max_chasing_pairs: 0,
+  }
+
+  expect parse(with_fields(each(`"surprises": []`, `"goals": {}`))).goals == defaults
+  expect parse(with_fields(`"goals": {"min_evening_relevance": 0.7651}`)).goals
+    == Goals { ..defaults, min_evening_relevance: 0.7651 }
+}
+
+test "goals have to be known and in range" {
+  maximum = each("max_out_early", "max_chasing_pairs")
+  minimum = each("min_budget_used", "min_evening_relevance")
+  for (goal, value, reason) in [
+    (maximum, "-1", "must be at least 0"),
+    (maximum, "0.5", "must be a whole number"),
+    (minimum, "-0.1", "must be 0 to 1"),
+    (minimum, "1.0001", "must be 0 to 1"),
+    (minimum, "0.12345", "must have at most 4 digits after the point"),
+  ] {
+    expect refusal_of("\"goals\": \{\"{goal}\": {value}}") == "\"goals.{goal}\": {reason}"
+  }
+
+  expect refusal_of(`"goals": {"max_out_erly": 1}`).ends_with("Did you mean max_out_early?")
+}

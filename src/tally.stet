@@ -26,3 +26,17 @@ pub fn total(tallies: [Tally]) -> Tally {
 pub fn Tally.average_relevance(self) -> F64? {
   if @ads == 0 { none } else { F64(@relevance_units) / F64(@ads) / F64(fraction_scale) }
 }
+
+// Whether the exact average is at least this. With no ads, only 0 is reached.
+pub fn Tally.reaches(self, relevance: Fraction) -> Bool {
+  if @ads > 0 { @relevance_units >= i128(@ads) * relevance.units } else { relevance == 0 }
+}
+
+// Compares the exact averages. Having no ads is the lowest.
+pub fn Tally.is_less_relevant_than(self, other: Tally) -> Bool {
+  if @ads > 0 and other.ads > 0 {
+    i128(@relevance_units) * other.ads < i128(other.relevance_units) * @ads
+  } else {
+    other.ads > 0
+  }
+}
