@@ -1,6 +1,7 @@
 // Plays the same day once for each controller, and sums up how each did.
 import ./chase { Findings }
 import ./day { Bidder, Day }
+import ./goals { Figures }
 import ./pacing { Controller, Pacer }
 import ./scenario { Scenario }
 import ./surprise { Surprise }
@@ -40,7 +41,7 @@ pub fn rehearse(scenario: Scenario, seed: Int, surprise: Surprise? = none) -> Re
   Rehearsal { world, seed, surprise: surprise?.name, trials }
 }
 
-fn try_controller(scenario: Scenario, controller: Controller, real: World, seed: Int) -> Trial {
+pub fn try_controller(scenario: Scenario, controller: Controller, real: World, seed: Int) -> Trial {
   bidders = bidders_for(scenario, controller)
   played = day.play(real, seed, bidders)
   Trial {
@@ -56,6 +57,15 @@ fn bidders_for(scenario: Scenario, controller: Controller) -> List<Bidder> {
   forecast.campaigns.map(campaign => {
     Bidder.paced(Pacer(scenario.controller_for(campaign, controller), campaign, forecast))
   })
+}
+
+pub fn Trial.figures(self) -> Figures {
+  Figures {
+    out_early: @out_early(),
+    spent: @spent(),
+    evening: @shown(first_evening_hour),
+    chasing_pairs: @findings.pairs().size,
+  }
 }
 
 pub fn Trial.spent(self) -> i128 { @day.campaigns.sum(each => i128(each.billing.account.spent)) }

@@ -3,6 +3,7 @@ import unicode { Align }
 import ./chase { Chase, Chaser }
 import ./curves
 import ./day { CampaignDay }
+import ./goals { Figures }
 import ./rehearsal { Rehearsal, Trial, first_evening_hour, lasts_until }
 import ./tally { Tally }
 import ./units { Minute, clock }
@@ -28,7 +29,7 @@ fn heading(rehearsal: Rehearsal) -> Text {
 }
 
 fn comparison(rehearsal: Rehearsal) -> Text {
-  budget = rehearsal.world.campaigns.sum(campaign => i128(campaign.budget))
+  budget = rehearsal.world.budget()
   var rows: List<List<Text>> = [
     ["", "", "Budget", "Written", "Out", "", "Evening", "Evening", "Pushed", "Chasing"],
     [
@@ -38,18 +39,18 @@ fn comparison(rehearsal: Rehearsal) -> Text {
   ]
   for trial in rehearsal.trials {
     all_day = trial.shown()
-    evening = trial.shown(first_evening_hour)
+    Figures { out_early, spent, evening, chasing_pairs } = trial.figures()
     rows.push([
       trial.controller,
-      amount(trial.spent()),
-      percent(trial.spent(), budget),
+      amount(spent),
+      percent(spent, budget),
       amount(trial.written_off()),
-      amount(trial.out_early()),
+      amount(out_early),
       relevance(all_day),
       relevance(evening),
       percent(evening.ads, trial.visitors(first_evening_hour)),
       percent(all_day.pushed_aside, all_day.ads),
-      amount(trial.findings.pairs().size),
+      amount(chasing_pairs),
     ])
   }
 

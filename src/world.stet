@@ -17,6 +17,8 @@ pub data World {
   campaigns: List<Campaign>,
 }
 
+pub fn World.budget(self) -> i128 { @campaigns.sum(campaign => i128(campaign.budget)) }
+
 // Campaigns and audiences are given by their places in the lists.
 pub spec fn World.bids_on(self, campaign: Int, audience: Int) -> Bool {
   @campaigns.get(campaign) is some(bidder)
