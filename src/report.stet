@@ -139,16 +139,16 @@ fn response_line(chaser: Chaser, name: Str, rival: Str) -> Text {
 
 fn span(start: Minute, end: Minute) -> Text { "{clock(start)}-{clock(end)}" }
 
-fn number_table(rows: [List<Text>]) -> Text {
+pub fn number_table(rows: [List<Text>]) -> Text {
   unicode.format_table(rows, [Align.left] + List.filled(rows[0].size - 1, Align.right))
 }
 
-fn amount(number: i128) -> Text { number.text().with_commas() }
+pub fn amount(number: i128) -> Text { number.text().with_commas() }
 
 fn share(fraction: F64) -> Text { "{(fraction * 100.0).to_fixed(1)}%" }
 
-fn percent(part: i128, whole: i128) -> Text {
+pub fn percent(part: i128, whole: i128) -> Text {
   if whole == 0 { "-" } else { share(F64(part) / F64(whole)) }
 }
 
-fn relevance(shown: Tally) -> Text { shown.average_relevance()?.to_fixed(3) else "-" }
+pub fn relevance(shown: Tally) -> Text { shown.average_relevance()?.to_fixed(3) else "-" }

@@ -1,4 +1,4 @@
-// Runs the real main on scenarios with surprises.
+// Runs the real main on scenarios with surprises and goals.
 import json
 import server/scenarios { CommandResult, run_command }
 import ./main
@@ -42,10 +42,15 @@ fn lone(budget: Int, rest: Str) -> Text {
 
 fn list(field: Str, items: [Str]) -> Text { "\"{field}\": [{items.join(", ")}]" }
 
+const unpaced = `{"name": "unpaced", "rule": {"type": "fixed"}}`
+const slow = `{"name": "slow", "rule": {"type": "step", "size": 0.01}}`
+const slow_too = `{"name": "slow too", "rule": {"type": "step", "size": 0.01}}`
+const middling = `{"name": "middling", "rule": {"type": "step", "size": 0.04}}`
 const hasty = `{"name": "hasty", "rule": {"type": "step", "size": 0.12}}`
 const paced = `{"name": "paced", "rule": {"type": "step", "size": 0.1}, "every_minutes": 30}`
 
 const busy_evening = `{"name": "busy evening", "changes": [{"from_hour": 18, "percent": 150}]}`
+const dark_evening = `{"name": "dark evening", "changes": [{"from_hour": 18, "percent": 0}]}`
 const race_day = `
   {"name": "race day", "changes": [
     {"audience": "runners", "from_hour": 9, "to_hour": 12, "percent": 250},
@@ -58,8 +63,8 @@ const outage = `
     {"audience": "runners", "from_hour": 9, "to_hour": 10, "percent": 50}]}
   `
 
-fn fields(controllers: [Str], surprises: [Str]) -> Text {
-  "{list("controllers", controllers)}, {list("surprises", surprises)}"
+fn fields(controllers: [Str], surprises: [Str], goals: Str = "") -> Text {
+  "{list("controllers", controllers)}, {list("surprises", surprises)}, \"goals\": \{{goals}}"
 }
 
 fn with_day(source: Str, scene: fn()) {
@@ -122,5 +127,123 @@ test "an unknown surprise is refused, and so is a bad one that isn't asked for" 
     overlapping = lone(20_000, fields([paced], [outage.replace(`"to_hour": 9`, `"to_hour": 10`)]))
     expect run_command("-", input: overlapping)
       == refused(`"surprises[0]": two changes in "outage" cover the same audience in hour 9`)
+  })
+}
+
+test "--stress gives the worst figures of each controller and traffic" with scenarios {
+  set_time_limit(120s)
+  goals = `"max_out_early": 3, "min_budget_used": 0.98, "min_evening_relevance": 0.765`
+  with_day(market(fields([slow, middling, hasty], [busy_evening, race_day], goals)), () => {
+    expect printed("--stress 3") == """
+      Seeds 1 to 3. Days: 9, the same for each controller.
+      Goals: max_out_early 3, min_budget_used 0.98, min_evening_relevance 0.765, max_chasing_pairs 0.
+
+                                  Days    Out  Budget    Evening  Chasing         First
+      Controller  Traffic       passed  early    used  relevance    pairs  failing seed
+      slow        forecast           3      3  100.0%      0.777        0             -
+      slow        busy evening       0     !4  100.0%      0.765        0             1
+      slow        race day           3      3   99.3%      0.774        0             -
+      middling    forecast           1      2  100.0%      0.770       !2             2
+      middling    busy evening       0     !4  100.0%      0.773       !1             1
+      middling    race day           2      3  100.0%      0.767       !1             1
+      hasty       forecast           0      2  !97.7%     !0.764       !4             1
+      hasty       busy evening       0      3  100.0%      0.768       !4             1
+      hasty       race day           0      3   98.2%      0.768       !4             1
+
+      Each figure is the worst over the seeds, and ! marks one that misses its goal. To see a day,
+      run it with --seed, and with --surprise unless it's the forecast.
+
+      Controller  Days passed  Relevance
+      slow                  6      0.776
+      middling              3      0.771
+      hasty                 0      0.756
+
+      Best: slow.
+
+      """
+  })
+}
+
+test "a tie goes to the more relevant controller, and then to the first" with scenarios {
+  set_time_limit(120s)
+  controllers: List<Str> = [hasty, slow, slow_too, unpaced]
+  goals = `"max_out_early": 4, "min_budget_used": 0, "max_chasing_pairs": 6`
+  with_day(market(fields(controllers, [busy_evening], goals)), () => {
+    expect printed("--stress 2 --seed -1") == """
+      Seeds -1 to 0. Days: 4, the same for each controller.
+      Goals: max_out_early 4, min_budget_used 0, min_evening_relevance 0, max_chasing_pairs 6.
+
+                                  Days    Out  Budget    Evening  Chasing         First
+      Controller  Traffic       passed  early    used  relevance    pairs  failing seed
+      hasty       forecast           2      2   98.4%      0.769        4             -
+      hasty       busy evening       2      3   99.9%      0.761        4             -
+      slow        forecast           2      3  100.0%      0.771        0             -
+      slow        busy evening       2      4  100.0%      0.766        0             -
+      slow too    forecast           2      3  100.0%      0.771        0             -
+      slow too    busy evening       2      4  100.0%      0.766        0             -
+      unpaced     forecast           2      4  100.0%      0.569        0             -
+      unpaced     busy evening       2      4  100.0%      0.574        0             -
+
+      Each figure is the worst over the seeds, and ! marks one that misses its goal. To see a day,
+      run it with --seed, and with --surprise unless it's the forecast.
+
+      Controller  Days passed  Relevance
+      hasty                 4      0.754
+      slow                  4      0.775
+      slow too              4      0.775
+      unpaced               4      0.742
+
+      Best: slow.
+
+      """
+  })
+}
+
+test "a figure that only rounds to its goal misses it" with scenarios {
+  with_day(lone(33_067, list("controllers", [unpaced])), () => {
+    expect printed("--stress 1 --seed 4") == """
+      Seeds 4 to 4. Days: 1, the same for each controller.
+      Goals: max_out_early 0, min_budget_used 0.9, min_evening_relevance 0, max_chasing_pairs 0.
+
+                              Days    Out  Budget    Evening  Chasing         First
+      Controller  Traffic   passed  early    used  relevance    pairs  failing seed
+      unpaced     forecast       0      0  !90.0%      0.500        0             4
+
+      Each figure is the worst over the seeds, and ! marks one that misses its goal. To see a day,
+      run it with --seed, and with --surprise unless it's the forecast.
+
+      Controller  Days passed  Relevance
+      unpaced               0      0.500
+
+      No controller passed a day.
+
+      """
+  })
+}
+
+test "with no budget and no ads, only a minimum relevance is missed" with scenarios {
+  (minimum, row, verdict) = each(
+    ("0", "unpaced forecast 2 0 - - 0 -", "Best: unpaced."),
+    ("0.0001", "unpaced forecast 0 0 - !- 0 1", "No controller passed a day."),
+  )
+  with_day(lone(0, fields([unpaced], [], "\"min_evening_relevance\": {minimum}")), () => {
+    lines = printed("--stress 2").lines().map(line => line.words().list().join(" "))
+    expect lines[5] == row and lines[11].ends_with(" -") and lines.last() == verdict
+  })
+}
+
+test "--stress needs 1 to 1,000 seeds that are all in range, and no --surprise" with scenarios {
+  most = Int.max_value()
+  with_day(lone(20_000, fields([paced], [outage])), () => {
+    expect printed("--stress 2 --seed {most - 1}").starts_with("Seeds {most - 1} to {most}. ")
+    for (options, reason) in [
+      ("--stress 0", "1 to 1000"),
+      ("--stress 1001", "1 to 1000"),
+      ("--stress 2 --surprise outage", "can't be used with --surprise"),
+      ("--stress 2 --seed 9223372036854775807", "the last seed of --stress is out of range"),
+    ] {
+      result = run_command("day.json {options}")
+      expect result.exit_code == 2 and result.stdout == "" and result.stderr.contains(reason)
+    }
   })
 }
