@@ -111,7 +111,7 @@ fn until_midnight(bids: [Money], opening_bid: Money) -> List<Money> {
 }
 
 // An i128 would be written in quotes, unlike the other amounts.
-fn number(amount: i128) -> json.RawJson {
+pub fn number(amount: i128) -> json.RawJson {
   json.try_decode<json.RawJson>(amount.text()) else panic("digits are JSON")
 }
 

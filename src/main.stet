@@ -7,6 +7,7 @@ import ./rehearsal
 import ./report
 import ./scenario
 import ./stress { SeedCount, Seeds }
+import ./stress_export
 import ./stress_report
 
 // Plays a day of ad auctions once for each pacing controller in a scenario, and compares them.
@@ -43,7 +44,8 @@ fn main() -> u8 {
   given = scenario.parse(source) catch e { return complain(bad_input, e.message) }
 
   if options.stress is some(count) {
-    tested = stress.run(given, Seeds { first: options.seed, count }, keeps_days: false)
+    tested = stress.run(given, Seeds { first: options.seed, count }, keeps_days: options.json)
+    if options.json { return print(add => stress_export.write(tested, add)) }
     return print(add => add(stress_report.text(tested)))
   }
 
