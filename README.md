@@ -5,6 +5,8 @@
     stet build -o tmp/rehearse
     tmp/rehearse examples/weekday.json
     tmp/rehearse examples/weekday.json --seed 7 --json
+    tmp/rehearse examples/weekday.json --surprise "evening surge"
+    tmp/rehearse examples/weekday.json --stress 30
 
 The report opens with a comparison:
 
@@ -25,6 +27,42 @@ Unpaced, the good campaigns run out and leave the evening to a poor match. Both 
 
 `--json` gives the exact numbers, with spending by the hour and bids by the minute. `average_relevance` and `lowest_relevance` are null if no ad was shown, and `ran_out_at_minute` if the campaign bid all day. The seed is 1 by default, and the scenario `-` is standard input. Bad input exits with 2, and lost output with 3.
 
+## Surprises and the stress test
+`hourly_visitors` is a forecast, and a *surprise* is a day that misses it. `--surprise NAME` gives the usual report for that day. Plans still use the forecast, and all else uses the visitors who really came.
+
+`--stress N` plays every controller on the forecast and then on each surprise, each on N seeds (1 to 1,000) counting up from `--seed`. A day passes if its figures in the comparison meet all four of the scenario's goals, before rounding. Equal is enough. For the example, `--stress 30` prints:
+
+    Seeds 1 to 30. Days: 90, the same for each controller.
+    Goals: max_out_early 1, min_budget_used 0.95, min_evening_relevance 0.75, max_chasing_pairs 0.
+
+                                   Days    Out  Budget    Evening  Chasing         First
+    Controller  Traffic          passed  early    used  relevance    pairs  failing seed
+    unpaced     forecast              0     !4   97.3%     !0.530        0             1
+    unpaced     evening surge         0     !4   97.3%     !0.535        0             1
+    unpaced     afternoon slump       0     !3   97.3%     !0.638        0             1
+    gentle      forecast             21     !3   97.3%      0.786        0             6
+    gentle      evening surge         0     !4   97.3%      0.787        0             1
+    gentle      afternoon slump       0     !4   97.3%      0.782        0             1
+    eager       forecast              0      1   97.0%      0.760       !4             1
+    eager       evening surge         0     !2   96.8%      0.761       !4             1
+    eager       afternoon slump       0     !2   97.1%      0.760       !4             1
+
+    Each figure is the worst over the seeds, and ! marks one that misses its goal. To see a day,
+    run it with --seed, and with --surprise unless it's the forecast.
+
+    Controller  Days passed  Relevance
+    unpaced               0      0.749
+    gentle               21      0.792
+    eager                 0      0.774
+
+    Best: gentle.
+
+At seed 1, gentle had nobody out early. But it fails 9 of the 30 forecast days, and every day with a surprise. Eager has fewer campaigns out early, but sets rivals chasing.
+
+The best controller passes the most days. A tie goes to the higher average relevance of all its days' ads together, and then to the first listed. With `--json`, every day is listed with the goals that it missed. There `surprise` is null for the forecast, a relevance is null if no ad was shown, and `best` is null if no controller passed a day. Failing days still exit with 0.
+
+Days are played one after another, so a stress test takes about as long as its days do separately: about 15 seconds for the one above. Only `--json` keeps anything of each day, and that's under 100 bytes.
+
 ## The scenario
 Start from [examples/weekday.json](examples/weekday.json). Money is in whole units, and bids are for a click. Relevances, spreads and the click rate are from 0 to 1, with up to four places. A rule's numbers may have six.
 
@@ -34,7 +72,7 @@ Start from [examples/weekday.json](examples/weekday.json). Money is in whole uni
 | `auction.reserve_price` | The least that bid × relevance has to reach. At least 1. |
 | `clicks.rate` | An ad is clicked with a chance of this × its relevance. |
 | `clicks.min_delay_minutes`, `max_delay_minutes` | A click is charged after a delay in this range. |
-| `audiences[].name`, `hourly_visitors` | 24 counts, starting at midnight. |
+| `audiences[].name`, `hourly_visitors` | The forecast: 24 counts, starting at midnight. |
 | `audiences[].relevance_spread` | How far an ad's relevance to one visitor may be above or below the audience's. Default 0. |
 | `campaigns[].name`, `budget`, `opening_bid`, `max_bid` | A controller starts at the opening bid, and never passes the maximum. |
 | `campaigns[].relevance` | The audiences that it bids on, and its relevance to each. |
@@ -42,8 +80,14 @@ Start from [examples/weekday.json](examples/weekday.json). Money is in whole uni
 | `controllers[].name`, `rule` | See below. Each is tried on all the campaigns at once. |
 | `controllers[].every_minutes` | How often it corrects the bid. Default 10. |
 | `controllers[].plan` | `"traffic"` (the default) shares the remaining money over the campaign's remaining visitors, and `"even"` over the remaining time. |
+| `surprises[].name`, `changes` | Optional. Each has at least one change, and no two of its changes may cover the same audience in the same hour. |
+| `changes[].audience` | The audience that it covers. By default, all of them. |
+| `changes[].from_hour`, `to_hour` | It covers the hours from the first (default 0) up to, but not including, the second (default 24). |
+| `changes[].percent` | Each covered count becomes this whole percent of the forecast, from 0 to 1,000, rounded down. |
+| `goals.max_out_early`, `max_chasing_pairs` | Optional. Whole numbers from 0. Both are 0 by default. |
+| `goals.min_budget_used`, `min_evening_relevance` | Optional. From 0 to 1, with up to four places. The defaults are 0.9 and 0. |
 
-A traffic plan counts only the share of each audience that the ad could be shown to, whatever its rivals bid. It takes every relevance from the campaign's less the spread to the campaign's plus the spread, in steps of 0.0001 and with both ends, counting one below 0 as 0 and one above 1 as 1. The share is the part of those that reach the floor and, times `max_bid`, reach the reserve, rounded down to four places. Equal is enough for both. So with a floor of 0.3, a relevance of 0.15 and a spread of 0.15, it's at most 1 in 3,001, or 0.0003. An hour's weight is the sum of each audience's visitors times its share.
+A traffic plan counts only the share of each audience that the ad could be shown to, whatever its rivals bid. It takes every relevance from the campaign's less the spread to the campaign's plus the spread, in steps of 0.0001 and with both ends, counting one below 0 as 0 and one above 1 as 1. The share is the part of those that reach the floor and, times `max_bid`, reach the reserve, rounded down to four places. Equal is enough for both. So with a floor of 0.3, a relevance of 0.15 and a spread of 0.15, it's at most 1 in 3,001, or 0.0003. An hour's weight is the sum of each audience's forecast visitors times its share.
 
 At each check, the *shortfall* is 1 − charged ÷ planned, since the last check.
 

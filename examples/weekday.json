@@ -30,5 +30,10 @@
     {"name": "unpaced", "rule": {"type": "fixed"}},
     {"name": "gentle", "rule": {"type": "proportional", "gain": 0.03}},
     {"name": "eager", "rule": {"type": "proportional", "gain": 0.14}}
-  ]
+  ],
+  "surprises": [
+    {"name": "evening surge", "changes": [{"audience": "runners", "from_hour": 18, "to_hour": 24, "percent": 150}]},
+    {"name": "afternoon slump", "changes": [{"from_hour": 12, "to_hour": 18, "percent": 60}]}
+  ],
+  "goals": {"max_out_early": 1, "min_budget_used": 0.95, "min_evening_relevance": 0.75}
 }

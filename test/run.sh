@@ -27,6 +27,13 @@ mv out first
 expect_exit 0 "$PROGRAM" - --seed 1 < "$weekday"
 diff first out
 
+# The example's stress test. A day of it that's run alone has the same figures.
+expect_exit 0 "$PROGRAM" "$weekday" --stress 1 --seed 6
+stressed=$(tr -d '!' < out | awk '$1 == "gentle" && $3 == "slump" { print $5, $6, $7, $8 }')
+expect_exit 0 "$PROGRAM" "$weekday" --seed 6 --surprise 'afternoon slump'
+alone=$(awk '$1 == "gentle" { print $5, $3, $7, $10 }' out)
+[ "$stressed" = "$alone" ] || { echo "the stress test has '$stressed', not '$alone'"; exit 1; }
+
 # Ten times the example's traffic and budgets.
 sed -E 's/000(,|$)/0000\1/g' "$weekday" > busy.json
 expect_exit 0 "$PROGRAM" busy.json
@@ -45,6 +52,8 @@ expect_text err 'no such file or folder'
 
 if [ -w /dev/full ]; then
   expect_exit 3 sh -c '"$PROGRAM" "$1" > /dev/full' sh "$weekday"
+  expect_text err 'the output is incomplete'
+  expect_exit 3 sh -c '"$PROGRAM" "$1" --stress 1 --json > /dev/full' sh "$weekday"
   expect_text err 'the output is incomplete'
 fi
 

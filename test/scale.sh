@@ -37,3 +37,28 @@ expect_quick 10000 1 240,000
 expect_quick 1 5000 24
 expect_quick 10000 2500 240,000
 expect_quick 5000 5000 120,000
+
+# Adds a surprise that doubles each of $1 audiences, with a change for every hour of each.
+with_surprise() {
+  sed 's/}$//'
+  awk -v audiences="$1" 'BEGIN {
+    printf ", \"surprises\": [{\"name\": \"double\", \"changes\": ["
+    for (a = 0; a < audiences; a++) for (hour = 0; hour < 24; hour++) {
+      printf "%s{\"audience\": \"audience-%d\", ", (a || hour ? "," : ""), a
+      printf "\"from_hour\": %d, \"to_hour\": %d, \"percent\": 200}", hour, hour + 1
+    }
+    print "]}]}"
+  }'
+}
+
+scenario 10000 1 | with_surprise 10000 > day.json
+timeout 30 "$PROGRAM" day.json --surprise double > out
+grep -qF 'Visitors: 480,000,' out || { echo "expected twice the visitors: $(head -1 out)"; exit 1; }
+
+# The longest stress test.
+scenario 2 2 | with_surprise 2 > day.json
+timeout 30 "$PROGRAM" day.json --stress 1000 > out
+grep -qF 'Seeds 1 to 1000. Days: 2,000,' out || { echo "wrong heading: $(head -1 out)"; exit 1; }
+timeout 30 "$PROGRAM" day.json --stress 1000 --json > out
+days=$(tr '{' '\n' < out | grep -c '"seed":')
+[ "$days" = 2000 ] || { echo "expected 2000 days, but got $days"; exit 1; }
