@@ -121,7 +121,16 @@ Proved of one controller, given what's left of the budget at each check:
 - A step controller starts at the opening bid, with the scenario's size and limits, and moves only when a check is due. It multiplies the unrounded bid by exactly 1 + size when behind, divides it when ahead and holds it on plan, stopping at either limit. The bid that's offered is that value, rounded down. The comparison of a charge with its plan is exact.
 - As many steps down as up, in any order and touching neither limit, give the bid back.
 
+Proved of surprises and stress tests:
+- On a surprise's day, each covered count is its change's percent of the forecast, rounded down. No other count, and nothing else in the scenario, is different. That changes which overlap are refused is only tested.
+- The rules of a day hold on that day, with the visitors who really came, and on each day of a stress test. What's proved of a traffic plan is about the counts that it's given.
+- Given a day's figures, it misses just the goals that they fall short of, compared exactly. An evening without ads misses any minimum above 0, and a day with no budget meets its goal for budget used.
+- Given the figures of one controller's days on one traffic, the count of days that passed and the first failing seed are right, and the worst figures miss a goal just when one of those days does.
+- Given each controller's days passed and total ads, the best is the first of those with the most days and then the highest exact average, with no ads lowest. There's none just when none passed a day. Adding up those totals is only tested.
+
 Also only tested:
+- That no controller foresees a surprise. The code that makes plans isn't given the real day, and on generated surprises, the bids and hourly charges before the first changed hour are compared with the forecast day's.
+- That each day of a stress test has the same figures as when it's run alone. The same code plays both.
 - That each campaign gets the right controller, which is told what's been charged and whose bid is the one played. Step bids are compared with an exact model's too.
 - The proportional rule, and the draw between equal ads.
 - Finding oscillations and ads that were pushed aside, that real chases are found, and a chase's limits and numbers. Generated markets check that campaigns which share an audience, but can't affect each other, aren't said to chase.

@@ -42,6 +42,14 @@ pub fn rehearse(scenario: Scenario, seed: Int, surprise: Surprise? = none) -> Re
 }
 
 pub fn try_controller(scenario: Scenario, controller: Controller, real: World, seed: Int) -> Trial {
+  proved require identical(real.campaigns, scenario.world.campaigns)
+
+  // A stress test's days are played here too.
+  claim result.controller == controller.name and result.day.was_played_by_the_rules(real, seed)
+  claim every each in result.findings.chases {
+    real.share_an_audience(each.first.campaign, each.second.campaign)
+  }
+
   bidders = bidders_for(scenario, controller)
   played = day.play(real, seed, bidders)
   Trial {

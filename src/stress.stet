@@ -1,6 +1,6 @@
 // Plays every controller on the forecast and each surprise, over many seeds, and finds the one that
 // holds up best. Only one day is in memory at a time.
-import ./goals { Figures, Goals }
+import ./goals { Figures, Goal, Goals }
 import ./pacing { Controller }
 import ./rehearsal
 import ./scenario { Scenario }
@@ -73,8 +73,21 @@ fn summarize(days: [Figures], first_seed: Int, goals: Goals, budget: i128) -> Su
       and every day in days[..seed - first_seed] { goals.are_met_by(day, budget) }
   }
 
+  // The worst figures miss a goal just when some day does.
+  claim every goal: Goal {
+    goals.holds(goal, result.worst, budget) == every day in days { goals.holds(goal, day, budget) }
+  }
+
   var worst = days[0]
-  for day in days { worst = worst.worst(day) }
+  for at, day in days {
+    invariant every goal: Goal {
+      goals.holds(goal, worst, budget)
+        == (goals.holds(goal, days[0], budget)
+          and every seen in days[..at] { goals.holds(goal, seen, budget) })
+    }
+
+    worst = worst.worst(day)
+  }
 
   first_failing = days.find_where(day => not goals.missed(day, budget).is_empty())
   Summary {
@@ -88,23 +101,44 @@ pub fn Standing.passed(self) -> Int { @series.sum(each => each.summary.passed) }
 
 pub fn Standing.shown(self) -> Tally { tally.total(@series.map(each => each.shown)) }
 
-fn Standing.beats(self, other: Standing) -> Bool {
-  @passed() > other.passed()
-    or (@passed() == other.passed() and other.shown().is_less_relevant_than(@shown()))
-}
-
 // It's none if no controller passed a day.
 pub fn StressTest.best(self) -> Name? {
-  var best: Size? = none
-  for at, standing in @standings {
-    is_better = if best is some(leader) {
-      standing.beats(@standings[leader])
-    } else {
-      standing.passed() > 0
-    }
+  scores = @standings.map(standing => Score { passed: standing.passed(), shown: standing.shown() })
+  winner(scores).map(at => @standings[at].controller)
+}
 
+data Score { passed: Int, shown: Tally }
+
+fn Score.beats(self, other: Score) -> Bool {
+  @passed > other.passed or (@passed == other.passed and other.shown.is_less_relevant_than(@shown))
+}
+
+fn winner(scores: [Score]) -> Size? {
+  claim (result is none) == every score in scores { score.passed <= 0 }
+  claim if result is some(at) { is_first_best(at, scores) }
+
+  var best: Size? = none
+  for at, score in scores {
+    invariant (best is none) == every earlier in scores[..at] { earlier.passed <= 0 }
+    invariant if best is some(leader) { is_first_best(leader, scores[..at]) }
+
+    is_better = if best is some(leader) { score.beats(scores[leader]) } else { score.passed > 0 }
     if is_better { best = at }
   }
 
-  best.map(at => @standings[at].controller)
+  best
+}
+
+spec fn is_first_best(best: Int, scores: [Score]) -> Bool {
+  0 <= best < scores.size and every at, score in scores {
+    not ranks_below(scores[best], score) and if at < best { ranks_below(score, scores[best]) }
+  }
+}
+
+// By days passed, and then by the exact average relevance, with no ads lowest.
+spec fn ranks_below(one: Score, other: Score) -> Bool {
+  if one.passed != other.passed { return one.passed < other.passed }
+  if other.shown.ads <= 0 { return false }
+  one.shown.ads <= 0
+    or one.shown.relevance_units * other.shown.ads < other.shown.relevance_units * one.shown.ads
 }

@@ -44,13 +44,38 @@ pub fn Surprise.applied_to(self, forecast: World) -> World {
   by_audience = @changes.group_by(change => change.audience)
   for_everyone = by_audience.get(none) else []
   audiences = forecast.audiences.map(audience => {
-    changed(audience, (by_audience.get(audience.name) else []) + for_everyone)
+    changes = (by_audience.get(audience.name) else []) + for_everyone
+    prove every change in changes { @changes.has(change) and change.is_for(audience.name) }
+    prove every change in @changes {
+      if change.is_for(audience.name) { changes.has(change) }
+    }
+
+    came = changed(audience, changes)
+    prove every hour in 0..hours_per_day {
+      @gives(audience.name, hour, audience.hourly_visitors[hour], came.hourly_visitors[hour])
+    }
+
+    came
   })
 
   World { ..forecast, audiences }
 }
 
 fn changed(audience: Audience, changes: [Change]) -> Audience {
+  claim if succeeds {
+    result.name == audience.name
+      and result.relevance_spread == audience.relevance_spread
+      and every hour in 0..hours_per_day {
+        expected = audience.hourly_visitors[hour]
+        result.hourly_visitors[hour]
+          == if changes.first_where(each => each.covers_hour(hour)) is some(change) {
+            expected * change.percent / 100
+          } else {
+            expected
+          }
+      }
+  }
+
   hourly_visitors = List.filled_by(hours_per_day, hour => {
     expected = audience.hourly_visitors[hour]
     change = changes.first_where(each => each.covers_hour(hour)) else return expected
@@ -84,5 +109,7 @@ spec fn Surprise.gives(self, audience: Name, hour: Int, expected: Int, count: In
 }
 
 spec fn Change.covers(self, audience: Name, hour: Int) -> Bool {
-  (@audience is none or @audience == audience) and @from_hour <= hour and hour < @to_hour
+  @is_for(audience) and @from_hour <= hour and hour < @to_hour
 }
+
+spec fn Change.is_for(self, audience: Name) -> Bool { @audience is none or @audience == audience }

@@ -29,7 +29,7 @@ pub fn Tally.average_relevance(self) -> F64? {
 
 // Whether the exact average is at least this. With no ads, only 0 is reached.
 pub fn Tally.reaches(self, relevance: Fraction) -> Bool {
-  if @ads > 0 { @relevance_units >= i128(@ads) * relevance.units } else { relevance == 0 }
+  relevance == 0 or (@ads > 0 and @relevance_units >= i128(@ads) * relevance.units)
 }
 
 // Compares the exact averages. Having no ads is the lowest.
