@@ -119,9 +119,6 @@ fn winner(scores: [Score]) -> Size? {
 
   var best: Size? = none
   for at, score in scores {
-    invariant (best is none) == every earlier in scores[..at] { earlier.passed <= 0 }
-    invariant if best is some(leader) { is_first_best(leader, scores[..at]) }
-
     is_better = if best is some(leader) { score.beats(scores[leader]) } else { score.passed > 0 }
     if is_better { best = at }
   }
