@@ -36,7 +36,6 @@ None.
 - Each curve is scaled from zero to its own peak, and a dot means zero. A bid's Peak is the highest that the campaign offered in any minute, or 0 if it offered none. Each column shows the bid at the start of its 20 minutes, so a row may have no full bar.
 - A scenario is refused if it has an unknown field, a repeated or unknown name, or no audiences, campaigns or controllers.
 - Whichever options are given, a scenario is refused if a surprise is named "forecast", has no changes, covers an audience's hour twice (even with the same percent), or takes a count above the most that `hourly_visitors` may hold. An empty list of surprises is allowed.
-- `--surprise forecast` is refused, like any other name that isn't listed. A stress test is refused if its last seed is above the most that `--seed` takes.
-- A day's figures are held against the goals before they're rounded, so "!90.0%" can miss a goal of 0.9. An evening without ads is the worst, and shows as "!-" if the minimum is above 0. If every budget is 0, budget used is "-" and meets its goal.
-- Of the controllers that pass the most days, the best has the highest average relevance over all its days' ads, compared exactly, with no ads lowest. After that it's the first listed. If none passes a day, there's no best.
+- `--surprise forecast` is refused, like any other name that isn't listed. A stress test is refused with `--surprise`, or if its last seed is above the most that `--seed` takes.
+- In a stress test, an evening without ads is the worst, and shows as "-", or "!-" if the minimum is above 0. If every budget is 0, budget used shows as "-".
 - In a stress test, counts have commas, but seeds and goals are printed as they'd be typed.
