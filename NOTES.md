@@ -1,22 +1,24 @@
 # Notes
 
 ## Open questions
-None.
+- Should a boost lift an ad over the relevance floor? The ad is to compete "as if its relevance were higher", but SPEC.md says that an ad below the floor never wins. So the floor is held against the true relevance, in auctions and in traffic plans.
 
 ## Rules that must always hold
 1. No campaign is charged more than its budget, even when late clicks arrive.
 2. Money is counted in whole units, and none goes missing: each click's price is charged or written off, once.
-3. An ad below the relevance floor never wins, at any bid.
+3. An ad below the relevance floor never wins, at any bid or boost.
 4. A click never costs more than the campaign bid for it.
 5. Every controller meets the same visitors, and the same scenario and seed give the same report.
 6. Campaigns that don't affect each other are never said to chase one another.
 7. Every bid of a step controller is the exact value, rounded down.
 8. As many steps down as up, in any order and touching neither limit, give the bid back.
 9. No number in a chase rests on a minute of a replay in which either of the pair had run out.
-10. An audience that an ad can't be shown to, even at its maximum bid, has no weight in its traffic plan.
+10. An audience that an ad can't be shown to, even with its boost and at its maximum bid, has no weight in its traffic plan.
 11. No campaign offers a bid above its Peak.
 12. No controller foresees a surprise: before the first hour that it changes, every bid and charge is as on the forecast day with that seed.
 13. Each day of a stress test has the same figures as that traffic and seed run alone.
+14. A boost changes no visitor: with the same seed, the same people come, with the same tastes, readiness to click and delays.
+15. A scenario whose boosts are all 0 gives the same reports as one without boosts.
 
 ## Other rules
 - Time moves by the minute. An hour's visitors are spread evenly over it, and a click is charged at the end of the minute in which its delay ends.
@@ -26,7 +28,9 @@ None.
 - Clicks that arrive after midnight are charged to the same budget, but aren't in the hourly curve. If they use it up, or the day's last minute does, it ran out "overnight".
 - A campaign with a budget of 0 never bids, and isn't counted as out early.
 - The floor applies to each visitor. So with a `relevance_spread`, an ad that's a little under the floor for an audience can still be shown to the visitors for whom it clears it.
-- An ad that's exactly at the floor may win. A tie goes to the more relevant ad, and then by a seeded draw.
+- An ad that's exactly at the floor may win. A tie goes to the ad with the higher true relevance, and then by a seeded draw.
+- A campaign's boost is added to its relevance to each visitor, stopping at 1, for its score and its price. Clicks, reported relevances, goals and "pushed aside" use the true relevance, though the auction at the opening bids has the boosts.
+- A boost is added after a visitor's relevance has been stopped at 0. So with a floor of 0, a boosted ad can win a visitor to whom its relevance is 0, who never clicks it, and a traffic plan counts that visitor.
 - Only the bid that's offered is rounded down to a whole unit, and a controller carries the fraction on to its next check. A bid can fall to half of the reserve or of the opening bid, whichever is less, and then wins nothing. One that would pass a limit stops exactly on it, and goes on from there.
 - While no spending is planned, the bid holds. So on a traffic plan, a campaign whose share of every audience rounds down to 0 keeps its opening bid.
 - A *turn* is a high or a low of a bid with a swing of 20% or more on both sides. A bid *oscillates* during four or more turns, each no further from the last than two hours plus three times the sum of the longest click delay and the controller's interval.
