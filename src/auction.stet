@@ -4,14 +4,19 @@ import ./units { Fraction, Money, Price, fraction_scale }
 // `reserve_price` is the least that a click on a perfectly relevant ad can cost.
 pub data Terms { relevance_floor: Fraction, reserve_price: Price }
 
-pub data Offer { campaign: Size, bid: Money, relevance: Fraction }
+// `relevance` is the ad's true one. The boost raises its score, but can't lift it over the floor.
+pub data Offer { campaign: Size, bid: Money, relevance: Fraction, boost: Fraction }
 
 // `price` is what the winner owes if the visitor clicks.
 pub data Sale { winner: Offer, runner_up: Offer?, price: Money }
 
 fn weighted(amount: Money, relevance: Fraction) -> i128 { i128(amount) * relevance.units }
 
-fn Offer.score(self) -> i128 { weighted(@bid, @relevance) }
+fn Offer.boosted_relevance(self) -> Fraction {
+  Fraction.units(min(@relevance.units + @boost.units, fraction_scale))
+}
+
+fn Offer.score(self) -> i128 { weighted(@bid, @boosted_relevance()) }
 
 fn Terms.reserve_score(self) -> i128 { i128(@reserve_price) * fraction_scale }
 
@@ -24,7 +29,11 @@ fn Offer.outranks(self, other: Offer) -> Bool {
 }
 
 // The claims have their own terms, so that a slip in the helpers above can't change them too.
-spec fn Offer.worth(self) -> Int { @bid * @relevance.units }
+spec fn Offer.worth(self) -> Int { @worth_at(@bid) }
+
+spec fn Offer.worth_at(self, bid: Int) -> Int {
+  bid * min(@relevance.units + @boost.units, fraction_scale)
+}
 
 pub spec fn Offer.qualifies(self, terms: Terms) -> Bool {
   @relevance >= terms.relevance_floor and @worth() >= terms.reserve_price * fraction_scale
@@ -47,8 +56,7 @@ pub fn sell(offers: [Offer], terms: Terms) -> Sale? {
   claim if result is some(sale) { terms.reserve_price <= sale.price <= sale.winner.bid }
   claim if result is some(sale) {
     every offer in offers {
-      offer.relevance < terms.relevance_floor
-        or offer.bid * offer.relevance.units <= sale.winner.bid * sale.winner.relevance.units
+      offer.relevance < terms.relevance_floor or offer.worth() <= sale.winner.worth()
     }
   }
 
@@ -63,8 +71,7 @@ pub fn sell(offers: [Offer], terms: Terms) -> Sale? {
   claim if result is some(sale) { comes_second(sale.runner_up, offers, terms) }
   claim if result is some(sale) {
     to_match = sale.runner_up?.worth() else (terms.reserve_price * fraction_scale)
-    relevance = sale.winner.relevance.units
-    (sale.price - 1) * relevance < to_match <= sale.price * relevance
+    sale.winner.worth_at(sale.price - 1) < to_match <= sale.winner.worth_at(sale.price)
   }
 
   var best: Offer? = none, runner_up: Offer? = none
@@ -87,7 +94,7 @@ pub fn sell(offers: [Offer], terms: Terms) -> Sale? {
 
   winner = try best
   score_to_match = runner_up?.score() else terms.reserve_score()
-  Sale { winner, runner_up, price: least_bid(score_to_match, winner.relevance) }
+  Sale { winner, runner_up, price: least_bid(score_to_match, winner.boosted_relevance()) }
 }
 
 fn leads(offer: Offer, holder: Offer?) -> Bool { offer.outranks(holder else return true) }
@@ -95,7 +102,7 @@ fn leads(offer: Offer, holder: Offer?) -> Bool { offer.outranks(holder else retu
 // The least relevance at which this bid reaches both the floor and the reserve, if any does.
 pub fn Terms.least_relevance(self, bid: Price) -> Fraction? {
   claim every relevance: Fraction {
-    Offer { campaign: 0, bid, relevance }.qualifies(self)
+    Offer { campaign: 0, bid, relevance, boost: 0 }.qualifies(self)
       == (result is some(least) and relevance >= least)
   }
 

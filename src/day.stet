@@ -182,7 +182,8 @@ fn Day.serve(edit self, visitor: Visitor, now: Minute, world: World) {
   sale = @hold_auction(visitor, now, world) else return
   relevance = sale.winner.relevance
 
-  unpaced = auction.sell(@offers(visitor, at => world.campaigns[at].opening_bid), world.auction)
+  opening_offers = @offers(visitor, world, at => world.campaigns[at].opening_bid)
+  unpaced = auction.sell(opening_offers, world.auction)
   pushes_aside = unpaced is some(other) and other.winner.relevance > relevance
   @hours[hour].record(sale, pushes_aside)
 
@@ -198,9 +199,7 @@ fn Day.serve(edit self, visitor: Visitor, now: Minute, world: World) {
 fn Day.hold_auction(edit self, visitor: Visitor, now: Minute, world: World) -> Sale? {
   proved require @has_bids_until(now + 1)
 
-  claim @visits.last() is some(visit)
-    and visit.sale == result
-    and visit.was_auctioned(world.auction)
+  claim @visits.last() is some(visit) and visit.sale == result and visit.was_auctioned(world)
   claim if visitor.is_from(world) and result is some(sold) and sold.runner_up is some(rival) {
     world.share_an_audience(sold.winner.campaign, rival.campaign)
   }
@@ -213,22 +212,23 @@ fn Day.hold_auction(edit self, visitor: Visitor, now: Minute, world: World) -> S
     }
   }
 
-  offers = @offers(visitor, at => @campaigns[at].bids[now])
+  offers = @offers(visitor, world, at => @campaigns[at].bids[now])
   sale = auction.sell(offers, world.auction)
   spec bids = @campaigns.map(campaign => campaign.bids.get(now))
-  prove offers == visits.offers_for(visitor, bids)
+  prove offers == visits.offers_for(visitor, bids, world)
   @visits = proof_only(@visits + [Visit { minute: now, visitor, bids, offers, sale }])
   sale
 }
 
 // Those of the campaigns that still have money.
-fn Day.offers(self, visitor: Visitor, bid_of: fn(Size) -> Money) -> List<Offer> {
+fn Day.offers(self, visitor: Visitor, world: World, bid_of: fn(Size) -> Money) -> List<Offer> {
   var offers = List<Offer>()
   offers.reserve(visitor.interests.size)
   for interest in visitor.interests {
     campaign = interest.campaign
     if @campaigns[campaign].ran_out_at is not none { continue }
-    offers.push(Offer { campaign, bid: bid_of(campaign), relevance: interest.relevance })
+    boost = world.campaigns[campaign].boost
+    offers.push(Offer { campaign, bid: bid_of(campaign), relevance: interest.relevance, boost })
   }
 
   offers

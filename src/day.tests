@@ -1,3 +1,4 @@
+import arrays
 import ./pacing { Controller, Proportional, Rule }
 import ./samples
 import ./world { Campaign }
@@ -49,13 +50,53 @@ test "an ad is pushed aside when changed bids give its slot to a poorer match" {
   expect play(world, 1, [always_bids(50), always_bids(200)]).campaigns[1].shown.pushed_aside == 0
 }
 
+test "pushing aside goes by true relevances, and the auction at the opening bids has the boosts" {
+  var world = town([
+    samples.campaign("shoes", 1_000_000, "runners", 0.7),
+    samples.campaign("socks", 1_000_000, "runners", 0.5, boost: 0.25),
+  ])
+
+  // With its boost, socks would have won at the opening bids, and it's the less relevant.
+  expect play(world, 1, [always_bids(50), always_bids(60)]).campaigns[1].shown
+    == Tally { ads: 1440, relevance_units: 1440 * 5000, pushed_aside: 0 }
+  expect play(world, 1, [always_bids(60), always_bids(50)]).campaigns[0].shown
+    == Tally { ads: 1440, relevance_units: 1440 * 7000, pushed_aside: 0 }
+
+  world.campaigns[0].opening_bid = 60
+  expect play(world, 1, [always_bids(50), always_bids(50)]).campaigns[1].shown.pushed_aside == 1440
+}
+
+test "a boost makes an ad's clicks cheaper, but no likelier" {
+  [plain, boosted] = arrays.map([Fraction(0), Fraction(0.5)], boost => {
+    world = town([samples.campaign("socks", 1_000_000, "runners", 0.5, boost)])
+    play(world, 1, [always_bids(50)]).campaigns[0]
+  })
+
+  expect boosted.shown == plain.shown and boosted.lowest_relevance == 0.5
+  expect boosted.billing.clicks == plain.billing.clicks
+  expect plain.billing.account.spent == 20 * plain.billing.clicks
+  expect boosted.billing.account.spent == 10 * plain.billing.clicks
+}
+
+test "a boosted ad is shown to just the visitors for whom it truly clears the floor" {
+  [plain, boosted] = arrays.map([Fraction(0), Fraction(1)], boost => {
+    spam = samples.campaign("spam", 1_000_000, "runners", 0.25, boost)
+    world = samples.world([samples.audience("runners", 60, spread: 0.1)], [spam])
+    play(world, 1, [always_bids(50)]).campaigns[0].shown
+  })
+
+  expect boosted == plain and 300 < plain.ads < 420
+}
+
 type Bid = Int where 0 <= it <= 100
-data Entrant { budget: u16, bid: Bid, relevance: Fraction }
+data Entrant { budget: u16, bid: Bid, relevance: Fraction, boost: Fraction? }
 
 test "charges agree with a plain list of clicks" (entrants: [Entrant; 3], seed: Int, delay: u8) {
   var world = samples.world(
     [samples.audience("runners", 10, spread: 0.2)],
-    entrants.map(each => samples.campaign("ad", each.budget, "runners", each.relevance)),
+    entrants.map(
+      each => samples.campaign("ad", each.budget, "runners", each.relevance, each.boost else 0)
+    ),
     delay: 0,
   )
   world.clicks.max_delay_minutes = delay
@@ -72,6 +113,7 @@ test "charges agree with a plain list of clicks" (entrants: [Entrant; 3], seed: 
             campaign: each.campaign,
             bid: entrants[each.campaign].bid,
             relevance: each.relevance,
+            boost: entrants[each.campaign].boost else 0,
           })
 
         sale = auction.sell(offers, world.auction) else continue

@@ -8,7 +8,7 @@ pub spec fn Day.met_visitors_of(self, world: World, seed: Int) -> Bool {
 // Each visitor's ad is the one that an auction picks, at the bids that the report gives.
 pub spec fn Day.held_each_auction(self, world: World) -> Bool {
   every visit in @visits {
-    visit.was_auctioned(world.auction)
+    visit.was_auctioned(world)
       and visit.bids.size == @campaigns.size
       and every at, campaign in @campaigns { visit.bids[at] == campaign.bids.get(visit.minute) }
   }

@@ -264,7 +264,7 @@ spec fn counted_share(campaign: Campaign, audience: Audience, terms: Terms) -> I
 
 spec fn could_show(campaign: Campaign, units: Int, terms: Terms) -> Bool {
   relevance = Fraction.units(min(max(units, 0), fraction_scale))
-  Offer { campaign: 0, bid: campaign.max_bid, relevance }.qualifies(terms)
+  Offer { campaign: 0, bid: campaign.max_bid, relevance, boost: 0 }.qualifies(terms)
 }
 
 proof fn count_from_least(campaign: Campaign, terms: Terms, least: Int, start: Int, end: Int) {

@@ -7,13 +7,20 @@ pub fn audience(name: Str, per_hour: Size, spread: Fraction = 0) -> Audience {
   Audience { name, hourly_visitors: List.filled(24, per_hour), relevance_spread: spread }
 }
 
-pub fn campaign(name: Str, budget: Money, target: Str, relevance: Fraction) -> Campaign {
+pub fn campaign(
+  name: Str,
+  budget: Money,
+  target: Str,
+  relevance: Fraction,
+  boost: Fraction = 0,
+) -> Campaign {
   Campaign {
     name,
     budget,
     opening_bid: 50,
     max_bid: 200,
     relevance: Map.of_pairs([(target, relevance)]),
+    boost,
   }
 }
 

@@ -27,6 +27,19 @@ test "other values have to be in range" {
   expect refusal(`"gain": `, `"gain": -`) == `"controllers[1].rule.gain": must be at least 0`
 }
 
+test "a boost is from 0 to 1, with up to four places" {
+  expect parse(weekday).world.campaigns.all(campaign => campaign.boost == 0)
+  expect refusal(`"loans",`, "\"loans\", \"boost\": {each("0", "0.0001", "1")},") == "accepted"
+  for (value, reason) in [
+    ("-0.1", "must be 0 to 1"),
+    ("1.0001", "must be 0 to 1"),
+    ("0.12345", "must have at most 4 digits after the point"),
+  ] {
+    expect refusal(`"loans",`, "\"loans\", \"boost\": {value},")
+      == "\"campaigns[3].boost\": {reason}"
+  }
+}
+
 test "a misspelled setting isn't skipped" {
   expect refusal("relevance_spread", "spread").ends_with("Did you mean relevance_spread?")
 }

@@ -114,3 +114,9 @@ test "like audiences that are quiet keep within three visitors of an even flow b
 
   expect came == size * per_hour
 }
+
+test "a boost changes no visitor" (boosts: [Fraction; 3], seed: Int, minute: Minute) {
+  var boosted = town()
+  for at, boost in boosts { boosted.campaigns[at].boost = boost }
+  expect Traffic(boosted).crowd(seed, minute).list() == visitors_at(seed, minute)
+}

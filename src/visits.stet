@@ -1,5 +1,5 @@
 // A day's record of who came and what they were shown. Only claims read it, so it's never built.
-import ./auction { Offer, Sale, Terms }
+import ./auction { Offer, Sale }
 import ./traffic { Visitor }
 import ./units { Fraction, Minute, Money, minutes_per_day, minutes_per_hour }
 import ./world { World }
@@ -12,19 +12,21 @@ pub data Visit {
   sale: Sale?,
 }
 
-// The auction had one offer from each campaign that was interested and still bidding.
-pub spec fn Visit.was_auctioned(self, terms: Terms) -> Bool {
+// The auction had one offer from each campaign that was interested and still bidding, with its
+// boost.
+pub spec fn Visit.was_auctioned(self, world: World) -> Bool {
   opaque
 
-  @offers == offers_for(@visitor, @bids)
-    and auction.sell(@offers, terms) returns _
-    and @sale == auction.sell(@offers, terms)
+  @offers == offers_for(@visitor, @bids, world)
+    and auction.sell(@offers, world.auction) returns _
+    and @sale == auction.sell(@offers, world.auction)
 }
 
-pub spec fn offers_for(visitor: Visitor, bids: [Money?]) -> [Offer] {
+pub spec fn offers_for(visitor: Visitor, bids: [Money?], world: World) -> [Offer] {
   visitor.interests.filter_map(interest => {
     bid = try bids.get(interest.campaign)
-    Offer { campaign: interest.campaign, bid: try bid, relevance: interest.relevance }
+    boost = try world.campaigns.get(interest.campaign)?.boost
+    Offer { campaign: interest.campaign, bid: try bid, relevance: interest.relevance, boost }
   })
 }
 

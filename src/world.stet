@@ -49,6 +49,7 @@ pub data Campaign {
   opening_bid: Price,
   max_bid: Price,
   relevance: Map<Name, Fraction>,  // for each audience that it bids on
+  boost: Fraction = 0,             // added to its relevance when the ad competes, and nowhere else
   controller: Name? = none,        // one that it keeps, whichever is being tried
 } where opening_bid <= max_bid, "opening_bid is above max_bid"
 
