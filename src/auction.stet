@@ -99,15 +99,16 @@ pub fn sell(offers: [Offer], terms: Terms) -> Sale? {
 
 fn leads(offer: Offer, holder: Offer?) -> Bool { offer.outranks(holder else return true) }
 
-// The least relevance at which this bid reaches both the floor and the reserve, if any does.
-pub fn Terms.least_relevance(self, bid: Price) -> Fraction? {
+// The least true relevance at which this offer reaches both the floor and the reserve, if any does.
+pub fn Terms.least_relevance(self, bid: Price, boost: Fraction) -> Fraction? {
   claim every relevance: Fraction {
-    Offer { campaign: 0, bid, relevance, boost: 0 }.qualifies(self)
+    Offer { campaign: 0, bid, relevance, boost }.qualifies(self)
       == (result is some(least) and relevance >= least)
   }
 
   if bid < @reserve_price { return none }
-  max(@relevance_floor, Fraction.units(Int((@reserve_score() + bid - 1) / bid)))
+  least_boosted = Int((@reserve_score() + bid - 1) / bid)
+  Fraction.units(max(@relevance_floor.units, least_boosted - boost.units))
 }
 
 // The least whole bid that reaches this score.

@@ -148,7 +148,8 @@ fn hour_weights_for(plan: Plan, campaign: Campaign, world: World) -> List<i128> 
   }
 }
 
-// The share of an audience that the ad could be shown to at its maximum bid, rounded down.
+// The share of an audience that the ad could be shown to with its boost, at its maximum bid,
+// rounded down.
 fn reachable_share(campaign: Campaign, audience: Audience, terms: Terms) -> Fraction {
   claim result.units == counted_share(campaign, audience, terms)
 
@@ -159,13 +160,15 @@ fn reachable_share(campaign: Campaign, audience: Audience, terms: Terms) -> Frac
   }
 
   typical = campaign.relevance.get(audience.name) else return 0
-  least = terms.least_relevance(campaign.max_bid) else return 0
+  least = terms.least_relevance(campaign.max_bid, campaign.boost) else return 0
   spread = audience.relevance_spread.units
   (lowest, highest) = (typical.units - spread, typical.units + spread)
 
-  // `least` is above 0 and at most 1, so stopping a relevance at 0 or 1 never takes it across.
-  reaching = max(highest + 1 - max(lowest, least.units), 0)
-  proof count_from_least(campaign, terms, least.units, lowest, highest + 1)
+  // A relevance stops at 0 and at 1. That only takes it across `least` if 0 is enough, as it can be
+  // with a boost and no floor.
+  first = if least == 0 { lowest } else { max(lowest, least.units) }
+  reaching = max(highest + 1 - first, 0)
+  proof count_from_least(campaign, terms, first, lowest, highest + 1)
   Fraction.units(reaching * fraction_scale / (highest - lowest + 1))
 }
 
@@ -264,7 +267,7 @@ spec fn counted_share(campaign: Campaign, audience: Audience, terms: Terms) -> I
 
 spec fn could_show(campaign: Campaign, units: Int, terms: Terms) -> Bool {
   relevance = Fraction.units(min(max(units, 0), fraction_scale))
-  Offer { campaign: 0, bid: campaign.max_bid, relevance, boost: 0 }.qualifies(terms)
+  Offer { campaign: 0, bid: campaign.max_bid, relevance, boost: campaign.boost }.qualifies(terms)
 }
 
 proof fn count_from_least(campaign: Campaign, terms: Terms, least: Int, start: Int, end: Int) {

@@ -92,9 +92,20 @@ test "a traffic plan counts an audience only if the ad can reach the floor for s
   expect bids == [50, 62]
 }
 
-fn share_with(relevance: Fraction, spread: Fraction, max_bid: Price) -> Fraction {
-  shoes = Campaign { ..samples.campaign("shoes", 1, "runners", relevance), opening_bid: 1, max_bid }
-  terms = Terms { relevance_floor: 0.3, reserve_price: 10 }
+fn share_with(
+  relevance: Fraction,
+  spread: Fraction,
+  max_bid: Price,
+  boost: Fraction = 0,
+  floor: Fraction = 0.3,
+) -> Fraction {
+  shoes = Campaign {
+    ..samples.campaign("shoes", 1, "runners", relevance, boost),
+    opening_bid: 1,
+    max_bid,
+  }
+
+  terms = Terms { relevance_floor: floor, reserve_price: 10 }
   reachable_share(shoes, samples.audience("runners", 60, spread), terms)
 }
 
@@ -107,6 +118,19 @@ test "a share is rounded down, and equalling the floor or the reserve is enough"
 
 test "a relevance above 1 counts as 1" {
   expect share_with(1, 0.0001, 10) == 0.6666 and share_with(1, 1, 9) == 0
+}
+
+test "a boost adds to a share where the reserve is in the way, but not the floor" {
+  expect share_with(0.4, 0.1, 20) == 0.0004 and share_with(0.4, 0.1, 20, boost: 0.15) == 0.7501
+  expect share_with(0.4, 0, 20, boost: 0.1) == 1 and share_with(0.4, 0, 20, boost: 0.0999) == 0
+  expect share_with(0.15, 0.15, 150, boost: 1) == 0.0003
+    and share_with(0.2999, 0, 150, boost: 1) == 0
+  expect share_with(1, 0, 9, boost: 1) == 0
+}
+
+test "with no floor, a relevance below 0 counts as 0 before it's boosted" {
+  expect share_with(0, 1, 20, boost: 0.5, floor: 0) == 1
+  expect share_with(0, 1, 20, boost: 0.4999, floor: 0) == 0.4999
 }
 
 test "a traffic plan adds up the campaign's audiences, hour by hour" {

@@ -6,8 +6,14 @@ import ./samples
 import ./units { Fraction, Money, Price }
 import ./world { Audience, Campaign }
 
-data Setup { opening_bid: Price, max_bid: Price, reserve: Price, size: Gain }
-  where opening_bid <= max_bid
+data Setup {
+  opening_bid: Price,
+  max_bid: Price,
+  reserve: Price,
+  size: Gain,
+  boost: Fraction = 0,
+  floor: Fraction = 0.3,
+} where opening_bid <= max_bid
 
 // An audience, and the campaign's relevance to it.
 data Target { visitors: [Size; 24], relevance: Fraction, spread: Fraction }
@@ -19,6 +25,7 @@ fn Setup.pacer(self, budget: Money, targets: [Target], every_minutes: Size, plan
     opening_bid: @opening_bid,
     max_bid: @max_bid,
     relevance: Map(),
+    boost: @boost,
   }
 
   var town = samples.world([], [])
@@ -32,17 +39,21 @@ fn Setup.pacer(self, budget: Money, targets: [Target], every_minutes: Size, plan
   }
 
   town.auction.reserve_price = @reserve
+  town.auction.relevance_floor = @floor
   rule = Rule.step(Step { size: @size })
   Pacer(Controller { name: "tried", rule, every_minutes, plan }, shoes, town)
 }
 
-// In ten-thousandths, with the samples' floor of 0.3.
+// In ten-thousandths.
 fn Setup.share_of(self, target: Target) -> Int {
   var tried = 0, reached = 0
   for step in -target.spread.units..=target.spread.units {
     relevance = (target.relevance.units + step).clamp(0, 10_000)
     tried += 1
-    if relevance >= 3000 and i128(relevance) * @max_bid >= i128(@reserve) * 10_000 { reached += 1 }
+    boosted = min(relevance + @boost.units, 10_000)
+    if relevance >= @floor.units and i128(boosted) * @max_bid >= i128(@reserve) * 10_000 {
+      reached += 1
+    }
   }
 
   reached * 10_000 / tried
