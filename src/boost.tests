@@ -1,0 +1,190 @@
+// Runs the real main on scenarios with boosts.
+import server/scenarios { CommandResult, run_command }
+import ./main
+
+fn run(source: Str, options: Str = "") -> CommandResult {
+  var result = CommandResult {}
+  scenarios.run(main.main, autostart: false, files: [("day.json", source)], () => {
+    result = run_command("day.json {options}")
+  })
+
+  result
+}
+
+fn printed(source: Str, options: Str = "") -> Text {
+  result = run(source, options)
+  expect result.exit_code == 0 and result.stderr == ""
+  result.stdout
+}
+
+// The report's lines, without their padding.
+fn rows(source: Str, options: Str = "") -> List<Text> {
+  printed(source, options).lines().map(line => line.words().list().join(" "))
+}
+
+// A campaign that can afford its one bid all day.
+fn fixed(name: Str, bid: Int, relevance: Str, boost: Str? = none) -> Text {
+  extra = if boost is some(given) { ", \"boost\": {given}" } else { "" }
+  """
+    \{"name": "{name}", "budget": 100000, "opening_bid": {bid}, "max_bid": {bid},
+      "relevance": \{"runners": {relevance}}{extra}}
+    """
+}
+
+// Two unpaced campaigns, and one visitor a minute.
+fn duel(first: Str, second: Str) -> Text {
+  """
+    \{
+      "auction": \{"relevance_floor": 0.3, "reserve_price": 10},
+      "clicks": \{"rate": 1, "min_delay_minutes": 0, "max_delay_minutes": 0},
+      "audiences": [\{"name": "runners", "hourly_visitors": [60{",60".repeat(23)}]}],
+      "campaigns": [{first}, {second}],
+      "controllers": [\{"name": "unpaced", "rule": \{"type": "fixed"}}]
+    }
+    """
+}
+
+test "a boosted ad beats a better one, and is reported at its true relevance" with scenarios {
+  lines = rows(duel(fixed("shoes", 40, "0.7"), fixed("socks", 40, "0.5", "0.25")))
+  expect lines[4] == "unpaced 26,334 13.2% 0 0 0.500 0.500 100.0% 0.0% 0"
+  expect lines[13..15]
+    == ["shoes 100,000 0 0 - 0 0 - 0", "socks 100,000 26,334 0 - 1,440 693 0.500 0"]
+  expect lines.has("relevance, %{" 50".repeat(24)}")
+}
+
+test "a winner has to match the runner-up's boosted score" with scenarios {
+  lines = rows(duel(fixed("shoes", 40, "0.7", "0.05"), fixed("socks", 40, "0.5", "0.1234")))
+  expect lines[4] == "unpaced 33,966 17.0% 0 0 0.700 0.700 100.0% 0.0% 0"
+  expect lines[13..15]
+    == ["shoes 100,000 33,966 0 - 1,440 999 0.700 0", "socks 100,000 0 0 - 0 0 - 0"]
+}
+
+test "a boost that stops at 1 ties, and loses to the truly better ad" with scenarios {
+  lines = rows(duel(fixed("socks", 32, "0.5", "0.7"), fixed("shoes", 40, "0.8", "0")))
+  expect lines[4] == "unpaced 45,520 22.8% 0 0 0.800 0.800 100.0% 0.0% 0"
+  expect lines[13..15]
+    == ["socks 100,000 0 0 - 0 0 - 0", "shoes 100,000 45,520 0 - 1,440 1,138 0.800 0"]
+}
+
+test "a boost does nothing for an ad that's below the floor" with scenarios {
+  shoes = fixed("shoes", 40, "0.7")
+  expect printed(duel(shoes, fixed("spam", 900, "0.2999", "1")))
+    == printed(duel(shoes, fixed("spam", 900, "0.2999")))
+}
+
+test "a boost that's out of range is refused" with scenarios {
+  expect run(duel(fixed("shoes", 40, "0.7"), fixed("socks", 40, "0.5", each("1.0001", "-0.1"))))
+    == CommandResult { exit_code: 2, stderr: "rehearse: \"campaigns[1].boost\": must be 0 to 1\n" }
+}
+
+test "a traffic plan saves money for an audience that only the boost can reach" with scenarios {
+  (busy, quiet) = (List.filled(12, "120").join(","), List.filled(12, "0").join(","))
+  source = """
+    \{
+      "auction": \{"relevance_floor": 0.3, "reserve_price": 10},
+      "clicks": \{"rate": 1, "min_delay_minutes": 0, "max_delay_minutes": 0},
+      "audiences": [
+        \{"name": "runners", "hourly_visitors": [{busy},{quiet}]},
+        \{"name": "cooks", "relevance_spread": 0.1, "hourly_visitors": [{quiet},{busy}]}],
+      "campaigns": [\{"name": "socks", "budget": 9000, "opening_bid": 16, "max_bid": 20,
+        "relevance": \{"runners": 0.8, "cooks": 0.4}, "boost": 0.15}],
+      "controllers": [\{"name": "paced", "rule": \{"type": "step", "size": 0.1}, "every_minutes": 20}]
+    }
+    """
+  lines = rows(source)
+  expect lines[4] == "paced 9,000 100.0% 16 0 0.721 0.469 18.5% 0.0% 0"
+  expect lines[13] == "socks 9,000 9,000 16 23:16 1,055 757 0.721 0"
+  expect lines.has("socks: 01:20-13:40 (34 turns)")
+}
+
+const market_fields = `
+  "auction": {"relevance_floor": 0.3, "reserve_price": 10},
+  "clicks": {"rate": 0.5, "min_delay_minutes": 10, "max_delay_minutes": 30},
+  "audiences": [
+    {"name": "runners", "relevance_spread": 0.15, "hourly_visitors": [
+      300, 200, 200, 200, 300, 500, 800, 1000, 1000, 900, 900, 1000,
+      1100, 1000, 900, 900, 1000, 1200, 1400, 1500, 1400, 1200, 800, 500]},
+    {"name": "cooks", "relevance_spread": 0.15, "hourly_visitors": [
+      200, 100, 100, 100, 100, 200, 400, 500, 500, 600, 700, 900,
+      900, 700, 700, 800, 1100, 1400, 1400, 1200, 900, 700, 500, 300]}
+  ],
+  "campaigns": [
+    {"name": "shoes", "budget": 120000, "opening_bid": 40, "max_bid": 150, "relevance": {"runners": 0.8}},
+    {"name": "watches", "budget": 90000, "opening_bid": 45, "max_bid": 150,
+      "relevance": {"runners": 0.7}, "boost": 0.2},
+    {"name": "pans", "budget": 100000, "opening_bid": 40, "max_bid": 150, "relevance": {"cooks": 0.8}},
+    {"name": "socks", "budget": 45000, "opening_bid": 40, "max_bid": 150,
+      "relevance": {"runners": 0.5, "cooks": 0.5}, "boost": 0.3}
+  ],
+  "surprises": [{"name": "busy evening", "changes": [{"from_hour": 18, "percent": 150}]}],
+  "goals": {"max_out_early": 3, "min_evening_relevance": 0.72}
+  `
+
+const calm = `{"name": "calm", "rule": {"type": "step", "size": 0.03}}`
+const hasty = `{"name": "hasty", "rule": {"type": "step", "size": 0.12}}`
+
+// Four campaigns, of which two are boosted.
+fn market(controllers: [Str]) -> Text {
+  "\{{market_fields}, \"controllers\": [{controllers.join(", ")}]}"
+}
+
+test "boosts apply in the replays that measure a chase" with scenarios {
+  lines = rows(market([hasty]), "--seed 3")
+  expect lines[4] == "hasty 345,533 97.3% 4,767 2 0.740 0.756 100.0% 12.2% 4"
+  expect lines[13..17] == [
+    "shoes 120,000 118,038 0 - 9,741 4,031 0.816 1,303",
+    "watches 90,000 90,000 2,567 22:03 8,911 3,211 0.717 352",
+    "pans 100,000 92,495 0 - 10,344 4,171 0.811 0",
+    "socks 45,000 45,000 2,200 19:56 6,204 1,697 0.533 2,648",
+  ]
+
+  expect lines.last_items(16) == [
+    "shoes and watches: 00:50-21:30",
+    "Top two in 11,899 auctions. Of their 17,352 ads, 9.5% pushed a better one aside.",
+    "With watches held steady, shoes bids 15.5% differently, and swings by 15.6% instead of 16.3%.",
+    "With shoes held steady, watches bids 21.8% differently, and swings by 17.4% instead of 14.7%.",
+    "shoes and socks: 00:50-19:20",
+    "Top two in 3,093 auctions. Of their 13,217 ads, 28.2% pushed a better one aside.",
+    "With socks held steady, shoes bids 17.2% differently, and swings by 15.7% instead of 16.1%.",
+    "With shoes held steady, socks bids 15.7% differently, and swings by 17.6% instead of 15.0%.",
+    "watches and socks: 00:20-19:20",
+    "Top two in 3,908 auctions. Of their 13,943 ads, 21.4% pushed a better one aside.",
+    "With socks held steady, watches bids 16.6% differently, and swings by 15.4% instead of 14.5%.",
+    "With watches held steady, socks bids 10.8% differently, and swings by 15.9% instead of 15.2%.",
+    "pans and socks: 00:20-19:20",
+    "Top two in 12,520 auctions. Of their 14,148 ads, 18.7% pushed a better one aside.",
+    "With socks held steady, pans bids 10.7% differently, and swings by 14.2% instead of 13.9%.",
+    "With pans held steady, socks bids 9.7% differently, and swings by 15.5% instead of 15.2%.",
+  ]
+}
+
+test "boosts apply in surprises and stress tests" with scenarios {
+  expect printed(market([calm, hasty]), "--stress 2") == """
+    Seeds 1 to 2. Days: 4, the same for each controller.
+    Goals: max_out_early 3, min_budget_used 0.9, min_evening_relevance 0.72, max_chasing_pairs 0.
+
+                                Days    Out  Budget    Evening  Chasing         First
+    Controller  Traffic       passed  early    used  relevance    pairs  failing seed
+    calm        forecast           2      2  100.0%      0.774        0             -
+    calm        busy evening       0     !4  100.0%      0.768        0             1
+    hasty       forecast           0      3   98.7%      0.767       !4             1
+    hasty       busy evening       0      3  100.0%      0.758       !4             1
+
+    Each figure is the worst over the seeds, and ! marks one that misses its goal. To see a day,
+    run it with --seed, and with --surprise unless it's the forecast.
+
+    Controller  Days passed  Relevance
+    calm                  2      0.765
+    hasty                 0      0.744
+
+    Best: calm.
+
+    """
+}
+
+test "boosts of 0 give the same reports as none" with scenarios {
+  source =
+    market([hasty]).replace(`"boost": 0.2`, `"boost": 0`).replace(`"boost": 0.3`, `"boost": 0`)
+  options = each("", "--json", "--stress 1")
+  expect printed(source, options) == printed(source.replace(`, "boost": 0`, ""), options)
+}
