@@ -182,9 +182,7 @@ fn Day.serve(edit self, visitor: Visitor, now: Minute, world: World) {
   sale = @hold_auction(visitor, now, world) else return
   relevance = sale.winner.relevance
 
-  opening_offers = @offers(visitor, world, at => world.campaigns[at].opening_bid)
-  unpaced = auction.sell(opening_offers, world.auction)
-  pushes_aside = unpaced is some(other) and other.winner.relevance > relevance
+  pushes_aside = @pushes_aside(relevance, visitor, world)
   @hours[hour].record(sale, pushes_aside)
 
   edit winner = @campaigns[sale.winner.campaign]
@@ -193,6 +191,15 @@ fn Day.serve(edit self, visitor: Visitor, now: Minute, world: World) {
   if visitor.clicks(relevance, world.clicks.rate) {
     winner.billing.add_click(sale.price, now, visitor.click_delay)
   }
+}
+
+// Whether a more relevant ad would have won at the opening bids.
+fn Day.pushes_aside(self, relevance: Fraction, visitor: Visitor, world: World) -> Bool {
+  // Often there's no better ad, which saves a second auction.
+  if visitor.interests.all(interest => interest.relevance <= relevance) { return false }
+
+  offers = @offers(visitor, world, at => world.campaigns[at].opening_bid)
+  auction.sell(offers, world.auction) is some(unpaced) and unpaced.winner.relevance > relevance
 }
 
 // Sells the slot at this minute's bids, and notes the visit.
