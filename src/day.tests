@@ -91,7 +91,11 @@ test "a boosted ad is shown to just the visitors for whom it truly clears the fl
 type Bid = Int where 0 <= it <= 100
 data Entrant { budget: u16, bid: Bid, relevance: Fraction, boost: Fraction? }
 
-test "charges agree with a plain list of clicks" (entrants: [Entrant; 3], seed: Int, delay: u8) {
+test "charges and ads pushed aside agree with a plain model" (
+  entrants: [Entrant; 3],
+  seed: Int,
+  delay: u8,
+) {
   var world = samples.world(
     [samples.audience("runners", 10, spread: 0.2)],
     entrants.map(
@@ -103,7 +107,7 @@ test "charges agree with a plain list of clicks" (entrants: [Entrant; 3], seed: 
   day = play(world, seed, entrants.map(each => always_bids(each.bid)))
 
   expected = Traffic(world)
-  var waiting = List<(Int, Sale)>(), arrived = [0; 3]
+  var waiting = List<(Int, Sale)>(), arrived = [0; 3], pushed_aside = [0; 3]
   for now in 0..1440 + 256 {
     if now < 1440 {
       for visitor in expected.crowd(seed, now) {
@@ -117,6 +121,11 @@ test "charges agree with a plain list of clicks" (entrants: [Entrant; 3], seed: 
           })
 
         sale = auction.sell(offers, world.auction) else continue
+        unpaced = auction.sell(offers.map(offer => Offer { ..offer, bid: 50 }), world.auction)
+        if (unpaced?.winner.relevance else 0) > sale.winner.relevance {
+          pushed_aside[sale.winner.campaign] += 1
+        }
+
         if visitor.clicks(sale.winner.relevance, 1) {
           waiting.push((now + visitor.click_delay, sale))
         }
@@ -140,6 +149,7 @@ test "charges agree with a plain list of clicks" (entrants: [Entrant; 3], seed: 
     account = day.campaigns[at].billing.account
     expect account.spent == min(arrived[at], entrant.budget)
     expect account.written_off == max(arrived[at] - entrant.budget, 0)
+    expect day.campaigns[at].shown.pushed_aside == pushed_aside[at]
   }
 }
 
