@@ -110,8 +110,12 @@ fn typical_interests(world: World, audience: Audience) -> List<Interest> {
       and campaign.relevance.get(audience.name) == interest.relevance
   }
 
+  claim result == interests_before(world.campaigns.size, world, audience)
+
   var interests = List<Interest>()
   for at, campaign in world.campaigns {
+    invariant interests == interests_before(at, world, audience)
+
     relevance = campaign.relevance.get(audience.name) else continue
     interests.push(Interest { campaign: at, relevance })
   }
@@ -138,6 +142,42 @@ pub spec fn Traffic.is_from(self, world: World) -> Bool {
 
 spec fn all_bid_on(audience: Int, interests: [Interest], world: World) -> Bool {
   every interest in interests { world.bids_on(interest.campaign, audience) }
+}
+
+// The interests of the campaigns that are listed before `end`.
+spec fn interests_before(end: Int, world: World, audience: Audience) -> [Interest] {
+  decreases end
+
+  if not (0 < end <= world.campaigns.size) { return [] }
+  earlier = interests_before(end - 1, world, audience)
+  relevance = world.campaigns[end - 1].relevance.get(audience.name) else return earlier
+  earlier + [Interest { campaign: end - 1, relevance }]
+}
+
+// The same people come, with the same tastes, readiness to click and delays.
+pub proof fn boosts_change_no_visitor(one: World, other: World, seed: Int, minute: Minute) {
+  require one.is_same_but_for_boosts(other)
+
+  claim identical(Traffic(one), Traffic(other))
+  claim if traffic_of(one) is not none and traffic_of(other) is not none {
+    visitors_in(one, seed, minute) == visitors_in(other, seed, minute)
+  }
+
+  prove every audience in one.audiences {
+    interests_before(one.campaigns.size, one, audience)
+      == interests_before(one.campaigns.size, other, audience)
+  } by {
+    boosts_change_no_interest(one.campaigns.size, one, other, audience)
+  }
+}
+
+proof fn boosts_change_no_interest(end: Int, one: World, other: World, audience: Audience) {
+  require one.is_same_but_for_boosts(other)
+  decreases end
+
+  claim interests_before(end, one, audience) == interests_before(end, other, audience)
+
+  if end > 0 { boosts_change_no_interest(end - 1, one, other, audience) }
 }
 
 // Who comes in this minute, in order. Only the world and the seed decide that.

@@ -30,6 +30,14 @@ pub spec fn World.share_an_audience(self, one: Int, other: Int) -> Bool {
   any audience in 0..@audiences.size { @bids_on(one, audience) and @bids_on(other, audience) }
 }
 
+pub spec fn World.is_same_but_for_boosts(self, other: World) -> Bool {
+  identical(other, World { ..self, campaigns: other.campaigns })
+    and other.campaigns.size == @campaigns.size
+    and every at, campaign in @campaigns {
+      identical(other.campaigns[at], Campaign { ..campaign, boost: other.campaigns[at].boost })
+    }
+}
+
 // An ad is clicked with a chance of `rate` times its relevance.
 pub data Clicks { rate: Fraction, min_delay_minutes: Size, max_delay_minutes: Size }
   where min_delay_minutes <= max_delay_minutes, "min_delay_minutes is above max_delay_minutes"
