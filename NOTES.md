@@ -29,7 +29,6 @@
 - A campaign with a budget of 0 never bids, and isn't counted as out early.
 - The floor applies to each visitor. So with a `relevance_spread`, an ad that's a little under the floor for an audience can still be shown to the visitors for whom it clears it.
 - An ad that's exactly at the floor may win. A tie goes to the ad with the higher true relevance, and then by a seeded draw.
-- A campaign's boost is added to its relevance to each visitor, stopping at 1, for its score and its price. Clicks, reported relevances, goals and "pushed aside" use the true relevance, though the auction at the opening bids has the boosts.
 - A boost is added after a visitor's relevance has been stopped at 0. So with a floor of 0, a boosted ad can win a visitor to whom its relevance is 0, who never clicks it, and a traffic plan counts that visitor.
 - Only the bid that's offered is rounded down to a whole unit, and a controller carries the fraction on to its next check. A bid can fall to half of the reserve or of the opening bid, whichever is less, and then wins nothing. One that would pass a limit stops exactly on it, and goes on from there.
 - While no spending is planned, the bid holds. So on a traffic plan, a campaign whose share of every audience rounds down to 0 keeps its opening bid.

@@ -64,18 +64,19 @@ The best controller passes the most days. A tie goes to the higher average relev
 Days are played one after another, so a stress test takes about as long as its days do separately: about 15 seconds for the one above. Only `--json` keeps anything of each day, and that's under 100 bytes.
 
 ## The scenario
-Start from [examples/weekday.json](examples/weekday.json). Money is in whole units, and bids are for a click. Relevances, spreads and the click rate are from 0 to 1, with up to four places. A rule's numbers may have six.
+Start from [examples/weekday.json](examples/weekday.json). Money is in whole units, and bids are for a click. Relevances, spreads, boosts and the click rate are from 0 to 1, with up to four places. A rule's numbers may have six.
 
 | Field | Meaning |
 |-|-|
-| `auction.relevance_floor` | An ad that's less relevant to a visitor takes no part in that auction. |
-| `auction.reserve_price` | The least that bid × relevance has to reach. At least 1. |
+| `auction.relevance_floor` | An ad that's less relevant to a visitor takes no part in that auction, whatever its boost. |
+| `auction.reserve_price` | The least that an ad's score has to reach. At least 1. |
 | `clicks.rate` | An ad is clicked with a chance of this × its relevance. |
 | `clicks.min_delay_minutes`, `max_delay_minutes` | A click is charged after a delay in this range. |
 | `audiences[].name`, `hourly_visitors` | The forecast: 24 counts, starting at midnight. |
 | `audiences[].relevance_spread` | How far an ad's relevance to one visitor may be above or below the audience's. Default 0. |
 | `campaigns[].name`, `budget`, `opening_bid`, `max_bid` | A controller starts at the opening bid, and never passes the maximum. |
 | `campaigns[].relevance` | The audiences that it bids on, and its relevance to each. |
+| `campaigns[].boost` | Added to its relevance in auctions, stopping at 1. See below. Default 0. |
 | `campaigns[].controller` | Optional. A listed controller that it keeps in every trial, for a mixed market. |
 | `controllers[].name`, `rule` | See below. Each is tried on all the campaigns at once. |
 | `controllers[].every_minutes` | How often it corrects the bid. Default 10. |
@@ -87,7 +88,7 @@ Start from [examples/weekday.json](examples/weekday.json). Money is in whole uni
 | `goals.max_out_early`, `max_chasing_pairs` | Optional. Whole numbers from 0. Both are 0 by default. |
 | `goals.min_budget_used`, `min_evening_relevance` | Optional. From 0 to 1, with up to four places. The defaults are 0.9 and 0. |
 
-A traffic plan counts only the share of each audience that the ad could be shown to, whatever its rivals bid. It takes every relevance from the campaign's less the spread to the campaign's plus the spread, in steps of 0.0001 and with both ends, counting one below 0 as 0 and one above 1 as 1. The share is the part of those that reach the floor and, times `max_bid`, reach the reserve, rounded down to four places. Equal is enough for both. So with a floor of 0.3, a relevance of 0.15 and a spread of 0.15, it's at most 1 in 3,001, or 0.0003. An hour's weight is the sum of each audience's forecast visitors times its share.
+A traffic plan counts only the share of each audience that the ad could be shown to, whatever its rivals bid. It takes every relevance from the campaign's less the spread to the campaign's plus the spread, in steps of 0.0001 and with both ends, counting one below 0 as 0 and one above 1 as 1. The share is the part of those that reach the floor without the boost, and whose score with it, at `max_bid`, reaches the reserve, rounded down to four places. Equal is enough for both. So with a floor of 0.3, a relevance of 0.15 and a spread of 0.15, it's at most 1 in 3,001, or 0.0003. An hour's weight is the sum of each audience's forecast visitors times its share.
 
 At each check, the *shortfall* is 1 − charged ÷ planned, since the last check.
 
@@ -97,7 +98,9 @@ At each check, the *shortfall* is 1 − charged ÷ planned, since the last check
 | `{"type": "step", "size": 0.1}` | Multiplies it by 1 + size when behind, divides it when ahead, and holds it when exactly on plan. The arithmetic is exact, and only the bid that's offered is rounded down. |
 | `{"type": "proportional", "gain": 0.03, "damping": 0}` | Multiplies it by exp(gain × shortfall + damping × change in shortfall). `damping` is optional. The arithmetic is approximate (floating point), so a bid may differ from the exact value rounded down. |
 
-Each visitor sees at most one ad. The highest bid × relevance wins, and a click costs the least whole bid that would have matched the runner-up, or the reserve. [NOTES.md](NOTES.md) has the finer rules, including what counts as a chase.
+Each visitor sees at most one ad. An ad's *score* is its bid × (relevance + boost), where that sum stops at 1. The highest score wins, and a click costs the least whole bid that would have matched the runner-up's, or the reserve. [NOTES.md](NOTES.md) has the finer rules, including what counts as a chase.
+
+A *boost* is how a network favors a new ad. It lasts all day, and applies in replays, surprises and stress tests too. A bid of 40, with a relevance of 0.5 and a boost of 0.25, scores 30. That beats a rival's 28, and a click costs 38. The ad itself is no better, so the floor, a tie between scores, the chance of a click, every reported relevance and the goal for evening relevance all use its true relevance. "Pushed aside" compares true relevances too, but its auction at the opening bids has the boosts. So an ad that wins by its boost alone isn't counted there, and shows in the average relevance instead.
 
 The example takes under a second. Each oscillating campaign that has a rival adds a replay: on four cores, three controllers on 40 campaigns and 2.3 million visitors took 11 seconds.
 
@@ -107,16 +110,17 @@ The proofs start from a scenario that has been read, and stop at the numbers tha
 Proved of each controller's day, for every scenario and seed:
 - It meets the same visitors as every other's, in the same minutes and order, with the same tastes, readiness to click and delays. That they're drawn in the scenario's numbers and ranges, and that each is offered to every campaign that bids on its audience, is only tested.
 - No campaign is charged more than its budget, counting late clicks and those after midnight.
-- No visitor sees an ad that's below the floor for them.
-- Each visitor gets one auction, among the interested campaigns that still have money, at the reported bids. The slot stays empty only if no offer reaches both the floor and the reserve. The highest bid × relevance wins, and a tie never goes to the less relevant ad.
-- The price is the least whole bid that matches the runner-up, or else the reserve. It's never more than the winner's bid, and no bid is more than its campaign's maximum.
-- Each click is billed once, to the winner, at that price. All of it ends up charged or written off, and nothing is written off while the campaign can pay.
+- Boosts change no visitor: with any others, the same people would come, with the same tastes, readiness to click and delays.
+- No visitor sees an ad whose true relevance to them is below the floor, whatever its boost.
+- Each visitor gets one auction, among the interested campaigns that still have money, at the reported bids and with their boosts. The slot stays empty only if no offer reaches both the floor and the reserve. The highest score wins, and a tie never goes to the ad with the lower true relevance.
+- The price is the least whole bid whose score matches the runner-up's, or else the reserve. It's never more than the winner's bid, and no bid is more than its campaign's maximum.
+- A click depends on the ad's true relevance. Each is billed once, to the winner, at that price. All of it ends up charged or written off, and nothing is written off while the campaign can pay.
 - A click is in the spending curve for the hour in which its delay ends, as far as the budget goes. The curve and what comes after midnight add up to what was spent. A campaign bids until its budget has been charged, and no longer.
-- The count and total relevance of each campaign's and each hour's ads, and a campaign's lowest relevance, are those of the ads that were shown. Dividing them into averages is only tested.
+- The count and total true relevance of each campaign's and each hour's ads, and a campaign's lowest relevance, are those of the ads that were shown. Dividing them into averages is only tested.
 - Two campaigns are only said to chase if they bid on the same audience, and if replaying the day with either held steady changes a bid that the other makes during the chase, before either has run out in that replay. The replayed bids that a chase is measured on end just when the first of the two runs out. A replay has the same visitors, and keeps the rules above. How a bid is steadied, and working out the numbers from the bids, are only tested.
 
 Proved of one controller, given what's left of the budget at each check:
-- A traffic plan gives each hour exactly the weight that's described above, so an audience that the ad can't be shown to at its maximum bid has none. An even plan weighs all hours alike.
+- A traffic plan gives each hour exactly the weight that's described above, so an audience that the ad can't be shown to with its boost, at its maximum bid, has none. An even plan weighs all hours alike.
 - A fixed controller keeps its opening bid.
 - A step controller starts at the opening bid, with the scenario's size and limits, and moves only when a check is due. It multiplies the unrounded bid by exactly 1 + size when behind, divides it when ahead and holds it on plan, stopping at either limit. The bid that's offered is that value, rounded down. The comparison of a charge with its plan is exact.
 - As many steps down as up, in any order and touching neither limit, give the bid back.
@@ -130,6 +134,7 @@ Proved of surprises and stress tests:
 
 Also only tested:
 - That no controller foresees a surprise. The code that makes plans isn't given the real day, and on generated surprises, the bids and hourly charges before the first changed hour are compared with the forecast day's.
+- That boosts of 0 give the same reports as none.
 - That each day of a stress test has the same figures as when it's run alone. The same code plays both.
 - That each campaign gets the right controller, which is told what's been charged and whose bid is the one played. Step bids are compared with an exact model's too.
 - The proportional rule, and the draw between equal ads.
