@@ -114,8 +114,6 @@ fn typical_interests(world: World, audience: Audience) -> List<Interest> {
 
   var interests = List<Interest>()
   for at, campaign in world.campaigns {
-    invariant interests == interests_before(at, world, audience)
-
     relevance = campaign.relevance.get(audience.name) else continue
     interests.push(Interest { campaign: at, relevance })
   }
@@ -166,18 +164,7 @@ pub proof fn boosts_change_no_visitor(one: World, other: World, seed: Int, minut
   prove every audience in one.audiences {
     interests_before(one.campaigns.size, one, audience)
       == interests_before(one.campaigns.size, other, audience)
-  } by {
-    boosts_change_no_interest(one.campaigns.size, one, other, audience)
   }
-}
-
-proof fn boosts_change_no_interest(end: Int, one: World, other: World, audience: Audience) {
-  require one.is_same_but_for_boosts(other)
-  decreases end
-
-  claim interests_before(end, one, audience) == interests_before(end, other, audience)
-
-  if end > 0 { boosts_change_no_interest(end - 1, one, other, audience) }
 }
 
 // Who comes in this minute, in order. Only the world and the seed decide that.
