@@ -100,7 +100,7 @@ At each check, the *shortfall* is 1 − charged ÷ planned, since the last check
 
 Each visitor sees at most one ad. An ad's *score* is its bid × (relevance + boost), where that sum stops at 1. The highest score wins, and a click costs the least whole bid that would have matched the runner-up's, or the reserve. [NOTES.md](NOTES.md) has the finer rules, including what counts as a chase.
 
-A *boost* is how a network favors a new ad. It lasts all day, and applies in replays, surprises and stress tests too. A bid of 40, with a relevance of 0.5 and a boost of 0.25, scores 30. That beats a rival's 28, and a click costs 38. The ad itself is no better, so the floor, a tie between scores, the chance of a click, every reported relevance and the goal for evening relevance all use its true relevance. "Pushed aside" compares true relevances too, but its auction at the opening bids has the boosts. So an ad that wins by its boost alone isn't counted there, and shows in the average relevance instead.
+A *boost* is how a network favors a new ad. It lasts all day, and applies in replays, surprises and stress tests too. A bid of 40, with a relevance of 0.5 and a boost of 0.25, scores 30. That beats a rival's 28, and a click costs 38. The ad itself is no better, so the floor, a tie between scores, the chance of a click, every reported relevance and the goal for evening relevance all use its true relevance. "Pushed aside" compares true relevances too, but its auction at the opening bids has the boosts. So a slot that the boost would have won at those bids isn't counted there, and shows only in the relevances.
 
 The example takes under a second. Each oscillating campaign that has a rival adds a replay: on four cores, three controllers on 40 campaigns and 2.3 million visitors took 11 seconds.
 
