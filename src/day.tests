@@ -1,4 +1,3 @@
-import arrays
 import ./pacing { Controller, Proportional, Rule }
 import ./samples
 import ./world { Campaign }
@@ -67,10 +66,10 @@ test "pushing aside goes by true relevances, and the auction at the opening bids
 }
 
 test "a boost makes an ad's clicks cheaper, but no likelier" {
-  [plain, boosted] = arrays.map([Fraction(0), Fraction(0.5)], boost => {
+  [plain, boosted] = [Fraction(0), Fraction(0.5)].map(boost => {
     world = town([samples.campaign("socks", 1_000_000, "runners", 0.5, boost)])
     play(world, 1, [always_bids(50)]).campaigns[0]
-  })
+  }) else panic("there are two boosts")
 
   expect boosted.shown == plain.shown and boosted.lowest_relevance == 0.5
   expect boosted.billing.clicks == plain.billing.clicks
@@ -79,11 +78,11 @@ test "a boost makes an ad's clicks cheaper, but no likelier" {
 }
 
 test "a boosted ad is shown to just the visitors for whom it truly clears the floor" {
-  [plain, boosted] = arrays.map([Fraction(0), Fraction(1)], boost => {
+  [plain, boosted] = [Fraction(0), Fraction(1)].map(boost => {
     spam = samples.campaign("spam", 1_000_000, "runners", 0.25, boost)
     world = samples.world([samples.audience("runners", 60, spread: 0.1)], [spam])
     play(world, 1, [always_bids(50)]).campaigns[0].shown
-  })
+  }) else panic("there are two boosts")
 
   expect boosted == plain and 300 < plain.ads < 420
 }
