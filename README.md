@@ -105,39 +105,41 @@ A *boost* is how a network favors a new ad. It lasts all day, and applies in rep
 The example takes under a second. Each oscillating campaign that has a rival adds a replay: on four cores, three controllers on 40 campaigns and 2.3 million visitors took 11 seconds.
 
 ## What's proved, and what's tested
-The proofs start from a scenario that has been read, and stop at the numbers that are about to be printed. They cover every run that finishes, and don't rule out a crash. [src/day_rules.stet](src/day_rules.stet) has the rules of a day.
+The proofs start from a scenario that has been read, and end at each campaign's and each hour's counts. Turning those into the report's totals, averages and percentages, and its counts of campaigns out early and of chasing pairs, is only tested. The proofs cover every run that finishes, and don't rule out a crash. [src/day_rules.stet](src/day_rules.stet) has the rules of a day.
 
 Proved of each controller's day, for every scenario and seed:
-- It meets the same visitors as every other's, in the same minutes and order, with the same tastes, readiness to click and delays. That they're drawn in the scenario's numbers and ranges, and that each is offered to every campaign that bids on its audience, is only tested.
+- It meets the same visitors as every other's, in the same minutes and order, with the same tastes, readiness to click and delays.
+- Changing the boosts changes none of those visitors.
 - No campaign is charged more than its budget, counting late clicks and those after midnight.
-- Boosts change no visitor: with any others, the same people would come, with the same tastes, readiness to click and delays.
 - No visitor sees an ad whose true relevance to them is below the floor, whatever its boost.
-- Each visitor gets one auction, among the interested campaigns that still have money, at the reported bids and with their boosts. The slot stays empty only if no offer reaches both the floor and the reserve. The highest score wins, and a tie never goes to the ad with the lower true relevance.
-- The price is the least whole bid whose score matches the runner-up's, or else the reserve. It's never more than the winner's bid, and no bid is more than its campaign's maximum.
-- A click depends on the ad's true relevance. Each is billed once, to the winner, at that price. All of it ends up charged or written off, and nothing is written off while the campaign can pay.
+- Each visitor gets one auction, among the interested campaigns that still have money, at the reported bids and with their boosts. The slot stays empty only if no offer reaches both the floor and the reserve. Of the offers that do, the highest score wins, and a tie never goes to the ad with the lower true relevance.
+- The price is the least whole bid whose score matches the runner-up's or, with no runner-up, reaches the reserve. It's never more than the winner's bid, and no bid is more than its campaign's maximum.
+- A visitor clicks just when the click rate × the ad's true relevance reaches a threshold that was drawn for them. Each click is billed once, to the winner, at that price. All of it ends up charged or written off, and nothing is written off while the campaign can pay.
 - A click is in the spending curve for the hour in which its delay ends, as far as the budget goes. The curve and what comes after midnight add up to what was spent. A campaign bids until its budget has been charged, and no longer.
-- The count and total true relevance of each campaign's and each hour's ads, and a campaign's lowest relevance, are those of the ads that were shown. Dividing them into averages is only tested.
-- Two campaigns are only said to chase if they bid on the same audience, and if replaying the day with either held steady changes a bid that the other makes during the chase, before either has run out in that replay. The replayed bids that a chase is measured on end just when the first of the two runs out. A replay has the same visitors, and keeps the rules above. How a bid is steadied, and working out the numbers from the bids, are only tested.
+- The count and total true relevance of each campaign's and each hour's ads, and a campaign's lowest relevance, are those of the ads that were shown.
+- Two campaigns are only said to chase if they bid on the same audience, and if replaying the day with either held steady changes at least one of the other's bids during the chase. A replay's bids count only until either of the two runs out in it.
+- A replay has the same visitors, and keeps the rules above. That it holds one campaign's bid steady, and leaves the other controllers as they were, is only tested.
 
 Proved of one controller, given what's left of the budget at each check:
-- A traffic plan gives each hour exactly the weight that's described above, so an audience that the ad can't be shown to with its boost, at its maximum bid, has none. An even plan weighs all hours alike.
+- A traffic plan gives each hour exactly the weight that's described above, from the visitor counts that it's given. So an audience has no weight if the ad can't be shown to it, even with its boost and at its maximum bid. An even plan weighs all hours alike.
 - A fixed controller keeps its opening bid.
 - A step controller starts at the opening bid, with the scenario's size and limits, and moves only when a check is due. It multiplies the unrounded bid by exactly 1 + size when behind, divides it when ahead and holds it on plan, stopping at either limit. The bid that's offered is that value, rounded down. The comparison of a charge with its plan is exact.
 - As many steps down as up, in any order and touching neither limit, give the bid back.
 
 Proved of surprises and stress tests:
 - On a surprise's day, each covered count is its change's percent of the forecast, rounded down. No other count, and nothing else in the scenario, is different. That changes which overlap are refused is only tested.
-- The rules of a day hold on that day, with the visitors who really came, and on each day of a stress test. What's proved of a traffic plan is about the counts that it's given.
-- Given a day's figures, it misses just the goals that they fall short of, compared exactly. An evening without ads misses any minimum above 0, and a day with no budget meets its goal for budget used.
+- The rules of a day hold on a surprise's day, with the visitors who really came, and on each day that a stress test plays.
+- Given its figures, a day misses just the goals that they fall short of, with no rounding. An evening without ads misses any minimum above 0, and a day with no budget meets its goal for budget used.
 - Given the figures of one controller's days on one traffic, the count of days that passed and the first failing seed are right, and the worst figures miss a goal just when one of those days does.
-- Given each controller's days passed and total ads, the best is the first of those with the most days and then the highest exact average, with no ads lowest. There's none just when none passed a day. Adding up those totals is only tested.
+- Given each controller's days passed and total ads, the best has the most days passed. A tie goes to the higher exact average relevance, where no ads is the lowest, and then to the first listed. A best is named just when some controller passed a day.
 
 Also only tested:
+- How visitors are drawn: that their numbers, tastes, delays and chance of a click are the scenario's, and that each is offered to every campaign that bids on its audience.
 - That no controller foresees a surprise. The code that makes plans isn't given the real day, and on generated surprises, the bids and hourly charges before the first changed hour are compared with the forecast day's.
 - That boosts of 0 give the same reports as none.
-- That each day of a stress test has the same figures as when it's run alone. The same code plays both.
-- That each campaign gets the right controller, which is told what's been charged and whose bid is the one played. Step bids are compared with an exact model's too.
+- That a stress test plays the right traffics and seeds, that each day has the same figures as when it's run alone, and that a controller's days are added up correctly.
+- That each campaign gets the right controller, that the controller is told what's been charged, and that its bid is the one played. Step bids are compared with an exact model's too.
 - The proportional rule, and the draw between equal ads.
 - Finding oscillations and ads that were pushed aside, that real chases are found, and a chase's limits and numbers. Generated markets check that campaigns which share an audience, but can't affect each other, aren't said to chase.
 - That a bid's Peak is the highest that was offered, on generated bids.
-- Reading the scenario, summing up and printing the reports, and that a second run prints the same.
+- Reading the scenario, printing the reports, and that a second run prints the same.
