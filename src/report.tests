@@ -149,3 +149,69 @@ test "a bid's peak counts the minutes between the curve's columns" {
   expect printed[heading + 1] == "shoes {"▆".repeat(62)}{"·".repeat(10)} 13"
   expect printed[heading + 2] == "paused {"·".repeat(72)} 0"
 }
+
+// Like audiences, of which shoes bids on every `stride`th. Its budget buys each of their visitors
+// at the reserve, so an even flow of them keeps it exactly on plan.
+fn on_plan(size: Size, per_hour: Size, stride: Size) -> List<Text> {
+  audiences = List.filled_by(size, at => samples.audience("a{at}", per_hour))
+  var shoes = Campaign {
+    ..samples.campaign("shoes", size / stride * per_hour * 24 * 10, "a0", 1),
+    opening_bid: 40,
+    max_bid: 150,
+  }
+
+  for at in 0..size by stride { shoes.relevance["a{at}"] = 1 }
+  var town = samples.world(audiences, [shoes], delay: 0)
+  town.auction.relevance_floor = 0
+  rows(town, stepper(0.25))
+}
+
+test "a campaign that's on plan holds its bid, however its audiences are split and listed" {
+  printed = on_plan(20, 63, 1)
+  expect printed.has("shoes 302,400 302,400 0 overnight 30,240 30,240 1.000 0")
+  expect printed.has("shoes {"█".repeat(72)} 40") and printed.last() == "No bids oscillate."
+
+  by_region = on_plan(260, 3, 13)
+  expect by_region.has("shoes 14,400 14,400 0 overnight 1,440 1,440 1.000 0")
+  expect by_region.has("shoes {"█".repeat(72)} 40") and by_region.last() == "No bids oscillate."
+}
+
+test "each region's audiences come as one pool, with its own head start" {
+  var audiences = List<Audience>()
+  var campaigns: List<Campaign> = [
+    Campaign { name: "national", budget: 60_000, opening_bid: 40, max_bid: 150, relevance: Map() },
+  ]
+  for region in ["north", "south", "east", "west", "coast", "hills"] {
+    var local = Campaign {
+      name: region,
+      budget: 9000,
+      opening_bid: 35,
+      max_bid: 150,
+      relevance: Map(),
+    }
+
+    for (segment, by_night, by_day) in [("runners", 16, 50), ("cooks", 8, 25)] {
+      var audience = audience_between("{region} {segment}", 8, 24, by_day, 0.2)
+      for hour in 0..8 { audience.hourly_visitors[hour] = by_night }
+      campaigns[0].relevance[audience.name] = 0.7
+      local.relevance[audience.name] = 0.8
+      audiences.push(audience)
+    }
+
+    campaigns.push(local)
+  }
+
+  var town = samples.world(audiences, campaigns, click_rate: 0.5, delay: 0)
+  town.clicks.max_delay_minutes = 10
+  printed = rows(town, stepper(0.02))
+  expect printed[4] == "stepper 113,920 99.9% 361 2 0.809 0.806 100.0% 5.3% 0"
+  expect printed[13..20] == [
+    "national 60,000 60,000 157 overnight 4,396 1,728 0.764 440",
+    "north 9,000 9,000 20 23:56 706 287 0.854 0",
+    "south 9,000 9,000 57 23:58 638 292 0.865 0",
+    "east 9,000 9,000 31 22:58 699 286 0.852 3",
+    "west 9,000 8,920 0 - 661 287 0.861 0",
+    "coast 9,000 9,000 65 22:34 620 295 0.856 0",
+    "hills 9,000 9,000 31 overnight 632 289 0.859 1",
+  ]
+}
