@@ -130,31 +130,28 @@ fn market(controllers: [Str]) -> Text {
 
 test "boosts apply in the replays that measure a chase" with scenarios {
   lines = rows(market([hasty]), "--seed 3")
-  expect lines[4] == "hasty 345,533 97.3% 4,767 2 0.740 0.756 100.0% 12.2% 4"
+  expect lines[4] == "hasty 354,083 99.7% 2,789 1 0.741 0.760 100.0% 12.5% 3"
   expect lines[13..17] == [
-    "shoes 120,000 118,038 0 - 9,741 4,031 0.816 1,303",
-    "watches 90,000 90,000 2,567 22:03 8,911 3,211 0.717 352",
-    "pans 100,000 92,495 0 - 10,344 4,171 0.811 0",
-    "socks 45,000 45,000 2,200 19:56 6,204 1,697 0.533 2,648",
+    "shoes 120,000 120,000 1,236 23:28 9,217 3,845 0.822 1,396",
+    "watches 90,000 90,000 580 overnight 9,451 3,399 0.714 475",
+    "pans 100,000 99,083 0 - 10,506 4,208 0.811 0",
+    "socks 45,000 45,000 973 21:53 6,026 1,650 0.538 2,526",
   ]
 
-  expect lines.last_items(16) == [
-    "shoes and watches: 00:50-21:30",
-    "Top two in 11,899 auctions. Of their 17,352 ads, 9.5% pushed a better one aside.",
-    "With watches held steady, shoes bids 15.5% differently, and swings by 15.6% instead of 16.3%.",
-    "With shoes held steady, watches bids 21.8% differently, and swings by 17.4% instead of 14.7%.",
-    "shoes and socks: 00:50-19:20",
-    "Top two in 3,093 auctions. Of their 13,217 ads, 28.2% pushed a better one aside.",
-    "With socks held steady, shoes bids 17.2% differently, and swings by 15.7% instead of 16.1%.",
-    "With shoes held steady, socks bids 15.7% differently, and swings by 17.6% instead of 15.0%.",
-    "watches and socks: 00:20-19:20",
-    "Top two in 3,908 auctions. Of their 13,943 ads, 21.4% pushed a better one aside.",
-    "With socks held steady, watches bids 16.6% differently, and swings by 15.4% instead of 14.5%.",
-    "With watches held steady, socks bids 10.8% differently, and swings by 15.9% instead of 15.2%.",
-    "pans and socks: 00:20-19:20",
-    "Top two in 12,520 auctions. Of their 14,148 ads, 18.7% pushed a better one aside.",
-    "With socks held steady, pans bids 10.7% differently, and swings by 14.2% instead of 13.9%.",
-    "With pans held steady, socks bids 9.7% differently, and swings by 15.5% instead of 15.2%.",
+  expect lines.last_items(13) == [
+    "Chasing one another",
+    "shoes and watches: 00:50-22:50",
+    "Top two in 12,257 auctions. Of their 18,168 ads, 10.0% pushed a better one aside.",
+    "With watches held steady, shoes bids 23.1% differently, and swings by 15.6% instead of 16.0%.",
+    "With shoes held steady, watches bids 25.7% differently, and swings by 16.3% instead of 15.6%.",
+    "shoes and socks: 00:50-20:40",
+    "Top two in 4,837 auctions. Of their 13,749 ads, 26.1% pushed a better one aside.",
+    "With socks held steady, shoes bids 7.8% differently, and swings by 15.5% instead of 15.9%.",
+    "With shoes held steady, socks bids 22.0% differently, and swings by 13.7% instead of 15.2%.",
+    "pans and socks: 00:20-20:40",
+    "Top two in 13,500 auctions. Of their 14,936 ads, 16.4% pushed a better one aside.",
+    "With socks held steady, pans bids 14.9% differently, and swings by 15.8% instead of 15.1%.",
+    "With pans held steady, socks bids 13.6% differently, and swings by 14.2% instead of 15.6%.",
   ]
 }
 
@@ -165,10 +162,10 @@ test "boosts apply in surprises and stress tests" with scenarios {
 
                                 Days    Out  Budget    Evening  Chasing         First
     Controller  Traffic       passed  early    used  relevance    pairs  failing seed
-    calm        forecast           2      2  100.0%      0.774        0             -
-    calm        busy evening       0     !4  100.0%      0.768        0             1
-    hasty       forecast           0      3   98.7%      0.767       !4             1
-    hasty       busy evening       0      3  100.0%      0.758       !4             1
+    calm        forecast           2      3  100.0%      0.772        0             -
+    calm        busy evening       0     !4  100.0%      0.767        0             1
+    hasty       forecast           0      1   99.3%      0.762       !4             1
+    hasty       busy evening       0      3   99.9%      0.760       !4             1
 
     Each figure is the worst over the seeds, and ! marks one that misses its goal. To see a day,
     run it with --seed, and with --surprise unless it's the forecast.

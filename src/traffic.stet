@@ -1,7 +1,8 @@
 // Draws the day's visitors. Every random choice is made here, before any ad is picked, so nothing
 // that a controller does can change who comes later or what they'd click.
 import random { Rng }
-import ./units { Fraction, Minute, fraction_scale, minutes_per_hour }
+import ./pool { Pool }
+import ./units { Fraction, Minute, fraction_scale }
 import ./world { Audience, Clicks, World }
 
 // How relevant one campaign's ad is.
@@ -18,34 +19,42 @@ pub fn Visitor.clicks(self, relevance: Fraction, rate: Fraction) -> Bool {
   relevance.units * rate.units >= @click_threshold
 }
 
-// An hour's visitors are spread evenly over its minutes. `place` is the audience's in the list.
-pub fn arrivals(audience: Audience, place: Size, minute: Minute) -> Int {
-  in_hour = audience.hourly_visitors[minute / minutes_per_hour]
-  past = minute % minutes_per_hour
-  lead = if in_hour < minutes_per_hour { head_start(place) } else { 0 }
-  (lead + in_hour * (past + 1)) / minutes_per_hour - (lead + in_hour * past) / minutes_per_hour
-}
-
-// Audiences that skip minutes would all skip the same ones, and come in bursts. So each starts some
-// sixtieths of a visitor ahead. Steps of the golden ratio keep any run of places well apart.
-fn head_start(place: Size) -> Int {
-  million = 1_000_000
-  place % million * 618_034 % million * minutes_per_hour / million
-}
-
 // What's known of the visitors before the day begins. It's made once, since that takes a look at
 // every campaign for every audience.
-pub type Traffic { groups: List<Group>, clicks: Clicks }
+pub type Traffic { groups: List<Group>, pools: List<Pooled>, clicks: Clicks }
 
 // An audience, with the campaigns that bid on it.
 data Group { audience: Audience, typical: List<Interest> }
+
+// A pool, with its audiences' places in the list.
+data Pooled { pool: Pool, places: List<Size> }
 
 pub fn Traffic.new(world: World) -> Traffic {
   claim result.is_from(world)
 
   groups =
     world.audiences.map(audience => Group { audience, typical: typical_interests(world, audience) })
-  Traffic { groups, clicks: world.clicks }
+  Traffic { groups, pools: pooled(groups), clicks: world.clicks }
+}
+
+fn pooled(groups: [Group]) -> List<Pooled> {
+  by_campaigns = List
+    .filled_by(groups.size, place => Size(place))
+    .group_by(place => groups[place].typical.map(interest => interest.campaign))
+    .values()
+  List.filled_by(by_campaigns.size, number => {
+    // Like audiences become neighbors, so that those which suit an ad come evenly, however they're
+    // listed.
+    places = by_campaigns[number].sorted_by(place => groups[place].tastes())
+    Pooled {
+      pool: Pool(number, places.map(place => groups[place].audience.hourly_visitors)),
+      places,
+    }
+  })
+}
+
+fn Group.tastes(self) -> (List<Fraction>, Fraction) {
+  (@typical.map(interest => interest.relevance), @audience.relevance_spread)
 }
 
 // One minute's visitors, an audience at a time. Each is only drawn when it's asked for.
@@ -62,7 +71,11 @@ pub fn Traffic.crowd(self, seed: Int, minute: Minute) -> Crowd {
     if @is_from(world) { result.is_from(world) }
   }
 
-  sizes = List.filled_by(@groups.size, place => arrivals(@groups[place].audience, place, minute))
+  var sizes = List.filled(@groups.size, 0)
+  for each in @pools {
+    for at, size in each.pool.arrivals(minute) { sizes[each.places[at]] = size }
+  }
+
   Crowd { traffic: self, sizes, rng: random.stream(seed, minute) }
 }
 
@@ -156,7 +169,7 @@ spec fn interests_before(end: Int, world: World, audience: Audience) -> [Interes
 pub proof fn boosts_change_no_visitor(one: World, other: World, seed: Int, minute: Minute) {
   require one.is_same_but_for_boosts(other)
 
-  claim identical(Traffic(one), Traffic(other))
+  claim if Traffic(one) returns first and Traffic(other) returns second { identical(first, second) }
   claim if traffic_of(one) is not none and traffic_of(other) is not none {
     visitors_in(one, seed, minute) == visitors_in(other, seed, minute)
   }

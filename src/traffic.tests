@@ -17,9 +17,10 @@ fn visitors_at(seed: Int, minute: Minute) -> List<Visitor> {
   Traffic(town()).crowd(seed, minute).list()
 }
 
-test "an hour has exactly the visitors that were asked for" (per_hour: Size, place: Size) {
+test "an hour has exactly the visitors that were asked for" (per_hour: Size, number: Size) {
   audience = samples.audience("runners", per_hour)
-  expect List.filled_by(60, minute => arrivals(audience, place, 120 + minute)).sum() == per_hour
+  pool = Pool(number, [audience.hourly_visitors])
+  expect List.filled_by(60, minute => Int(pool.arrivals(120 + minute)[0])).sum() == per_hour
 }
 
 test "the seed and the minute decide who comes" {
@@ -78,10 +79,10 @@ test "tastes reach both ends of the spread" {
   expect tastes.any(taste => taste < 0.401) and tastes.any(taste => taste > 0.599)
 }
 
-test "each hour has its own count, spread evenly" (counts: [Size; 24], place: Size) {
-  audience = Audience { name: "runners", hourly_visitors: copy counts[..] }
+test "each hour has its own count, spread evenly" (counts: [Size; 24], number: Size) {
+  pool = Pool(number, [copy counts[..]])
   for hour, count in counts {
-    by_minute = List.filled_by(60, past => arrivals(audience, place, hour * 60 + past))
+    by_minute = List.filled_by(60, past => Int(pool.arrivals(hour * 60 + past)[0]))
     expect by_minute.sum() == count and by_minute.all(each => 0 <= each - count / 60 <= 1)
   }
 }
@@ -96,7 +97,6 @@ test "sixty audiences with one visitor an hour don't all send it in the same min
 type QuietCount = Int where 0 <= it < 60
 type AudienceCount = Int where 0 <= it <= 300
 
-// A campaign may bid on any stretch of the list, so each has to be even by itself.
 test "like audiences that are quiet keep within three visitors of an even flow between them" (
   per_hour: QuietCount,
   size: AudienceCount,

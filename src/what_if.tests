@@ -88,12 +88,12 @@ test "--surprise gives the usual report for the real day" with scenarios {
     expect lines[0]
       == "Seed 2. Visitors: 33,550, the same for each controller. Relevance floor: 0.3. "
         + "Surprise: race day."
-    expect lines[4] == "hasty 349,081 98.3% 7,807 3 0.754 0.789 75.1% 20.9% 4"
+    expect lines[4] == "hasty 349,904 98.6% 7,081 3 0.755 0.788 75.1% 20.8% 4"
     expect lines.last_items(4) == [
       "pans and loans: 00:40-17:30",
-      "Top two in 6,228 auctions. Of their 10,249 ads, 26.5% pushed a better one aside.",
-      "With loans held steady, pans bids 26.5% differently, and swings by 20.0% instead of 21.6%.",
-      "With pans held steady, loans bids 25.6% differently, and swings by 17.4% instead of 19.3%.",
+      "Top two in 6,219 auctions. Of their 10,249 ads, 25.9% pushed a better one aside.",
+      "With loans held steady, pans bids 28.3% differently, and swings by 22.4% instead of 22.8%.",
+      "With pans held steady, loans bids 22.4% differently, and swings by 16.3% instead of 19.3%.",
     ]
   })
 }
@@ -140,22 +140,22 @@ test "--stress gives the worst figures of each controller and traffic" with scen
 
                                   Days    Out  Budget    Evening  Chasing         First
       Controller  Traffic       passed  early    used  relevance    pairs  failing seed
-      slow        forecast           3      3  100.0%      0.777        0             -
-      slow        busy evening       0     !4  100.0%      0.765        0             1
-      slow        race day           3      3   99.3%      0.774        0             -
-      middling    forecast           1      2  100.0%      0.770       !2             2
-      middling    busy evening       0     !4  100.0%      0.773       !1             1
-      middling    race day           2      3  100.0%      0.767       !1             1
-      hasty       forecast           0      2  !97.7%     !0.764       !4             1
-      hasty       busy evening       0      3  100.0%      0.768       !4             1
-      hasty       race day           0      3   98.2%      0.768       !4             1
+      slow        forecast           3      3  100.0%      0.781        0             -
+      slow        busy evening       0     !4  100.0%     !0.762        0             1
+      slow        race day           3      3   99.4%      0.779        0             -
+      middling    forecast           0      3  100.0%      0.768       !1             1
+      middling    busy evening       0     !4  100.0%      0.772       !2             1
+      middling    race day           0      3   99.4%     !0.759       !2             1
+      hasty       forecast           0      2   98.8%      0.777       !4             1
+      hasty       busy evening       0      3  100.0%      0.770       !4             1
+      hasty       race day           0      3   98.5%      0.772       !4             1
 
       Each figure is the worst over the seeds, and ! marks one that misses its goal. To see a day,
       run it with --seed, and with --surprise unless it's the forecast.
 
       Controller  Days passed  Relevance
       slow                  6      0.776
-      middling              3      0.771
+      middling              0      0.769
       hasty                 0      0.756
 
       Best: slow.
@@ -175,22 +175,22 @@ test "a tie goes to the more relevant controller, and then to the first" with sc
 
                                   Days    Out  Budget    Evening  Chasing         First
       Controller  Traffic       passed  early    used  relevance    pairs  failing seed
-      hasty       forecast           2      2   98.4%      0.769        4             -
-      hasty       busy evening       2      3   99.9%      0.761        4             -
-      slow        forecast           2      3  100.0%      0.771        0             -
-      slow        busy evening       2      4  100.0%      0.766        0             -
-      slow too    forecast           2      3  100.0%      0.771        0             -
-      slow too    busy evening       2      4  100.0%      0.766        0             -
-      unpaced     forecast           2      4  100.0%      0.569        0             -
-      unpaced     busy evening       2      4  100.0%      0.574        0             -
+      hasty       forecast           2      2   98.8%      0.780        4             -
+      hasty       busy evening       2      3  100.0%      0.784        4             -
+      slow        forecast           2      2  100.0%      0.774        0             -
+      slow        busy evening       2      4  100.0%      0.777        0             -
+      slow too    forecast           2      2  100.0%      0.774        0             -
+      slow too    busy evening       2      4  100.0%      0.777        0             -
+      unpaced     forecast           2      4  100.0%      0.570        0             -
+      unpaced     busy evening       2      4  100.0%      0.576        0             -
 
       Each figure is the worst over the seeds, and ! marks one that misses its goal. To see a day,
       run it with --seed, and with --surprise unless it's the forecast.
 
       Controller  Days passed  Relevance
-      hasty                 4      0.754
-      slow                  4      0.775
-      slow too              4      0.775
+      hasty                 4      0.758
+      slow                  4      0.776
+      slow too              4      0.776
       unpaced               4      0.742
 
       Best: slow.
