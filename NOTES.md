@@ -19,10 +19,12 @@
 13. Each day of a stress test has the same figures as that traffic and seed run alone.
 14. A boost changes no visitor: with the same seed, the same people come, with the same tastes, readiness to click and delays.
 15. A scenario whose boosts are all 0 gives the same reports as one without boosts.
+16. A pool sends as many visitors in each minute, however its hourly total is split among its audiences.
 
 ## Other rules
-- Time moves by the minute. An hour's visitors are spread evenly over it, and a click is charged at the end of the minute in which its delay ends.
-- Audiences with under 60 visitors in an hour take turns, by their places in the list, so that they don't come in bursts.
+- Time moves by the minute. A click is charged at the end of the minute in which its delay ends.
+- In each minute, an audience sends a sixtieth of its hour's count, rounded down. The visitors that are left over take turns in their pool, so that audiences with the same relevances and spread come evenly between them, however they're listed. A minute's visitors come in their audiences' order.
+- A campaign bids on every audience that its `relevance` names, even at 0 or with no budget, and that's what makes a pool. The audiences that nobody bids on are a pool too.
 - A campaign bids until its whole budget has been charged. Its controller sees only charged clicks, and then stops, so the JSON repeats its last bid, or its opening bid if it made none.
 - If a budget can't cover a late click, the campaign pays what it has left, and the network writes off the rest, which the report shows. No money is held back for ads that might still be clicked.
 - Clicks that arrive after midnight are charged to the same budget, but aren't in the hourly curve. If they use it up, or the day's last minute does, it ran out "overnight".

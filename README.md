@@ -12,16 +12,16 @@ The report opens with a comparison:
 
                          Budget  Written    Out               Evening  Evening  Pushed  Chasing
     Controller    Spent    used      off  early  Relevance  relevance   filled   aside    pairs
-    unpaced     710,000   97.3%   33,212      4      0.743      0.533    57.7%    0.0%        0
-    gentle      710,000   97.3%    6,553      0      0.791      0.792    94.7%   11.2%        0
-    eager       710,000   97.3%    4,966      0      0.771      0.761    99.2%   22.4%        4
+    unpaced     710,000   97.3%   33,287      4      0.743      0.533    57.7%    0.0%        0
+    gentle      710,000   97.3%    6,912      0      0.791      0.794    95.0%   11.0%        0
+    eager       710,000   97.3%    6,079      0      0.771      0.765    98.3%   22.2%        4
 
 Unpaced, the good campaigns run out and leave the evening to a poor match. Both other controllers make the money last, but the eager one sets rivals swinging, and pushes twice as many better ads aside. Each controller then has a section with its campaigns, its curves and its chases:
 
-      shoes and watches: 00:30-22:40
-        Top two in 136,962 auctions. Of their 182,460 ads, 27.9% pushed a better one aside.
-        With watches held steady, shoes bids 16.1% differently, and swings by 11.7% instead of 13.5%.
-        With shoes held steady, watches bids 7.7% differently, and swings by 20.3% instead of 21.6%.
+      shoes and watches: 00:30-22:30
+        Top two in 142,218 auctions. Of their 179,306 ads, 27.5% pushed a better one aside.
+        With watches held steady, shoes bids 20.1% differently, and swings by 12.7% instead of 13.9%.
+        With shoes held steady, watches bids 8.8% differently, and swings by 19.9% instead of 20.6%.
 
 "Held steady" is a replay of the day with that campaign's bid smoothed. A swing is a bid's average distance from its trend. If it shrinks a lot in the replay, the rival was causing it. If it doesn't, the controller also overshoots by itself, or has other rivals. If either of the two runs out during the replay, that line's numbers cover only the minutes before then.
 
@@ -37,27 +37,27 @@ Unpaced, the good campaigns run out and leave the evening to a poor match. Both 
 
                                    Days    Out  Budget    Evening  Chasing         First
     Controller  Traffic          passed  early    used  relevance    pairs  failing seed
-    unpaced     forecast              0     !4   97.3%     !0.530        0             1
+    unpaced     forecast              0     !4   97.3%     !0.531        0             1
     unpaced     evening surge         0     !4   97.3%     !0.535        0             1
     unpaced     afternoon slump       0     !3   97.3%     !0.638        0             1
-    gentle      forecast             21     !3   97.3%      0.786        0             6
-    gentle      evening surge         0     !4   97.3%      0.787        0             1
+    gentle      forecast             22     !4   97.3%      0.787        0             6
+    gentle      evening surge         0     !4   97.3%      0.786        0             1
     gentle      afternoon slump       0     !4   97.3%      0.782        0             1
-    eager       forecast              0      1   97.0%      0.760       !4             1
-    eager       evening surge         0     !2   96.8%      0.761       !4             1
-    eager       afternoon slump       0     !2   97.1%      0.760       !4             1
+    eager       forecast              0      1   96.9%      0.759       !4             1
+    eager       evening surge         0     !2   97.0%      0.761       !4             1
+    eager       afternoon slump       0     !2   97.2%      0.765       !4             1
 
     Each figure is the worst over the seeds, and ! marks one that misses its goal. To see a day,
     run it with --seed, and with --surprise unless it's the forecast.
 
     Controller  Days passed  Relevance
     unpaced               0      0.749
-    gentle               21      0.792
-    eager                 0      0.774
+    gentle               22      0.792
+    eager                 0      0.773
 
     Best: gentle.
 
-At seed 1, gentle had nobody out early. But it fails 9 of the 30 forecast days, and every day with a surprise. Eager has fewer campaigns out early, but sets rivals chasing.
+At seed 1, gentle had nobody out early. But it fails 8 of the 30 forecast days, and every day with a surprise. Eager has fewer campaigns out early, but sets rivals chasing.
 
 The best controller passes the most days. A tie goes to the higher average relevance of all its days' ads together, and then to the first listed. With `--json`, every day is listed with the goals that it missed. There `surprise` is null for the forecast, a relevance is null if no ad was shown, and `best` is null if no controller passed a day. Failing days still exit with 0.
 
@@ -87,6 +87,8 @@ Start from [examples/weekday.json](examples/weekday.json). Money is in whole uni
 | `changes[].percent` | Each covered count becomes this whole percent of the forecast, from 0 to 1,000, rounded down. |
 | `goals.max_out_early`, `max_chasing_pairs` | Optional. Whole numbers from 0. Both are 0 by default. |
 | `goals.min_budget_used`, `min_evening_relevance` | Optional. From 0 to 1, with up to four places. The defaults are 0.9 and 0. |
+
+Audiences on which exactly the same campaigns bid form one *pool*, whose visitors are spread evenly over each hour. By the end of the hour's mth minute, a pool with n visitors in that hour has sent (s + n × m) ÷ 60, rounded down. Its head start s keeps pools from rounding alike. They're numbered from 0, in the order of their first audiences, and s is 60 times the fractional part of 0.618034 × that number, rounded down: 0, 37, 14 and so on. Each pool is even by itself, but a campaign that spans many small pools can still meet bursts, and its controller may then be said to oscillate.
 
 A traffic plan counts only the share of each audience that the ad could be shown to, whatever its rivals bid. It takes every relevance from the campaign's less the spread to the campaign's plus the spread, in steps of 0.0001 and with both ends, counting one below 0 as 0 and one above 1 as 1. The share is the part of those that reach the floor without the boost, and whose score with it, at `max_bid`, reaches the reserve, rounded down to four places. Equal is enough for both. So with a floor of 0.3, a relevance of 0.15 and a spread of 0.15, it's at most 1 in 3,001, or 0.0003. An hour's weight is the sum of each audience's forecast visitors times its share.
 
@@ -120,6 +122,9 @@ Proved of each controller's day, for every scenario and seed:
 - Two campaigns are only said to chase if they bid on the same audience, and if replaying the day with either held steady changes at least one of the other's bids during the chase. A replay's bids count only until either of the two runs out in it.
 - A replay has the same visitors, and keeps the rules above. That it holds one campaign's bid steady, and leaves the other controllers as they were, is only tested.
 
+Proved of one pool, given its number and its audiences' counts:
+- In each minute it sends as many visitors as the formula above gives for the hour's total, however that's split among its audiences.
+
 Proved of one controller, given what's left of the budget at each check:
 - A traffic plan gives each hour exactly the weight that's described above, from the visitor counts that it's given. So an audience has no weight if the ad can't be shown to it, even with its boost and at its maximum bid. An even plan weighs all hours alike.
 - A fixed controller keeps its opening bid.
@@ -134,6 +139,7 @@ Proved of surprises and stress tests:
 - Given each controller's days passed and total ads, the best has the most days passed. A tie goes to the higher exact average relevance, where no ads is the lowest, and then to the first listed. A best is named just when some controller passed a day.
 
 Also only tested:
+- Which audiences form each pool, how pools are numbered, and that each audience sends its own count, mixed evenly among its pool's.
 - How visitors are drawn: that their numbers, tastes, delays and chance of a click are the scenario's, and that each is offered to every campaign that bids on its audience.
 - That no controller foresees a surprise. The code that makes plans isn't given the real day, and on generated surprises, the bids and hourly charges before the first changed hour are compared with the forecast day's.
 - That boosts of 0 give the same reports as none.
