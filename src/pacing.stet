@@ -256,6 +256,14 @@ spec fn planned_weight(plan: Plan, hour: Int, campaign: Campaign, world: World) 
   }
 }
 
+// Whether visitors come in this hour from an audience whose share is above 0.
+pub spec fn has_visitors_in(hour: Int, campaign: Campaign, world: World) -> Bool {
+  any audience in world.audiences {
+    (audience.hourly_visitors.get(hour) else 0) > 0
+      and counted_share(campaign, audience, world.auction) > 0
+  }
+}
+
 // Tries the maximum bid at every relevance that a visitor can have. The share is in a Fraction's
 // units, rounded down.
 spec fn counted_share(campaign: Campaign, audience: Audience, terms: Terms) -> Int {

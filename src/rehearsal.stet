@@ -50,6 +50,9 @@ pub fn try_controller(scenario: Scenario, controller: Controller, real: World, s
     real.share_an_audience(each.first.campaign, each.second.campaign)
   }
 
+  claim result.out_early()
+    == range_list(0, real.campaigns.size).count(at => missed_an_hour(at, result.day, real))
+
   bidders = bidders_for(scenario, controller)
   played = day.play(real, seed, bidders)
   Trial {
@@ -57,6 +60,17 @@ pub fn try_controller(scenario: Scenario, controller: Controller, real: World, s
     day: played,
     findings: chase.investigate(real, seed, bidders, played),
   }
+}
+
+// Whether a campaign had a budget, and had run out before some hour of its visitors began. So one
+// that has money when the last of them begins hasn't, and nor has one with no such hour.
+spec fn missed_an_hour(at: Int, played: Day, real: World) -> Bool {
+  real.campaigns.get(at) is some(campaign)
+    and campaign.budget > 0
+    and played.campaigns.get(at)?.ran_out_at is some(minute)
+    and any hour in 0..24 {
+      minute < hour * 60 and pacing.has_visitors_in(hour, campaign, real)
+    }
 }
 
 // Plans are made from the forecast. This isn't given the real day, so that none can foresee it.
