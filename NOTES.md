@@ -20,6 +20,7 @@
 14. A boost changes no visitor: with the same seed, the same people come, with the same tastes, readiness to click and delays.
 15. A scenario whose boosts are all 0 gives the same reports as one without boosts.
 16. A pool sends as many visitors in each minute, however its hourly total is split among its audiences.
+17. A campaign that still has money when its last hour begins is never out early.
 
 ## Other rules
 - Time moves by the minute. A click is charged at the end of the minute in which its delay ends.

@@ -16,6 +16,8 @@ The report opens with a comparison:
     gentle      710,000   97.3%    6,912      0      0.791      0.794    95.0%   11.0%        0
     eager       710,000   97.3%    6,079      0      0.771      0.765    98.3%   22.2%        4
 
+A campaign is *out early* if it has a budget, and no money left before its *last hour* begins. That's the last hour in which visitors really come from an audience whose share, as a traffic plan works it out below, is above 0, whatever the campaign's controller. With no such hour, it's never out early. With traffic all day, it has to last until 23:00.
+
 Unpaced, the good campaigns run out and leave the evening to a poor match. Both other controllers make the money last, but the eager one sets rivals swinging, and pushes twice as many better ads aside. Each controller then has a section with its campaigns, its curves and its chases:
 
       shoes and watches: 00:30-22:30
@@ -107,7 +109,7 @@ A *boost* is how a network favors a new ad. It lasts all day, and applies in rep
 The example takes under a second. Each oscillating campaign that has a rival adds a replay: on four cores, three controllers on 40 campaigns and 2.3 million visitors took 11 seconds.
 
 ## What's proved, and what's tested
-The proofs start from a scenario that has been read, and end at each campaign's and each hour's counts. Turning those into the report's totals, averages and percentages, and its counts of campaigns out early and of chasing pairs, is only tested. The proofs cover every run that finishes, and don't rule out a crash. [src/day_rules.stet](src/day_rules.stet) has the rules of a day.
+The proofs start from a scenario that has been read, and end at each campaign's and each hour's counts. Turning those into the report's totals, averages and percentages, and its count of chasing pairs, is only tested. The proofs cover every run that finishes, and don't rule out a crash. [src/day_rules.stet](src/day_rules.stet) has the rules of a day.
 
 Proved of each controller's day, for every scenario and seed:
 - It meets the same visitors as every other's, in the same minutes and order, with the same tastes, readiness to click and delays.
@@ -119,6 +121,7 @@ Proved of each controller's day, for every scenario and seed:
 - A visitor clicks just when the click rate × the ad's true relevance reaches a threshold that was drawn for them. Each click is billed once, to the winner, at that price. All of it ends up charged or written off, and nothing is written off while the campaign can pay.
 - A click is in the spending curve for the hour in which its delay ends, as far as the budget goes. The curve and what comes after midnight add up to what was spent. A campaign bids until its budget has been charged, and no longer.
 - The count and total true relevance of each campaign's and each hour's ads, and a campaign's lowest relevance, are those of the ads that were shown.
+- The count of campaigns out early is of just those that had a budget, and had run out before their last hour began. So one that still has money when that hour begins is never counted.
 - Two campaigns are only said to chase if they bid on the same audience, and if replaying the day with either held steady changes at least one of the other's bids during the chase. A replay's bids count only until either of the two runs out in it.
 - A replay has the same visitors, and keeps the rules above. That it holds one campaign's bid steady, and leaves the other controllers as they were, is only tested.
 

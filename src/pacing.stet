@@ -172,6 +172,21 @@ fn reachable_share(campaign: Campaign, audience: Audience, terms: Terms) -> Frac
   Fraction.units(reaching * fraction_scale / (highest - lowest + 1))
 }
 
+// The last hour in which visitors come from an audience that a traffic plan would count.
+pub fn last_hour(campaign: Campaign, world: World) -> Size? {
+  claim if result is some(last) { last < 24 and has_visitors_in(last, campaign, world) }
+  claim every hour in 0..24 {
+    if has_visitors_in(hour, campaign, world) { result is some(last) and hour <= last }
+  }
+
+  reached = world.audiences.filter(each => reachable_share(campaign, each, world.auction) > 0)
+  for hour in reverse 0..hours_per_day {
+    if reached.any(audience => audience.hourly_visitors[hour] > 0) { return hour }
+  }
+
+  none
+}
+
 // Corrects the bid if a check is due. `remaining` is the part of the budget that isn't charged yet.
 pub fn Pacer.advance(edit self, now: Minute, remaining: Money) {
   spec is_due = now - (old @last_check) >= (old @controller.every_minutes)

@@ -46,7 +46,7 @@ test "the JSON repeats a campaign's last bid, or the opening bid if it made none
   expect printed.contains(`"bid_by_minute":` + "[50{",50".repeat(1439)}]")
 }
 
-test "a campaign is out early if it had money, and has none before 23:00" {
+test "with visitors all day, a campaign is out early if it had money, and has none before 23:00" {
   expect rehearsal_with(13_590).rows().has("unpaced 13,590 100.0% 200 1 1.000 1.000 83.1% 0.0% 0")
   expect rehearsal_with(13_591).rows().has("unpaced 13,591 100.0% 209 0 1.000 1.000 83.3% 0.0% 0")
 }

@@ -11,14 +11,10 @@ import ./world { Name, World }
 
 pub const first_evening_hour = 18
 
-// A controller that aims at midnight runs out shortly before it about half the time, so a campaign
-// has lasted the day if it gets this far.
-pub const lasts_until = 23 * minutes_per_hour
-
 // `world` has the visitors who really came.
 pub data Rehearsal { world: World, seed: Int, surprise: Name?, trials: List<Trial> }
 
-pub data Trial { controller: Name, day: Day, findings: Findings }
+pub data Trial { controller: Name, day: Day, findings: Findings, out_early: Int }
 
 pub fn rehearse(scenario: Scenario, seed: Int, surprise: Surprise? = none) -> Rehearsal {
   claim scenario.is_real_world(surprise, result.world) and result.seed == seed
@@ -50,7 +46,7 @@ pub fn try_controller(scenario: Scenario, controller: Controller, real: World, s
     real.share_an_audience(each.first.campaign, each.second.campaign)
   }
 
-  claim result.out_early()
+  claim result.out_early
     == range_list(0, real.campaigns.size).count(at => missed_an_hour(at, result.day, real))
 
   bidders = bidders_for(scenario, controller)
@@ -59,7 +55,23 @@ pub fn try_controller(scenario: Scenario, controller: Controller, real: World, s
     controller: controller.name,
     day: played,
     findings: chase.investigate(real, seed, bidders, played),
+    out_early: count_out_early(played, real),
   }
+}
+
+// A controller that aims at the last visitor runs out shortly before then about half the time, so
+// a campaign has lasted if it gets as far as its last hour.
+fn count_out_early(played: Day, real: World) -> Int {
+  claim result == range_list(0, real.campaigns.size).count(at => missed_an_hour(at, played, real))
+
+  var count = 0
+  for at, campaign in real.campaigns {
+    minute = played.campaigns[at].ran_out_at else continue
+    last_hour = pacing.last_hour(campaign, real) else continue
+    if campaign.budget > 0 and minute < last_hour * minutes_per_hour { count += 1 }
+  }
+
+  count
 }
 
 // Whether a campaign had a budget, and had run out before some hour of its visitors began. So one
@@ -83,7 +95,7 @@ fn bidders_for(scenario: Scenario, controller: Controller) -> List<Bidder> {
 
 pub fn Trial.figures(self) -> Figures {
   Figures {
-    out_early: @out_early(),
+    out_early: @out_early,
     spent: @spent(),
     evening: @shown(first_evening_hour),
     chasing_pairs: @findings.pairs().size,
@@ -94,12 +106,6 @@ pub fn Trial.spent(self) -> i128 { @day.campaigns.sum(each => i128(each.billing.
 
 pub fn Trial.written_off(self) -> i128 {
   @day.campaigns.sum(each => each.billing.account.written_off)
-}
-
-pub fn Trial.out_early(self) -> Int {
-  @day.campaigns.count(each => {
-    each.billing.account.budget > 0 and each.ran_out_at is some(minute) and minute < lasts_until
-  })
 }
 
 pub fn Trial.visitors(self, from_hour: Size = 0) -> Int {

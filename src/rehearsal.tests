@@ -2,6 +2,7 @@ import ./day { CampaignDay, Hour }
 import ./pacing { Proportional, Step }
 import ./samples
 import ./surprise { Change, Percent }
+import ./units { Fraction }
 
 const unpaced = Controller { name: "unpaced", rule: :fixed }
 const stepper = Controller { name: "stepper", rule: :step(Step { size: 0.1 }) }
@@ -102,4 +103,19 @@ test "a surprise is a scenario with its counts, but for the traffic plans" {
   expect surprised[0].day.hours == known[0].day.hours
   expect surprised[0].findings == known[0].findings and not known[0].findings.chases.is_empty()
   expect surprised[1].day.campaigns[0].bids[..720] != known[1].day.campaigns[0].bids[..720]
+}
+
+test "a campaign with no last hour is never out early, and its plan makes no difference" {
+  // In the first case, only 1 visitor in 20,001 reaches the floor, which is a share of 0.
+  (relevance, spread, out_early) =
+    each((Fraction(0), Fraction(1), 0), (Fraction(1), Fraction(0), 1))
+  var world = samples.world(
+    [samples.audience("all", 6000, spread)],
+    [samples.campaign("shoes", 1, "all", relevance)],
+  )
+  world.auction.relevance_floor = 1
+
+  controller = Controller { ..unpaced, plan: each(:even, :traffic) }
+  trial = rehearse(Scenario { world, controllers: [controller] }, 1).trials[0]
+  expect (trial.day.campaigns[0].ran_out_at else 1440) < 23 * 60 and trial.out_early == out_early
 }

@@ -4,7 +4,7 @@ import ./chase { Chase, Chaser }
 import ./curves
 import ./day { CampaignDay }
 import ./goals { Figures }
-import ./rehearsal { Rehearsal, Trial, first_evening_hour, lasts_until }
+import ./rehearsal { Rehearsal, Trial, first_evening_hour }
 import ./tally { Tally }
 import ./units { Minute, clock }
 import ./world { World }
@@ -60,8 +60,8 @@ fn comparison(rehearsal: Rehearsal) -> Text {
 fn legend() -> Text {
   """
     Written off: late clicks that a budget couldn't cover. Out early: campaigns with no money left
-    before {clock(lasts_until)}. Evening: from {first_evening_hour}:00. Filled: visitors who saw an ad. Pushed aside: ads that took
-    the place of a more relevant one, which would have won at the opening bids.
+    before their last hour of visitors. Evening: from {first_evening_hour}:00. Filled: visitors who saw an ad. Pushed
+    aside: ads that took the place of a more relevant one, which would have won at the opening bids.
 
     """
 }
