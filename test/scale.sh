@@ -62,3 +62,30 @@ grep -qF 'Seeds 1 to 1000. Days: 2,000,' out || { echo "wrong heading: $(head -1
 timeout 30 "$PROGRAM" day.json --stress 1000 --json > out
 days=$(tr '{' '\n' < out | grep -c '"seed":')
 [ "$days" = 2000 ] || { echo "expected 2000 days, but got $days"; exit 1; }
+
+# Prints a scenario with $1 separate markets, of one audience and two campaigns that chase.
+markets() {
+  awk -v markets="$1" 'BEGIN {
+    printf "{\"auction\": {\"relevance_floor\": 0.3, \"reserve_price\": 10},"
+    printf "\"clicks\": {\"rate\": 0.5, \"min_delay_minutes\": 10, \"max_delay_minutes\": 30},"
+    printf "\"controllers\": [{\"name\": \"paced\", \"rule\": {\"type\": \"step\", \"size\": 0.1}}],"
+    printf "\"audiences\": ["
+    for (a = 0; a < markets; a++) {
+      printf "%s{\"name\": \"a%d\", \"relevance_spread\": 0.1, \"hourly_visitors\": [120", (a ? "," : ""), a
+      for (hour = 1; hour < 24; hour++) printf ",120"
+      printf "]}"
+    }
+    printf "], \"campaigns\": ["
+    for (c = 0; c < 2 * markets; c++) {
+      printf "%s{\"name\": \"c%d\", \"budget\": 16000, \"opening_bid\": 40, ", (c ? "," : ""), c
+      printf "\"max_bid\": 150, \"relevance\": {\"a%d\": 0.8}}", c / 2
+    }
+    print "]}"
+  }'
+}
+
+markets 500 > day.json
+timeout 30 "$PROGRAM" day.json --stress 1 > out || { echo "500 markets: exit code $?"; exit 1; }
+figures=$(awk '$1 == "paced" { $1 = $1; printf "%s; ", $0 }' out)
+[ "$figures" = 'paced forecast 0 !247 100.0% 0.807 !499 1; paced 0 0.809; ' ] ||
+  { echo "500 markets: wrong figures: $figures"; exit 1; }
