@@ -1,3 +1,4 @@
+import random
 import ./billing { Billing }
 import ./day { CampaignDay }
 import ./pacing { Controller, Gain, Pacer, Proportional, Step }
@@ -196,4 +197,78 @@ test "a campaign that has run out in the replay before a chase begins isn't said
   found = investigate(town, 1, bidders, day.play(town, 1, bidders))
   expect found.oscillations[0].map(each => each.start()) == [690]
   expect found.pairs() == [(1, 3), (2, 3)]
+}
+
+// Each campaign bids on an audience, and some on a second, which links two markets. So a chain of
+// campaigns can carry a swing between two that share no audience.
+fn scattered(seed: Int) -> (World, List<Bidder>) {
+  var rng = random.new(seed)
+  audiences = List.filled_by(4, at => samples.audience("a{at}", rng.between(40, 120), spread: 0.2))
+  campaigns = List.filled_by(rng.between(4, 10), _ => {
+    var campaign = samples.campaign("ad", rng.between(5000, 25_000), "a{rng.below(4)}", 0.8)
+    if rng.below(4) == 0 { campaign.relevance["a{rng.below(4)}"] = 0.7 }
+    campaign
+  })
+
+  town = samples.world(audiences, campaigns, delay: rng.below(30))
+  bidders = town.campaigns.map(campaign => {
+    rule = Proportional { gain: Gain.units(rng.between(0, 400_000)) }
+    Bidder.paced(Pacer(Controller { name: "tried", rule: :proportional(rule) }, campaign, town))
+  })
+
+  (town, bidders)
+}
+
+// Looks at every pair, and replays the whole day with just one campaign held steady.
+fn plain_chases(
+  town: World,
+  seed: Int,
+  bidders: [Bidder],
+  oscillations: [List<Oscillation>],
+) -> List<Chase> {
+  played = day.play(town, seed, bidders)
+  answers = List.filled_by(bidders.size, steady => {
+    var changed = copy bidders
+    changed[steady] =
+      :scripted(oscillation.steadied(played.campaigns[steady].bids, oscillations[steady]))
+    replayed = day.play(town, seed, changed).campaigns
+    var answer = Map<Size, List<Money>>()
+    for at, each in replayed {
+      answer[at] = copy each.bids.first_items(replayed[steady].bids.size)
+    }
+
+    answer
+  })
+
+  var chases = List<Chase>()
+  for first in 0..bidders.size {
+    for second in first + 1..bidders.size {
+      for rivalry in rivalries_between(first, second, oscillations, played) {
+        one = chaser(first, oscillations[first], answers[second], rivalry, played) else continue
+        other = chaser(second, oscillations[second], answers[first], rivalry, played) else continue
+        Rivalry { start, end, meetings, shown, .. } = rivalry
+        chases.push(Chase { first: one, second: other, start, end, meetings, shown })
+      }
+    }
+  }
+
+  chases
+}
+
+fn expect_plain_chases(seed: Int) -> Findings {
+  (town, bidders) = scattered(seed)
+  found = investigate(town, seed, bidders, day.play(town, seed, bidders))
+  expect found.chases == plain_chases(town, seed, bidders, found.oscillations)
+  found
+}
+
+test "the chases are those of replaying the whole day for each campaign" (seed: Int) {
+  set_time_limit(120s)
+  _ = expect_plain_chases(seed)
+}
+
+test "scattered campaigns often have several chases" {
+  set_time_limit(120s)
+  expect List.filled_by(20, seed => expect_plain_chases(seed)).count(each => each.pairs().size > 1)
+    >= 10
 }

@@ -89,3 +89,9 @@ timeout 30 "$PROGRAM" day.json --stress 1 > out || { echo "500 markets: exit cod
 figures=$(awk '$1 == "paced" { $1 = $1; printf "%s; ", $0 }' out)
 [ "$figures" = 'paced forecast 0 !247 100.0% 0.807 !499 1; paced 0 0.809; ' ] ||
   { echo "500 markets: wrong figures: $figures"; exit 1; }
+
+# At these sizes, any step that looks at every pair of markets takes too long: first with replays,
+# and then with none.
+markets 2000 > day.json
+timeout 60 "$PROGRAM" day.json --stress 1 > out || { echo "2000 markets: exit code $?"; exit 1; }
+expect_quick 150000 15000 3,600,000
