@@ -5,8 +5,9 @@
 // steady, and sees whose bids come out differently.
 import cores
 import ./day { Bidder, Day, Hour }
+import ./markets
 import ./oscillation { Oscillation }
-import ./replay { Original }
+import ./replay { Original, Pairing }
 import ./tally { Tally }
 import ./units { Minute, Money, minutes_per_hour }
 import ./world { World }
@@ -51,8 +52,9 @@ pub data Chaser {
 // A stretch in which two campaigns both oscillated, and often met. It may or may not be a chase.
 data Rivalry { first: Size, second: Size, start: Minute, end: Minute, meetings: Int, shown: Tally }
 
-fn Rivalry.rival_of(self, campaign: Size) -> Size? {
-  if campaign == @first { @second } else if campaign == @second { @first } else { none }
+// Each of the two is held steady in turn.
+fn Rivalry.pairings(self) -> List<Pairing> {
+  [Pairing { steady: @first, rival: @second }, Pairing { steady: @second, rival: @first }]
 }
 
 pub fn investigate(world: World, seed: Int, bidders: [Bidder], played: Day) -> Findings {
@@ -62,7 +64,15 @@ pub fn investigate(world: World, seed: Int, bidders: [Bidder], played: Day) -> F
   // Two campaigns are only said to chase if steadying either changes the other's bids meanwhile,
   // while both still have money.
   claim every each in result.chases {
-    original = Original { world, seed, bidders, played, oscillations: result.oscillations }
+    original = Original {
+      world,
+      seed,
+      bidders,
+      played,
+      oscillations: result.oscillations,
+      seats: markets.seats(world),
+    }
+
     (first, second) = (each.first.campaign, each.second.campaign)
     original.sways(first, second, each.start, each.end)
       and original.sways(second, first, each.start, each.end)
@@ -77,27 +87,32 @@ pub fn investigate(world: World, seed: Int, bidders: [Bidder], played: Day) -> F
     oscillation.find(played.campaigns[at].bids, max_gap(bidders[at], world))
   })
 
-  rivalries = everyone.flat_map(first => {
-    everyone[first + 1..].flat_map(second => rivalries_between(first, second, oscillations, played))
-  })
+  met = Set.of(played.hours.flat_map(hour => hour.meetings.keys())).keys().sorted()
+  rivalries =
+    met.flat_map(((first, second)) => rivalries_between(first, second, oscillations, played))
 
   prove every each in rivalries { have_met(each.first, each.second, played.hours) }
 
-  // For each campaign, what its rivals bid if it's steady. These replays take most of the time.
-  original = Original { world, seed, bidders, played, oscillations }
-  answers = cores.map(everyone, at => {
-    original.bids_if_steady(at, rivalries.filter_map(rivalry => rivalry.rival_of(at)))
-  })
+  // For each seat, what the rivals bid if its campaigns are steady. These replays take most of the
+  // time.
+  seats = markets.seats(world)
+  original = Original { world, seed, bidders, played, oscillations, seats }
+  by_seat = rivalries.flat_map(each => each.pairings()).group_by(each => seats[each.steady])
+  answers = cores.map(everyone, seat => original.bids_if_steady(seat, by_seat.get(seat) else []))
 
-  prove every at, answer in answers {
-    every rival, bids in answer { original.are_bids_against(at, rival, bids) }
+  prove every seat, answer in answers {
+    every each, bids in answer {
+      if seats.get(each.steady) == seat { original.are_bids_against(each.steady, each.rival, bids) }
+    }
   }
 
   chases = rivalries.filter_map(rivalry => {
     Rivalry { first, second, start, end, meetings, shown } = rivalry
+    first_bids = answers[seats[second]][Pairing { steady: second, rival: first }]
+    second_bids = answers[seats[first]][Pairing { steady: first, rival: second }]
     Chase {
-      first: try chaser(first, oscillations[first], answers[second], rivalry, played),
-      second: try chaser(second, oscillations[second], answers[first], rivalry, played),
+      first: try chaser(first, oscillations[first], first_bids, rivalry, played),
+      second: try chaser(second, oscillations[second], second_bids, rivalry, played),
       start,
       end,
       meetings,
@@ -160,22 +175,25 @@ fn meetings_of_rivals(first: Size, second: Size, hours: [Hour]) -> Int? {
 }
 
 // Returns none if the campaign bids much the same when its rival is steady, or if either has run
-// out in the replay before the rivalry begins.
+// out in the replay before the rivalry begins. `replayed` is its bids with the rival steady.
 fn chaser(
   campaign: Size,
   oscillations: [Oscillation],
-  bids_if_rival_steady: Map<Size, List<Money>>,
+  replayed: [Money],
   rivalry: Rivalry,
   played: Day,
 ) -> Chaser? {
   claim if result is some(found) {
     found.campaign == campaign
-      and bids_if_rival_steady.get(campaign) is some(bids)
-      and replay.differ_between(rivalry.start, rivalry.end, played.campaigns[campaign].bids, bids)
+      and replay.differ_between(
+        rivalry.start,
+        rivalry.end,
+        played.campaigns[campaign].bids,
+        replayed,
+      )
   }
 
   actual = played.campaigns[campaign].bids
-  replayed = bids_if_rival_steady.get(campaign) else panic("a replay keeps each rival's bids")
   start = rivalry.start
   end = min(rivalry.end, replayed.size)
   if end <= start { return none }

@@ -119,8 +119,7 @@ test "steadying a rival has to move the bids by a twentieth, during the chase" {
   rivalry = Rivalry { first: 0, second: 1, start: 1, end: 2, meetings: 1, shown: Tally {} }
   actual = CampaignDay { billing: Billing(0), bids: [1, 390, 390] }
   responses = [409, 410].map(bid => {
-    var replayed = Map<Size, List<Money>>()
-    replayed[0] = [999, bid, 390]
+    replayed: List<Money> = [999, bid, 390]
     chaser(0, [], replayed, rivalry, Day { campaigns: [actual], hours: [] })?.response
   })
 
@@ -232,20 +231,17 @@ fn plain_chases(
     changed[steady] =
       :scripted(oscillation.steadied(played.campaigns[steady].bids, oscillations[steady]))
     replayed = day.play(town, seed, changed).campaigns
-    var answer = Map<Size, List<Money>>()
-    for at, each in replayed {
-      answer[at] = copy each.bids.first_items(replayed[steady].bids.size)
-    }
-
-    answer
+    replayed.map(each => copy each.bids.first_items(replayed[steady].bids.size))
   })
 
   var chases = List<Chase>()
   for first in 0..bidders.size {
     for second in first + 1..bidders.size {
       for rivalry in rivalries_between(first, second, oscillations, played) {
-        one = chaser(first, oscillations[first], answers[second], rivalry, played) else continue
-        other = chaser(second, oscillations[second], answers[first], rivalry, played) else continue
+        one = chaser(first, oscillations[first], answers[second][first], rivalry, played)
+          else continue
+        other = chaser(second, oscillations[second], answers[first][second], rivalry, played)
+          else continue
         Rivalry { start, end, meetings, shown, .. } = rivalry
         chases.push(Chase { first: one, second: other, start, end, meetings, shown })
       }

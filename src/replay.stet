@@ -1,42 +1,53 @@
-// Plays a day again, with the swings taken out of one campaign's bids.
+// Plays a day again, with the swings taken out of one campaign's bids in each market.
 import ./day { Bidder, Day }
 import ./oscillation { Oscillation }
 import ./units { Money, minutes_per_day }
 import ./world { World }
 
-// A played day, with what it came from and each campaign's oscillations in it.
+// A played day, with what it came from, and each campaign's oscillations and seat in its market.
 pub data Original {
   world: read World,
   seed: Int,
   bidders: [Bidder],
   played: read Day,
   oscillations: [List<Oscillation>],
+  seats: [Size],
 }
 
-fn Original.replay(self, steady: Size) -> Day {
+// Steadies the campaign that has this seat in each market.
+fn Original.replay(self, seat: Size) -> Day {
   claim if day.respect_maximums(@bidders, @world) and @played.bid_within_maximums(@world) {
     result.was_played_by_the_rules(@world, @seed)
   }
 
-  var changed = copy @bidders
-  bids = oscillation.steadied(@played.campaigns[steady].bids, @oscillations[steady])
-  changed[steady] = :scripted(bids)
+  changed = List.filled_by(@bidders.size, at => {
+    if @seats[at] != seat { return @bidders[at] }
+    Bidder.scripted(oscillation.steadied(@played.campaigns[at].bids, @oscillations[at]))
+  })
+
   day.play(@world, @seed, changed)
 }
 
-// What each rival bids in the replay, until it or the steadied campaign runs out. Any later bid
-// would answer that campaign's absence, and not its steadiness.
-pub fn Original.bids_if_steady(self, steady: Size, rivals: [Size]) -> Map<Size, List<Money>> {
-  claim every rival, bids in result { @are_bids_against(steady, rival, bids) }
+// A campaign that's held steady, and a rival in its market.
+pub data Pairing { steady: Size, rival: Size }
 
-  if rivals.is_empty() { return Map() }
-  replayed = @replay(steady)
-  steady_minutes = replayed.campaigns[steady].bids.size
-  Map.of(rivals, rival => (rival, copy replayed.campaigns[rival].bids.first_items(steady_minutes)))
+// What each rival bids in this seat's replay, until it or the steadied campaign runs out. Any later
+// bid would answer that campaign's absence, and not its steadiness.
+pub fn Original.bids_if_steady(self, seat: Size, pairings: [Pairing]) -> Map<Pairing, List<Money>> {
+  claim every each, bids in result {
+    if @seats.get(each.steady) == seat { @are_bids_against(each.steady, each.rival, bids) }
+  }
+
+  if pairings.is_empty() { return Map() }
+  replayed = @replay(seat)
+  Map.of(pairings, each => {
+    steady_minutes = replayed.campaigns[each.steady].bids.size
+    (each, copy replayed.campaigns[each.rival].bids.first_items(steady_minutes))
+  })
 }
 
 // For claims. To a proof it's none if the replay doesn't return.
-fn Original.replayed(self, steady: Size) -> Day? { @replay(steady) }
+fn Original.replayed(self, steady: Size) -> Day? { @replay(try @seats.get(steady)) }
 
 // Whether these are the other's bids in the replay, for just the minutes in which both have money.
 pub spec fn Original.are_bids_against(self, steady: Size, other: Size, bids: [Money]) -> Bool {
