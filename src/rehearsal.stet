@@ -1,6 +1,7 @@
 // Plays the same day once for each controller, and sums up how each did.
 import ./chase { Findings }
 import ./day { Bidder, Day }
+import ./directory { Directory }
 import ./goals { Figures }
 import ./pacing { Controller, Pacer }
 import ./scenario { Scenario }
@@ -64,10 +65,18 @@ pub fn try_controller(scenario: Scenario, controller: Controller, real: World, s
 fn count_out_early(played: Day, real: World) -> Int {
   claim result == range_list(0, real.campaigns.size).count(at => missed_an_hour(at, played, real))
 
+  directory = Directory(real)
   var count = 0
   for at, campaign in real.campaigns {
+    invariant count == range_list(0, at).count(each => missed_an_hour(each, played, real))
+
     minute = played.campaigns[at].ran_out_at else continue
-    last_hour = pacing.last_hour(campaign, real) else continue
+    own = directory.narrowed_to(campaign)
+    prove every hour in 0..24 {
+      pacing.has_visitors_in(hour, campaign, own) == pacing.has_visitors_in(hour, campaign, real)
+    }
+
+    last_hour = pacing.last_hour(campaign, own) else continue
     if campaign.budget > 0 and minute < last_hour * minutes_per_hour { count += 1 }
   }
 
@@ -87,9 +96,11 @@ spec fn missed_an_hour(at: Int, played: Day, real: World) -> Bool {
 
 // Plans are made from the forecast. This isn't given the real day, so that none can foresee it.
 fn bidders_for(scenario: Scenario, controller: Controller) -> List<Bidder> {
-  forecast = scenario.world
-  forecast.campaigns.map(campaign => {
-    Bidder.paced(Pacer(scenario.controller_for(campaign, controller), campaign, forecast))
+  forecast = Directory(scenario.world)
+  scenario.world.campaigns.map(campaign => {
+    Bidder.paced(
+      Pacer(scenario.controller_for(campaign, controller), campaign, forecast.narrowed_to(campaign))
+    )
   })
 }
 

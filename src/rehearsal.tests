@@ -119,3 +119,19 @@ test "a campaign with no last hour is never out early, and its plan makes no dif
   trial = rehearse(Scenario { world, controllers: [controller] }, 1).trials[0]
   expect (trial.day.campaigns[0].ran_out_at else 1440) < 23 * 60 and trial.out_early == out_early
 }
+
+test "a campaign is planned as it would be from the whole forecast" (
+  audiences: [(u8, Fraction); 4],
+  relevances: [[Fraction?; 4]; 3],
+) {
+  var world = samples.world([], List.filled(3, samples.campaign("ad", 100, "nobody", 1)))
+  for place, (per_hour, spread) in audiences {
+    world.audiences.push(samples.audience("a{place}", per_hour, spread))
+    for at, edit campaign in world.campaigns {
+      campaign.relevance["a{place}"] = relevances[at][place] else continue
+    }
+  }
+
+  expect bidders_for(Scenario { world, controllers: [stepper] }, stepper)
+    == world.campaigns.map(campaign => Bidder.paced(Pacer(stepper, campaign, world)))
+}

@@ -3,7 +3,7 @@
 import random { Rng }
 import ./pool { Pool }
 import ./units { Fraction, Minute, fraction_scale }
-import ./world { Audience, Clicks, World }
+import ./world { Audience, Clicks, Name, World }
 
 // How relevant one campaign's ad is.
 pub data Interest { campaign: Size, relevance: Fraction }
@@ -19,8 +19,7 @@ pub fn Visitor.clicks(self, relevance: Fraction, rate: Fraction) -> Bool {
   relevance.units * rate.units >= @click_threshold
 }
 
-// What's known of the visitors before the day begins. It's made once, since that takes a look at
-// every campaign for every audience.
+// What's known of the visitors before the day begins. It's made once, for all of its minutes.
 pub type Traffic { groups: List<Group>, pools: List<Pooled>, clicks: Clicks }
 
 // An audience, with the campaigns that bid on it.
@@ -32,8 +31,12 @@ data Pooled { pool: Pool, places: List<Size> }
 pub fn Traffic.new(world: World) -> Traffic {
   claim result.is_from(world)
 
-  groups =
-    world.audiences.map(audience => Group { audience, typical: typical_interests(world, audience) })
+  interests = typical_interests(world)
+  groups = world.audiences.map(audience => Group {
+    audience,
+    typical: interests.get(audience.name) else [],
+  })
+
   Traffic { groups, pools: pooled(groups), clicks: world.clicks }
 }
 
@@ -117,18 +120,21 @@ fn Group.draw(self, clicks: Clicks, edit rng: Rng) -> Visitor {
   }
 }
 
-fn typical_interests(world: World, audience: Audience) -> List<Interest> {
-  claim every interest in result {
-    world.campaigns.get(interest.campaign) is some(campaign)
-      and campaign.relevance.get(audience.name) == interest.relevance
-  }
+// For each audience's name, the campaigns that bid on it, in their order.
+fn typical_interests(world: World) -> Map<Name, List<Interest>> {
+  claim every name: Name { lists_interests(result, world.campaigns.size, world, name) }
 
-  claim result == interests_before(world.campaigns.size, world, audience)
-
-  var interests = List<Interest>()
+  var interests = Map<Name, List<Interest>>()
   for at, campaign in world.campaigns {
-    relevance = campaign.relevance.get(audience.name) else continue
-    interests.push(Interest { campaign: at, relevance })
+    invariant every name: Name { lists_interests(interests, at, world, name) }
+
+    for audience, relevance in campaign.relevance {
+      invariant every name: Name {
+        lists_interests(interests, if _rest.has(name) { at } else { at + 1 }, world, name)
+      }
+
+      interests.get_or_insert(audience, []).push(Interest { campaign: at, relevance })
+    }
   }
 
   interests
@@ -155,13 +161,27 @@ spec fn all_bid_on(audience: Int, interests: [Interest], world: World) -> Bool {
   every interest in interests { world.bids_on(interest.campaign, audience) }
 }
 
+spec fn lists_interests(
+  interests: Map<Name, List<Interest>>,
+  end: Int,
+  world: World,
+  audience: Name,
+) -> Bool {
+  (interests.get(audience) else []) == interests_before(end, world, audience)
+}
+
 // The interests of the campaigns that are listed before `end`.
-spec fn interests_before(end: Int, world: World, audience: Audience) -> [Interest] {
+spec fn interests_before(end: Int, world: World, audience: Name) -> [Interest] {
   decreases end
+
+  claim every interest in result {
+    world.campaigns.get(interest.campaign) is some(campaign)
+      and campaign.relevance.get(audience) == interest.relevance
+  }
 
   if not (0 < end <= world.campaigns.size) { return [] }
   earlier = interests_before(end - 1, world, audience)
-  relevance = world.campaigns[end - 1].relevance.get(audience.name) else return earlier
+  relevance = world.campaigns[end - 1].relevance.get(audience) else return earlier
   earlier + [Interest { campaign: end - 1, relevance }]
 }
 
@@ -175,8 +195,8 @@ pub proof fn boosts_change_no_visitor(one: World, other: World, seed: Int, minut
   }
 
   prove every audience in one.audiences {
-    interests_before(one.campaigns.size, one, audience)
-      == interests_before(one.campaigns.size, other, audience)
+    interests_before(one.campaigns.size, one, audience.name)
+      == interests_before(one.campaigns.size, other, audience.name)
   }
 }
 

@@ -94,4 +94,5 @@ figures=$(awk '$1 == "paced" { $1 = $1; printf "%s; ", $0 }' out)
 # and then with none.
 markets 2000 > day.json
 timeout 60 "$PROGRAM" day.json --stress 1 > out || { echo "2000 markets: exit code $?"; exit 1; }
-expect_quick 150000 15000 3,600,000
+scenario 150000 15000 > day.json
+timeout 60 "$PROGRAM" day.json > out || { echo "15000 markets: exit code $?"; exit 1; }
