@@ -21,11 +21,12 @@
 15. A scenario whose boosts are all 0 gives the same reports as one without boosts.
 16. A pool sends as many visitors in each minute, however its hourly total is split among its audiences.
 17. A campaign that still has money when its last hour begins is never out early.
+18. Every figure of a chase is what replaying the whole day, with just that rival held steady, would give.
 
 ## Other rules
 - Time moves by the minute. A click is charged at the end of the minute in which its delay ends.
 - In each minute, an audience sends a sixtieth of its hour's count, rounded down. The visitors that are left over take turns in their pool, so that audiences with the same relevances and spread come evenly between them, however they're listed. A minute's visitors come in their audiences' order.
-- A campaign bids on every audience that its `relevance` names, even at 0 or with no budget, and that's what makes a pool. The audiences that nobody bids on are a pool too.
+- A campaign bids on every audience that its `relevance` names, even at 0 or with no budget, and that's what makes a pool or links a market. The audiences that nobody bids on are a pool too.
 - A campaign bids until its whole budget has been charged. Its controller sees only charged clicks, and then stops, so the JSON repeats its last bid, or its opening bid if it made none.
 - If a budget can't cover a late click, the campaign pays what it has left, and the network writes off the rest, which the report shows. No money is held back for ads that might still be clicked.
 - Clicks that arrive after midnight are charged to the same budget, but aren't in the hourly curve. If they use it up, or the day's last minute does, it ran out "overnight".

@@ -106,7 +106,7 @@ Each visitor sees at most one ad. An ad's *score* is its bid × (relevance + boo
 
 A *boost* is how a network favors a new ad. It lasts all day, and applies in replays, surprises and stress tests too. A bid of 40, with a relevance of 0.5 and a boost of 0.25, scores 30. That beats a rival's 28, and a click costs 38. The ad itself is no better, so the floor, a tie between scores, the chance of a click, every reported relevance and the goal for evening relevance all use its true relevance. "Pushed aside" compares true relevances too, but its auction at the opening bids has the boosts. So a slot that the boost would have won at those bids isn't counted there, and shows only in the relevances.
 
-The example takes under a second. Each oscillating campaign that has a rival adds a replay: on four cores, three controllers on 40 campaigns and 2.3 million visitors took 11 seconds.
+The example takes under a second. Each oscillating campaign that has a rival needs a replay: on four cores, three controllers on 40 campaigns and 2.3 million visitors took 11 seconds. But campaigns that no chain of shared audiences links are in separate *markets*, and one replay holds a campaign steady in each market. So there are never more replays than the largest market has campaigns, and twice the markets take about twice as long: 500 markets of two campaigns took 2 seconds, and 8,000 took 34 seconds and 2.3 GB.
 
 ## What's proved, and what's tested
 The proofs start from a scenario that has been read, and end at each campaign's and each hour's counts. Turning those into the report's totals, averages and percentages, and its count of chasing pairs, is only tested. The proofs cover every run that finishes, and don't rule out a crash. [src/day_rules.stet](src/day_rules.stet) has the rules of a day.
@@ -122,8 +122,8 @@ Proved of each controller's day, for every scenario and seed:
 - A click is in the spending curve for the hour in which its delay ends, as far as the budget goes. The curve and what comes after midnight add up to what was spent. A campaign bids until its budget has been charged, and no longer.
 - The count and total true relevance of each campaign's and each hour's ads, and a campaign's lowest relevance, are those of the ads that were shown.
 - The count of campaigns out early is of just those that had a budget, and had run out before their last hour began. So one that still has money when that hour begins is never counted.
-- Two campaigns are only said to chase if they bid on the same audience, and if replaying the day with either held steady changes at least one of the other's bids during the chase. A replay's bids count only until either of the two runs out in it.
-- A replay has the same visitors, and keeps the rules above. That it holds one campaign's bid steady, and leaves the other controllers as they were, is only tested.
+- Two campaigns are only said to chase if they bid on the same audience, and if replaying the day with either held steady changes at least one of the other's bids during the chase. A replay's bids count only until either of the two runs out in it. That replay may steady campaigns in other markets too.
+- A replay has the same visitors, and keeps the rules above. No two of the campaigns that are picked for one replay are in the same market. That it holds just their bids steady, and leaves the other controllers as they were, is only tested.
 
 Proved of one pool, given its number and its audiences' counts:
 - In each minute it sends as many visitors as the formula above gives for the hour's total, however that's split among its audiences.
@@ -147,8 +147,9 @@ Also only tested:
 - That no controller foresees a surprise. The code that makes plans isn't given the real day, and on generated surprises, the bids and hourly charges before the first changed hour are compared with the forecast day's.
 - That boosts of 0 give the same reports as none.
 - That a stress test plays the right traffics and seeds, that each day has the same figures as when it's run alone, and that a controller's days are added up correctly.
-- That each campaign gets the right controller, that the controller is told what's been charged, and that its bid is the one played. Step bids are compared with an exact model's too.
+- That each campaign gets the right controller, that the controller is given the forecast of its own audiences, that it's told what's been charged, and that its bid is the one played. Step bids are compared with an exact model's too.
 - The proportional rule, and the draw between equal ads.
 - Finding oscillations and ads that were pushed aside, that real chases are found, and a chase's limits and numbers. Generated markets check that campaigns which share an audience, but can't affect each other, aren't said to chase.
+- That steadying a campaign changes nothing in another market. On generated markets, the chases and all their figures are compared with those of replaying the whole day with just one campaign held steady.
 - That a bid's Peak is the highest that was offered, on generated bids.
 - Reading the scenario, printing the reports, and that a second run prints the same.
