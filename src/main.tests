@@ -39,7 +39,8 @@ test "a day that can be worked out by hand" with scenarios {
     // It's charged 400 in the first hour, 600 in each of the next seven, and then its last 395.
     expect lines.has("shoes ▅▅▅{"█".repeat(21)}▅▅▅{"·".repeat(45)} 600")
     expect lines.has("shoes {"█".repeat(26)}{"·".repeat(46)} 20")
-    expect lines.has("relevance, % {"100".repeat(9)}-{" -".repeat(14)}")
+    expect lines.has("relevance, % {"** ".repeat(9)}-{" -".repeat(14)}")
+    expect result.stdout.ends_with("-  \n  ** is 100%.\n\nNo bids oscillate.\n")
   })
 }
 
