@@ -9,7 +9,7 @@ import ./report
 import ./samples
 import ./scenario { Scenario }
 import ./tally { Tally }
-import ./units { Minute, Money }
+import ./units { Fraction, Minute, Money }
 
 // Shoes gets a click a minute, at a price of 10 that's charged 20 minutes later.
 fn rehearsal_with(budget: Money) -> Rehearsal {
@@ -129,4 +129,32 @@ test "a bid's row is scaled to the highest bid of any minute, and prints it" (
     bid = bids.get(column * 20) else 0
     marks[if bid == 0 { 0 } else { max((16 * bid + peak) / (2 * peak), 1) }]
   })
+}
+
+// Each hour has one ad or none. An ad is likelier to be near 100% than a drawn Fraction would be.
+test "each hour's relevance stands apart in its own column" (hours: [(Fraction?, Bool); 24]) {
+  var rehearsed = rehearsal_with(100), expected = List<Text>()
+  for at, (relevance, is_high) in hours {
+    drawn = relevance.map(each => if is_high { 10_000 - each.units % 200 } else { each.units })
+    edit shown = rehearsed.trials[0].day.hours[at].shown
+    shown = drawn.map(units => Tally { ads: 1, relevance_units: units }) else Tally {}
+    percent = shown.average_relevance().map(average => (average * 100.0).to_fixed(0)) else "-"
+    expected.push(if (drawn else 0) >= 9950 { "**" } else { percent })
+  }
+
+  written = report.text(rehearsed)
+  lines = written.lines()
+  row = lines.find_where(line => line.starts_with("  relevance, %")) else panic("it has a row")
+  expect lines[row].words().list()[2..].join(" ") == expected.join(" ")
+  expect lines[row].ends_with(expected.map(cell => cell.pad_end(3)).join(""))
+  expect lines[row + 1] == if expected.has("**") { "  ** is 100%." } else { "" }
+}
+
+test "an hour shows as ** from where it rounds to 100%" {
+  (units, cell, next_line) = each((9949, "99", ""), (9950, "**", "** is 100%."))
+  var rehearsed = rehearsal_with(100)
+  rehearsed.trials[0].day.hours[0].shown = Tally { ads: 1, relevance_units: units }
+  rows = rehearsed.rows()
+  row = rows.find("relevance, % {cell}{" -".repeat(23)}") else panic("no row has {cell}")
+  expect rows[row + 1] == next_line
 }
