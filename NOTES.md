@@ -41,6 +41,7 @@
 - Only bids that were offered count toward a trend or a chase. For a pair, a replay ends as soon as either of the two has run out in it. The response and both swings cover only the chase's minutes before then, and if there are none, there's no chase. The replay's trend uses no later bid. The real day's trend, and a chase's times, meetings and ads, aren't cut short.
 - A chase's counts of auctions and ads cover the whole hours that it touches.
 - Each curve is scaled from zero to its own peak, and a dot means zero. A bid's Peak is the highest that the campaign offered in any minute, or 0 if it offered none. Each column shows the bid at the start of its 20 minutes, so a row may have no full bar.
+- An hour whose relevance rounds to 100% shows as `**`. Only a row that has one is followed by `** is 100%.`
 - A scenario is refused if it has an unknown field, a repeated or unknown name, or no audiences, campaigns or controllers.
 - Whichever options are given, a scenario is refused if a surprise is named "forecast", has no changes, covers an audience's hour twice (even with the same percent), or takes a count above the most that `hourly_visitors` may hold. An empty list of surprises is allowed.
 - `--surprise forecast` is refused, like any other name that isn't listed. A stress test is refused with `--surprise`, or if its last seed is above the most that `--seed` takes.

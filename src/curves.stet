@@ -1,6 +1,7 @@
 // Draws a day as rows of small bars, all on one time axis.
 import unicode
 import ./day { CampaignDay, Day }
+import ./tally { Tally }
 import ./units { hours_per_day, minutes_per_hour }
 import ./world { World }
 
@@ -8,6 +9,9 @@ const columns_per_hour = 3
 const minutes_per_column = minutes_per_hour / columns_per_hour
 const hours_per_label = 3
 const bars = ["▁", "▂", "▃", "▄", "▅", "▆", "▇", "█"]
+
+// 100 would fill its hour's columns, and run into the next.
+const full_relevance = "**"
 
 pub fn draw(day: Day, world: World) -> Text {
   var rows: List<List<Text>> = [["Spent each hour", axis(), "Peak"]]
@@ -22,8 +26,11 @@ pub fn draw(day: Day, world: World) -> Text {
   rows.push(["Ads each hour"])
   rows.push(hourly_row("shown", day.hours.map(hour => hour.shown.ads)))
   rows.push(hourly_row("pushed aside", day.hours.map(hour => hour.shown.pushed_aside)))
-  rows.push(relevance_row(day))
-  unicode.format_table(rows, [:left, :left, :right])
+
+  cells = day.hours.map(hour => relevance_cell(hour.shown))
+  rows.push(["  relevance, %", cells.map(cell => cell.pad_end(columns_per_hour)).join("")])
+  key = if cells.has(full_relevance) { "  {full_relevance} is 100%.\n" } else { "" }
+  unicode.format_table(rows, [:left, :left, :right]) + key
 }
 
 fn axis() -> Text {
@@ -55,13 +62,9 @@ fn curve_row(label: Str, values: [Int], peak: Int, width: Size) -> List<Text> {
 }
 
 // These are numbers, because the differences that matter are smaller than a bar's step.
-fn relevance_row(day: Day) -> List<Text> {
-  cells = day.hours.map(hour => {
-    cell = hour.shown.average_relevance().map(average => (average * 100.0).to_fixed(0)) else "-"
-    cell.pad_end(columns_per_hour)
-  })
-
-  ["  relevance, %", cells.join("")]
+fn relevance_cell(shown: Tally) -> Text {
+  percent = shown.average_relevance().map(average => (average * 100.0).to_fixed(0)) else "-"
+  if percent == "100" { full_relevance } else { percent }
 }
 
 // The scale starts at zero. Only zero itself is a dot, so a little never looks like nothing.
