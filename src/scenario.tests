@@ -157,3 +157,13 @@ test "goals have to be known and in range" {
 
   expect refusal_of(`"goals": {"max_out_erly": 1}`).ends_with("Did you mean max_out_early?")
 }
+
+test "an interval of -1 is told its real minimum" {
+  expect refusal(`"unpaced",`, `"unpaced", "every_minutes": -1,`)
+    == `"controllers[0].every_minutes": must be at least 1`
+}
+
+test "a boost of 1e-05 is told that it has too many places" {
+  expect refusal(`"loans",`, `"loans", "boost": 1e-05,`)
+    == `"campaigns[3].boost": must have at most 4 digits after the point`
+}
