@@ -167,3 +167,77 @@ test "a boost of 1e-05 is told that it has too many places" {
   expect refusal(`"loans",`, `"loans", "boost": 1e-05,`)
     == `"campaigns[3].boost": must have at most 4 digits after the point`
 }
+
+// Why the example is refused with this value. `field` is some of its text, and what replaces that,
+// with # for the value.
+fn refusal_with(field: (Str, Str), value: Str) -> Text {
+  refusal(field.0, field.1.replace("#", value))
+}
+
+test "a whole number that's too small is told the least that's accepted" (below: u32) {
+  (field, least) = each(
+    ((`"unpaced",`, `"unpaced", "every_minutes": #,`), 1),
+    ((`"reserve_price": 10`, `"reserve_price": #`), 1),
+    ((`"opening_bid": 45`, `"opening_bid": #`), 1),
+    ((`"budget": 240000`, `"budget": #`), 0),
+    ((`"min_delay_minutes": 10`, `"min_delay_minutes": #`), 0),
+    ((`15000`, `#`), 0),
+    ((`"max_out_early": 1`, `"max_out_early": #`), 0),
+  )
+  expect refusal_with(field, "{least}") == "accepted"
+  expect refusal_with(field, "{least - 1 - Int(below)}").contains(": must be at least {least}")
+}
+
+type Places = Int where 1 <= it <= 30
+
+// The fraction `digits` ÷ 10^`places`, with its point moved left by `shift`, and an exponent that
+// moves it back.
+fn with_exponent(digits: Str, places: Int, shift: Int, letter: Str) -> Text {
+  padded = digits.pad_start(shift + 1, '0')
+  point = padded.size - shift
+  mantissa = if shift == 0 { padded } else { "{padded[..point]}.{padded[point..]}" }
+  "{mantissa}{letter}{if shift > places { "+" } else { "" }}{shift - places}"
+}
+
+test "a fraction gets the same answer, however it's written" (
+  number: u16,
+  places: Places,
+  shift: Places?,
+  is_capital: Bool,
+) {
+  field = each(
+    (`"loans",`, `"loans", "boost": #,`),
+    (`"relevance_floor": 0.3`, `"relevance_floor": #`),
+    (`"rate": 0.1`, `"rate": #`),
+    (`"relevance_spread": 0.15`, `"relevance_spread": #`),
+    (`"runners": 0.85`, `"runners": #`),
+    (`"min_budget_used": 0.95`, `"min_budget_used": #`),
+    (`"gain": 0.03`, `"gain": #`),
+    (`"gain": 0.03`, `"gain": 0.03, "damping": #`),
+    (`{"type": "fixed"}`, `{"size": #, "type": "step"}`),
+  )
+  digits = "{number}".first_bytes(places).to_int() else panic("it has digits")
+  written = with_exponent("{digits}", places, shift else 0, if is_capital { "E" } else { "e" })
+  expect refusal_with(field, written) == refusal_with(field, "0.{digits.zero_pad(places)}")
+}
+
+test "the ends of what can be written are told what's wrong with them" {
+  boost = (`"loans",`, `"loans", "boost": #,`)
+  for value in ["1e-400", "1e-99999999999999999999", `"1e-05"`, "99999e-5"] {
+    expect refusal_with(boost, value).ends_with(": must have at most 4 digits after the point")
+  }
+
+  for value in ["-1e-05", "-1e-400", "100001e-5", "1e30"] {
+    expect refusal_with(boost, value).ends_with(": is out of range")
+  }
+
+  // A gain may be above 1.
+  gain = (`"gain": 0.03`, `"gain": #`)
+  expect refusal_with(gain, "10000001e-7").ends_with(": must have at most 6 digits after the point")
+  expect refusal_with(gain, "1e30").ends_with(": is out of range")
+
+  interval = (`"unpaced",`, `"unpaced", "every_minutes": #,`)
+  expect refusal_with(interval, "1e-05").ends_with(": can't have an exponent")
+  expect refusal_with(interval, "{Size.largest()}") == "accepted"
+  expect refusal_with(interval, "{Size.largest() + 1}").ends_with(": is too large")
+}
