@@ -9,7 +9,7 @@ import ./world { Audience, Campaign, Name, World }
 
 pub data Controller { name: Name, rule: Rule, every_minutes: Interval = 10, plan: Plan = :traffic }
 
-pub type Interval = Size where it >= 1
+pub type Interval = Int where it >= 1, "must be at least 1", it <= Size.largest(), "is too large"
 
 // How the money that's left should be shared over the rest of the day.
 pub type Plan = even | traffic
@@ -19,6 +19,7 @@ pub type Rule = fixed | step(Step) | proportional(Proportional)
 pub data Step { size: Gain }
 pub data Proportional { gain: Gain, damping: Gain = 0 }
 pub type Gain = Decimal(6) where it >= 0
+pub const gain_places = 6
 
 // How many of a Gain's units make 1.
 pub const gain_scale = 1_000_000

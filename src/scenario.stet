@@ -2,6 +2,7 @@
 // that each surprise gives one day.
 import format
 import json { Json }
+import ./decoding
 import ./goals { Goals }
 import ./pacing { Controller }
 import ./surprise { Surprise, forecast_name }
@@ -45,7 +46,10 @@ data ScenarioFile {
 ScenarioFile is Json
 
 pub fn parse(source: [u8]) -> Scenario {
-  file = json.decode_strict<ScenarioFile>(source) catch e { fail Invalid { message: "{e}" } }
+  file = json.decode_strict<ScenarioFile>(source) catch e {
+    fail Invalid { message: decoding.explain(e, source) }
+  }
+
   world = file.world.value
 
   audiences = unique_names("audiences", world.audiences.map(audience => audience.name))

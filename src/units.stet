@@ -9,6 +9,7 @@ pub type Owed = i128 where it >= 0
 // A relevance or a chance. It's exact, so that a comparison with the floor never depends on
 // rounding.
 pub type Fraction = Decimal(4) where 0 <= it <= 1
+pub const fraction_places = 4
 
 // How many of a Fraction's units make 1.
 pub const fraction_scale = 10_000
