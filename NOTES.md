@@ -1,12 +1,12 @@
 # Notes
 
 ## Open questions
-- Should a boost lift an ad over the relevance floor? The ad is to compete "as if its relevance were higher", but SPEC.md says that an ad below the floor never wins. So the floor is held against the true relevance, in auctions and in traffic plans.
+None.
 
 ## Rules that must always hold
 1. No campaign is charged more than its budget, even when late clicks arrive.
 2. Money is counted in whole units, and none goes missing: each click's price is charged or written off, once.
-3. An ad below the relevance floor never wins, at any bid or boost.
+3. An ad below the relevance floor never wins, at any bid or boost. A boost never lifts an ad over the floor, in auctions or in plans.
 4. A click never costs more than the campaign bid for it.
 5. Every controller meets the same visitors, and the same scenario and seed give the same report.
 6. Campaigns that don't affect each other are never said to chase one another.
@@ -43,6 +43,7 @@
 - Each curve is scaled from zero to its own peak, and a dot means zero. A bid's Peak is the highest that the campaign offered in any minute, or 0 if it offered none. Each column shows the bid at the start of its 20 minutes, so a row may have no full bar.
 - An hour whose relevance rounds to 100% shows as `**`. Only a row that has one is followed by `** is 100%.`
 - A scenario is refused if it has an unknown field, a repeated or unknown name, or no audiences, campaigns or controllers.
+- A fraction or a rule's number that's in range, but has too many places, is told so however it's written. A whole number that's too small is told the least that's accepted.
 - Whichever options are given, a scenario is refused if a surprise is named "forecast", has no changes, covers an audience's hour twice (even with the same percent), or takes a count above the most that `hourly_visitors` may hold. An empty list of surprises is allowed.
 - `--surprise forecast` is refused, like any other name that isn't listed. A stress test is refused with `--surprise`, or if its last seed is above the most that `--seed` takes.
 - In a stress test, an evening without ads is the worst, and shows as "-", or "!-" if the minimum is above 0. If every budget is 0, budget used shows as "-".
