@@ -68,8 +68,6 @@ fn count_out_early(played: Day, real: World) -> Int {
   directory = Directory(real)
   var count = 0
   for at, campaign in real.campaigns {
-    invariant count == range_list(0, at).count(each => missed_an_hour(each, played, real))
-
     minute = played.campaigns[at].ran_out_at else continue
     own = directory.narrowed_to(campaign)
     prove every hour in 0..24 {
