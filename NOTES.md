@@ -43,7 +43,7 @@ None.
 - Each curve is scaled from zero to its own peak, and a dot means zero. A bid's Peak is the highest that the campaign offered in any minute, or 0 if it offered none. Each column shows the bid at the start of its 20 minutes, so a row may have no full bar.
 - An hour whose relevance rounds to 100% shows as `**`. Only a row that has one is followed by `** is 100%.`
 - A scenario is refused if it has an unknown field, a repeated or unknown name, or no audiences, campaigns or controllers.
-- A fraction or a rule's number that's in range, but has too many places, is told so however it's written. A whole number that's too small is told the least that's accepted.
+- A fraction or a rule's number that's in range, but has too many places, is told so however it's written. An `every_minutes` below 1 is told "must be at least 1".
 - Whichever options are given, a scenario is refused if a surprise is named "forecast", has no changes, covers an audience's hour twice (even with the same percent), or takes a count above the most that `hourly_visitors` may hold. An empty list of surprises is allowed.
 - `--surprise forecast` is refused, like any other name that isn't listed. A stress test is refused with `--surprise`, or if its last seed is above the most that `--seed` takes.
 - In a stress test, an evening without ads is the worst, and shows as "-", or "!-" if the minimum is above 0. If every budget is 0, budget used shows as "-".
