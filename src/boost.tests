@@ -1,26 +1,7 @@
 // Runs the real main on scenarios with boosts.
-import server/scenarios { CommandResult, run_command }
-import ./main
-
-fn run(source: Str, options: Str = "") -> CommandResult {
-  var result = CommandResult {}
-  scenarios.run(main.main, autostart: false, files: [("day.json", source)], () => {
-    result = run_command("day.json {options}")
-  })
-
-  result
-}
-
-fn printed(source: Str, options: Str = "") -> Text {
-  result = run(source, options)
-  expect result.exit_code == 0 and result.stderr == ""
-  result.stdout
-}
-
-// The report's lines, without their padding.
-fn rows(source: Str, options: Str = "") -> List<Text> {
-  printed(source, options).lines().map(line => line.words().list().join(" "))
-}
+import server/scenarios
+import ./testing/command { printed, refused, run }
+import ./testing/reports { rows }
 
 // A campaign that can afford its one bid all day.
 fn fixed(name: Str, bid: Int, relevance: Str, boost: Str? = none) -> Text {
@@ -45,7 +26,7 @@ fn duel(first: Str, second: Str) -> Text {
 }
 
 test "a boosted ad beats a better one, and is reported at its true relevance" with scenarios {
-  lines = rows(duel(fixed("shoes", 40, "0.7"), fixed("socks", 40, "0.5", "0.25")))
+  lines = rows(printed(duel(fixed("shoes", 40, "0.7"), fixed("socks", 40, "0.5", "0.25"))))
   expect lines[4] == "unpaced 26,334 13.2% 0 0 0.500 0.500 100.0% 0.0% 0"
   expect lines[13..15]
     == ["shoes 100,000 0 0 - 0 0 - 0", "socks 100,000 26,334 0 - 1,440 693 0.500 0"]
@@ -53,14 +34,15 @@ test "a boosted ad beats a better one, and is reported at its true relevance" wi
 }
 
 test "a winner has to match the runner-up's boosted score" with scenarios {
-  lines = rows(duel(fixed("shoes", 40, "0.7", "0.05"), fixed("socks", 40, "0.5", "0.1234")))
+  lines =
+    rows(printed(duel(fixed("shoes", 40, "0.7", "0.05"), fixed("socks", 40, "0.5", "0.1234"))))
   expect lines[4] == "unpaced 33,966 17.0% 0 0 0.700 0.700 100.0% 0.0% 0"
   expect lines[13..15]
     == ["shoes 100,000 33,966 0 - 1,440 999 0.700 0", "socks 100,000 0 0 - 0 0 - 0"]
 }
 
 test "a boost that stops at 1 ties, and loses to the truly better ad" with scenarios {
-  lines = rows(duel(fixed("socks", 32, "0.5", "0.7"), fixed("shoes", 40, "0.8", "0")))
+  lines = rows(printed(duel(fixed("socks", 32, "0.5", "0.7"), fixed("shoes", 40, "0.8", "0"))))
   expect lines[4] == "unpaced 45,520 22.8% 0 0 0.800 0.800 100.0% 0.0% 0"
   expect lines[13..15]
     == ["socks 100,000 0 0 - 0 0 - 0", "shoes 100,000 45,520 0 - 1,440 1,138 0.800 0"]
@@ -74,7 +56,7 @@ test "a boost does nothing for an ad that's below the floor" with scenarios {
 
 test "a boost that's out of range is refused" with scenarios {
   expect run(duel(fixed("shoes", 40, "0.7"), fixed("socks", 40, "0.5", each("1.0001", "-0.1"))))
-    == CommandResult { exit_code: 2, stderr: "rehearse: \"campaigns[1].boost\": must be 0 to 1\n" }
+    == refused(`"campaigns[1].boost": must be 0 to 1`)
 }
 
 test "a traffic plan saves money for an audience that only the boost can reach" with scenarios {
@@ -91,7 +73,7 @@ test "a traffic plan saves money for an audience that only the boost can reach" 
       "controllers": [\{"name": "paced", "rule": \{"type": "step", "size": 0.1}, "every_minutes": 20}]
     }
     """
-  lines = rows(source)
+  lines = rows(printed(source))
   expect lines[4] == "paced 9,000 100.0% 16 0 0.721 0.469 18.5% 0.0% 0"
   expect lines[13] == "socks 9,000 9,000 16 23:16 1,055 757 0.721 0"
   expect lines.has("socks: 01:20-13:40 (34 turns)")
@@ -129,7 +111,7 @@ fn market(controllers: [Str]) -> Text {
 }
 
 test "boosts apply in the replays that measure a chase" with scenarios {
-  lines = rows(market([hasty]), "--seed 3")
+  lines = rows(printed(market([hasty]), "--seed 3"))
   expect lines[4] == "hasty 354,083 99.7% 2,789 1 0.741 0.760 100.0% 12.5% 3"
   expect lines[13..17] == [
     "shoes 120,000 120,000 1,236 23:28 9,217 3,845 0.822 1,396",

@@ -2,7 +2,7 @@ import random
 import ./billing { Billing }
 import ./day { CampaignDay }
 import ./pacing { Controller, Gain, Pacer, Proportional, Step }
-import ./samples
+import ./testing/samples
 import ./world { Campaign }
 
 fn advertiser(audience: Str) -> Campaign { samples.campaign("ad", 100_000, audience, 0.8) }

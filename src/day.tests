@@ -1,5 +1,5 @@
 import ./pacing { Controller, Proportional, Rule }
-import ./samples
+import ./testing/samples
 import ./world { Campaign }
 
 fn always_bids(bid: Money) -> Bidder { :scripted(List.filled(1440, bid)) }

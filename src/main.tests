@@ -1,6 +1,8 @@
 // These tests run the real main on a simulated machine.
 import json
-import server/scenarios { CommandResult, run_command }
+import server/scenarios { run_command }
+import ./testing/command { printed, refused, run, with_day }
+import ./testing/reports { rows }
 
 // One visitor a minute, who always clicks, at a price of 10 that's charged 20 minutes later.
 const tiny = `
@@ -19,17 +21,13 @@ const tiny = `
   }
   `
 
-fn with_tool(scene: fn()) {
-  scenarios.run(main, autostart: false, files: [("tiny.json", tiny)], scene)
-}
-
 test "a day that can be worked out by hand" with scenarios {
-  with_tool(() => {
-    result = run_command("tiny.json --seed 7")
+  with_day(tiny, () => {
+    result = run_command("day.json --seed 7")
     expect result.exit_code == 0 and result.stderr == ""
     expect run_command("- --seed 7", input: tiny) == result
 
-    lines = result.stdout.lines().map(line => line.words().list().join(" "))
+    lines = rows(result.stdout)
     expect lines[0]
       == "Seed 7. Visitors: 1,440, the same for each controller. Relevance floor: 0.3."
     expect lines[4].starts_with("unpaced 4,995 50.0% 205 1 1.000 - 0.0% 0.0%")
@@ -45,56 +43,44 @@ test "a day that can be worked out by hand" with scenarios {
 }
 
 test "--json gives the numbers behind the curves" with scenarios {
-  with_tool(() => {
-    printed = json.parse(run_command("tiny.json --json").stdout)
-    trial = printed.at("controllers").item(0)
-    expect trial.at("hours").item(8).json()
-      == `{"visitors":60,"shown":{"ads":40,"average_relevance":1,"pushed_aside":0}}`
-    expect trial.at("campaigns").item(0).json()
-      == `{"name":"shoes","budget":4995,"spent":4995,"written_off":205,"spent_by_hour":`
-        + "[400{",600".repeat(7)},395{",0".repeat(15)}],"
-        + `"spent_after_midnight":0,"ran_out_at_minute":520,"clicks":520,`
-        + `"shown":{"ads":520,"average_relevance":1,"pushed_aside":0},`
-        + `"lowest_relevance":1.0000,"oscillations":[],"bid_by_minute":`
-        + "[20{",20".repeat(1439)}]}"
-  })
+  trial = json.parse(printed(tiny, "--json")).at("controllers").item(0)
+  expect trial.at("hours").item(8).json()
+    == `{"visitors":60,"shown":{"ads":40,"average_relevance":1,"pushed_aside":0}}`
+  expect trial.at("campaigns").item(0).json()
+    == `{"name":"shoes","budget":4995,"spent":4995,"written_off":205,"spent_by_hour":`
+      + "[400{",600".repeat(7)},395{",0".repeat(15)}],"
+      + `"spent_after_midnight":0,"ran_out_at_minute":520,"clicks":520,`
+      + `"shown":{"ads":520,"average_relevance":1,"pushed_aside":0},`
+      + `"lowest_relevance":1.0000,"oscillations":[],"bid_by_minute":`
+      + "[20{",20".repeat(1439)}]}"
 }
 
 // Whole objects are compared, since a key that's missing also reads as null.
 test "--json writes null for what there's none of" with scenarios {
-  with_tool(() => {
-    printed = json.parse(run_command("tiny.json --json").stdout)
-    trial = printed.at("controllers").item(0)
-    expect trial.at("hours").item(9).json()
-      == `{"visitors":60,"shown":{"ads":0,"average_relevance":null,"pushed_aside":0}}`
-    expect trial.at("campaigns").item(1).json()
-      == `{"name":"spam","budget":5005,"spent":0,"written_off":0,"spent_by_hour":`
-        + "[0{",0".repeat(23)}],"
-        + `"spent_after_midnight":0,"ran_out_at_minute":null,"clicks":0,`
-        + `"shown":{"ads":0,"average_relevance":null,"pushed_aside":0},`
-        + `"lowest_relevance":null,"oscillations":[],"bid_by_minute":`
-        + "[900{",900".repeat(1439)}]}"
-  })
+  trial = json.parse(printed(tiny, "--json")).at("controllers").item(0)
+  expect trial.at("hours").item(9).json()
+    == `{"visitors":60,"shown":{"ads":0,"average_relevance":null,"pushed_aside":0}}`
+  expect trial.at("campaigns").item(1).json()
+    == `{"name":"spam","budget":5005,"spent":0,"written_off":0,"spent_by_hour":`
+      + "[0{",0".repeat(23)}],"
+      + `"spent_after_midnight":0,"ran_out_at_minute":null,"clicks":0,`
+      + `"shown":{"ads":0,"average_relevance":null,"pushed_aside":0},`
+      + `"lowest_relevance":null,"oscillations":[],"bid_by_minute":`
+      + "[900{",900".repeat(1439)}]}"
 }
 
 test "the seed is 1 by default, and may be negative" with scenarios {
-  with_tool(() => {
-    expect run_command("tiny.json").stdout.starts_with("Seed 1. ")
-    expect run_command("tiny.json --seed -3").stdout.starts_with("Seed -3. ")
-  })
+  expect printed(tiny).starts_with("Seed 1. ")
+  expect printed(tiny, "--seed -3").starts_with("Seed -3. ")
 }
 
 test "bad input is explained, and exits with 2" with scenarios {
-  with_tool(() => {
-    expect run_command("x")
-      == CommandResult { exit_code: 2, stderr: "rehearse: \"x\": no such file or folder\n" }
-    expect run_command("-", input: tiny.replace("4995", "49.95")) == CommandResult {
-      exit_code: 2,
-      stderr: "rehearse: \"campaigns[0].budget\": must be a whole number\n",
-    }
-
+  with_day(tiny, () => {
+    expect run_command("x") == refused(`"x": no such file or folder`)
+    expect run_command("-", input: tiny.replace("4995", "49.95"))
+      == refused(`"campaigns[0].budget": must be a whole number`)
     expect run_command("").exit_code == 2
-    expect run_command("tiny.json --seed soon").exit_code == 2
+    expect run_command("day.json --seed soon").exit_code == 2
   })
 }
 
@@ -111,8 +97,8 @@ test "the ends of each range give a report within budget" {
   rehearsed = rehearsal.rehearse(scenario.parse(source), Int.min_value())
   expect not report.text(rehearsed).contains("NaN")
 
-  printed = json.parse(export.text(rehearsed))
-  shoes = printed.at("controllers").item(0).at("campaigns").item(0)
+  exported = json.parse(export.text(rehearsed))
+  shoes = exported.at("controllers").item(0).at("campaigns").item(0)
   expect shoes.at("spent").int() <= shoes.at("budget").int()
 }
 
@@ -145,7 +131,7 @@ fn SteppedDay.expect_report(self, bids: [Int], row: Str) {
   rehearsed = rehearsal.rehearse(scenario.parse(source), 1)
   by_minute = rehearsed.trials[0].day.campaigns[0].bids
   expect List.filled_by(bids.size, at => Int(by_minute[at * @every_minutes])) == bids
-  expect report.text(rehearsed).lines().map(line => line.words().list().join(" ")).has(row)
+  expect rows(report.text(rehearsed)).has(row)
 }
 
 test "a step that lands on a whole bid offers all of it" {

@@ -4,7 +4,7 @@ import ./chase { Findings }
 import ./day { Bidder, Day }
 import ./oscillation { Oscillation }
 import ./pacing { Controller, Gain, Pacer, Proportional, Rule, Step }
-import ./samples
+import ./testing/samples
 import ./units { Fraction, Money }
 import ./world { Campaign, World }
 

@@ -1,4 +1,4 @@
-import ./samples
+import ./testing/samples
 import ./units { Price }
 
 const quarter_steps = Rule.step(Step { size: 0.25 })

@@ -6,9 +6,10 @@ import ./oscillation { Oscillation }
 import ./pacing { Controller }
 import ./rehearsal { Rehearsal }
 import ./report
-import ./samples
 import ./scenario { Scenario }
 import ./tally { Tally }
+import ./testing/reports
+import ./testing/samples
 import ./units { Fraction, Minute, Money }
 
 // Shoes gets a click a minute, at a price of 10 that's charged 20 minutes later.
@@ -21,9 +22,7 @@ fn rehearsal_with(budget: Money) -> Rehearsal {
   rehearsal.rehearse(Scenario { world, controllers }, 7)
 }
 
-fn Rehearsal.rows(self) -> List<Text> {
-  report.text(self).lines().map(line => line.words().list().join(" "))
-}
+fn Rehearsal.rows(self) -> List<Text> { reports.rows(report.text(self)) }
 
 test "clicks after midnight are kept out of the curve, and can use a budget up overnight" {
   rehearsed = rehearsal_with(14_330)

@@ -1,6 +1,6 @@
 import ./day { CampaignDay, Hour }
 import ./pacing { Proportional, Step }
-import ./samples
+import ./testing/samples
 import ./surprise { Change, Percent }
 import ./units { Fraction }
 

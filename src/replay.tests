@@ -1,5 +1,5 @@
 import ./pacing { Controller, Pacer, Rule }
-import ./samples
+import ./testing/samples
 
 // Otherwise a replay could differ for some other reason, and that would pass for a response.
 test "a replay with no swings to take out gives the same day" (

@@ -1,10 +1,11 @@
 import ./goals { Goals }
 import ./pacing { Controller, Gain, Proportional, Step }
-import ./samples
 import ./scenario { Scenario }
 import ./stress
 import ./stress_report
 import ./surprise { Change, Surprise }
+import ./testing/reports
+import ./testing/samples
 import ./units { Fraction, Price }
 import ./world { Audience, Campaign }
 
@@ -31,10 +32,8 @@ test "the report names the pair that chases, under the controller that makes it"
 
 fn stepper(size: Gain) -> Controller { Controller { name: "stepper", rule: :step(Step { size }) } }
 
-// The report's lines, with one space between words.
 fn rows(world: World, controller: Controller) -> List<Text> {
-  written = text(rehearsal.rehearse(Scenario { world, controllers: [controller] }, 1))
-  written.lines().map(line => line.words().list().join(" "))
+  reports.rows(text(rehearsal.rehearse(Scenario { world, controllers: [controller] }, 1)))
 }
 
 test "a rival that's held steady is only compared until it runs out" {
@@ -271,7 +270,7 @@ test "in a stress test, a last hour goes by the visitors who really came" {
   }
 
   tested = stress.run(scenario, stress.Seeds { first: 1, count: 2 }, keeps_days: false)
-  printed = stress_report.text(tested).lines().map(line => line.words().list().join(" "))
+  printed = reports.rows(stress_report.text(tested))
   expect printed[5..7]
     == ["unpaced forecast 0 !2 85.7% - 0 1", "unpaced quiet evening 2 1 85.7% - 0 -"]
   expect printed.last() == "Best: unpaced."

@@ -2,7 +2,7 @@
 import big { Integer }
 import random
 import ./pacing { Controller, Gain, Pacer, Plan, Rule, Step }
-import ./samples
+import ./testing/samples
 import ./units { Fraction, Money, Price }
 import ./world { Audience, Campaign }
 

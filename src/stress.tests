@@ -1,5 +1,5 @@
 import ./pacing { Step }
-import ./samples
+import ./testing/samples
 import ./surprise { Change }
 
 fn small_market() -> Scenario {

@@ -1,4 +1,4 @@
-import ./samples
+import ./testing/samples
 
 const names: List<Text> = ["runners", "cooks", "readers"]
 

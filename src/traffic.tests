@@ -1,4 +1,4 @@
-import ./samples
+import ./testing/samples
 
 fn town() -> World {
   var town = samples.world(

@@ -1,7 +1,8 @@
 // Runs the real main on scenarios with surprises and goals.
 import json
-import server/scenarios { CommandResult, run_command }
-import ./main
+import server/scenarios
+import ./testing/command { printed, refused, run }
+import ./testing/reports { rows }
 
 const market_fields = `
   "auction": {"relevance_floor": 0.3, "reserve_price": 10},
@@ -67,158 +68,135 @@ fn fields(controllers: [Str], surprises: [Str], goals: Str = "") -> Text {
   "{list("controllers", controllers)}, {list("surprises", surprises)}, \"goals\": \{{goals}}"
 }
 
-fn with_day(source: Str, scene: fn()) {
-  scenarios.run(main.main, autostart: false, files: [("day.json", source)], scene)
-}
-
-fn printed(options: Str) -> Text {
-  result = run_command("day.json {options}")
-  expect result.exit_code == 0 and result.stderr == ""
-  result.stdout
-}
-
-fn refused(message: Str) -> CommandResult {
-  CommandResult { exit_code: 2, stderr: "rehearse: {message}\n" }
-}
-
 test "--surprise gives the usual report for the real day" with scenarios {
-  with_day(market(fields([hasty], [busy_evening, race_day])), () => {
-    lines =
-      printed(`--surprise "race day" --seed 2`).lines().map(line => line.words().list().join(" "))
-    expect lines[0]
-      == "Seed 2. Visitors: 33,550, the same for each controller. Relevance floor: 0.3. "
-        + "Surprise: race day."
-    expect lines[4] == "hasty 349,904 98.6% 7,081 3 0.755 0.788 75.1% 20.8% 4"
-    expect lines.last_items(4) == [
-      "pans and loans: 00:40-17:30",
-      "Top two in 6,219 auctions. Of their 10,249 ads, 25.9% pushed a better one aside.",
-      "With loans held steady, pans bids 28.3% differently, and swings by 22.4% instead of 22.8%.",
-      "With pans held steady, loans bids 22.4% differently, and swings by 16.3% instead of 19.3%.",
-    ]
-  })
+  source = market(fields([hasty], [busy_evening, race_day]))
+  lines = rows(printed(source, `--surprise "race day" --seed 2`))
+  expect lines[0]
+    == "Seed 2. Visitors: 33,550, the same for each controller. Relevance floor: 0.3. "
+      + "Surprise: race day."
+  expect lines[4] == "hasty 349,904 98.6% 7,081 3 0.755 0.788 75.1% 20.8% 4"
+  expect lines.last_items(4) == [
+    "pans and loans: 00:40-17:30",
+    "Top two in 6,219 auctions. Of their 10,249 ads, 25.9% pushed a better one aside.",
+    "With loans held steady, pans bids 28.3% differently, and swings by 22.4% instead of 22.8%.",
+    "With pans held steady, loans bids 22.4% differently, and swings by 16.3% instead of 19.3%.",
+  ]
 }
 
 test "--json names the surprise, and counts the visitors who came" with scenarios {
-  with_day(lone(20_000, fields([paced], [outage])), () => {
-    text = printed("--surprise outage --json")
-    expect text.starts_with(`{"seed":1,"surprise":"outage","controllers":[{"name":"paced",`)
-    expect text.contains(`"spent_by_hour":[560,560,480,440,560,520,0,0,0,700,1080,1100,1100,`)
+  source = lone(20_000, fields([paced], [outage]))
+  text = printed(source, "--surprise outage --json")
+  expect text.starts_with(`{"seed":1,"surprise":"outage","controllers":[{"name":"paced",`)
+  expect text.contains(`"spent_by_hour":[560,560,480,440,560,520,0,0,0,700,1080,1100,1100,`)
 
-    report = json.parse(text)
-    hours = report.at("controllers").item(0).at("hours")
-    expect List.filled_by(24, hour => hours.item(hour).at("visitors").int())
-      == List.filled(6, 121) + [0, 0, 0, 60] + List.filled(14, 121)
-  })
+  report = json.parse(text)
+  hours = report.at("controllers").item(0).at("hours")
+  expect List.filled_by(24, hour => hours.item(hour).at("visitors").int())
+    == List.filled(6, 121) + [0, 0, 0, 60] + List.filled(14, 121)
 }
 
 test "surprises change neither report unless one is asked for" with scenarios {
-  with_day(lone(20_000, fields([paced], [outage])), () => {
-    options = each("", "--json")
-    expect printed(options)
-      == run_command("- {options}", input: lone(20_000, fields([paced], []))).stdout
-  })
+  source = lone(20_000, fields([paced], [outage]))
+  options = each("", "--json")
+  expect printed(source, options) == printed(lone(20_000, fields([paced], [])), options)
 }
 
 test "an unknown surprise is refused, and so is a bad one that isn't asked for" with scenarios {
-  with_day(lone(20_000, fields([paced], [outage])), () => {
-    name = each("blizzard", "forecast")
-    expect run_command("day.json --surprise {name}") == refused("no surprise is named \"{name}\"")
+  source = lone(20_000, fields([paced], [outage]))
+  name = each("blizzard", "forecast")
+  expect run(source, "--surprise {name}") == refused("no surprise is named \"{name}\"")
 
-    overlapping = lone(20_000, fields([paced], [outage.replace(`"to_hour": 9`, `"to_hour": 10`)]))
-    expect run_command("-", input: overlapping)
-      == refused(`"surprises[0]": two changes in "outage" cover the same audience in hour 9`)
-  })
+  overlapping = lone(20_000, fields([paced], [outage.replace(`"to_hour": 9`, `"to_hour": 10`)]))
+  expect run(overlapping)
+    == refused(`"surprises[0]": two changes in "outage" cover the same audience in hour 9`)
 }
 
 test "--stress gives the worst figures of each controller and traffic" with scenarios {
   set_time_limit(120s)
   goals = `"max_out_early": 3, "min_budget_used": 0.98, "min_evening_relevance": 0.765`
-  with_day(market(fields([slow, middling, hasty], [busy_evening, race_day], goals)), () => {
-    expect printed("--stress 3") == """
-      Seeds 1 to 3. Days: 9, the same for each controller.
-      Goals: max_out_early 3, min_budget_used 0.98, min_evening_relevance 0.765, max_chasing_pairs 0.
+  source = market(fields([slow, middling, hasty], [busy_evening, race_day], goals))
+  expect printed(source, "--stress 3") == """
+    Seeds 1 to 3. Days: 9, the same for each controller.
+    Goals: max_out_early 3, min_budget_used 0.98, min_evening_relevance 0.765, max_chasing_pairs 0.
 
-                                  Days    Out  Budget    Evening  Chasing         First
-      Controller  Traffic       passed  early    used  relevance    pairs  failing seed
-      slow        forecast           3      3  100.0%      0.781        0             -
-      slow        busy evening       0     !4  100.0%     !0.762        0             1
-      slow        race day           3      3   99.4%      0.779        0             -
-      middling    forecast           0      3  100.0%      0.768       !1             1
-      middling    busy evening       0     !4  100.0%      0.772       !2             1
-      middling    race day           0      3   99.4%     !0.759       !2             1
-      hasty       forecast           0      2   98.8%      0.777       !4             1
-      hasty       busy evening       0      3  100.0%      0.770       !4             1
-      hasty       race day           0      3   98.5%      0.772       !4             1
+                                Days    Out  Budget    Evening  Chasing         First
+    Controller  Traffic       passed  early    used  relevance    pairs  failing seed
+    slow        forecast           3      3  100.0%      0.781        0             -
+    slow        busy evening       0     !4  100.0%     !0.762        0             1
+    slow        race day           3      3   99.4%      0.779        0             -
+    middling    forecast           0      3  100.0%      0.768       !1             1
+    middling    busy evening       0     !4  100.0%      0.772       !2             1
+    middling    race day           0      3   99.4%     !0.759       !2             1
+    hasty       forecast           0      2   98.8%      0.777       !4             1
+    hasty       busy evening       0      3  100.0%      0.770       !4             1
+    hasty       race day           0      3   98.5%      0.772       !4             1
 
-      Each figure is the worst over the seeds, and ! marks one that misses its goal. To see a day,
-      run it with --seed, and with --surprise unless it's the forecast.
+    Each figure is the worst over the seeds, and ! marks one that misses its goal. To see a day,
+    run it with --seed, and with --surprise unless it's the forecast.
 
-      Controller  Days passed  Relevance
-      slow                  6      0.776
-      middling              0      0.769
-      hasty                 0      0.756
+    Controller  Days passed  Relevance
+    slow                  6      0.776
+    middling              0      0.769
+    hasty                 0      0.756
 
-      Best: slow.
+    Best: slow.
 
-      """
-  })
+    """
 }
 
 test "a tie goes to the more relevant controller, and then to the first" with scenarios {
   set_time_limit(120s)
   controllers: List<Str> = [hasty, slow, slow_too, unpaced]
   goals = `"max_out_early": 4, "min_budget_used": 0, "max_chasing_pairs": 6`
-  with_day(market(fields(controllers, [busy_evening], goals)), () => {
-    expect printed("--stress 2 --seed -1") == """
-      Seeds -1 to 0. Days: 4, the same for each controller.
-      Goals: max_out_early 4, min_budget_used 0, min_evening_relevance 0, max_chasing_pairs 6.
+  source = market(fields(controllers, [busy_evening], goals))
+  expect printed(source, "--stress 2 --seed -1") == """
+    Seeds -1 to 0. Days: 4, the same for each controller.
+    Goals: max_out_early 4, min_budget_used 0, min_evening_relevance 0, max_chasing_pairs 6.
 
-                                  Days    Out  Budget    Evening  Chasing         First
-      Controller  Traffic       passed  early    used  relevance    pairs  failing seed
-      hasty       forecast           2      2   98.8%      0.780        4             -
-      hasty       busy evening       2      3  100.0%      0.784        4             -
-      slow        forecast           2      2  100.0%      0.774        0             -
-      slow        busy evening       2      4  100.0%      0.777        0             -
-      slow too    forecast           2      2  100.0%      0.774        0             -
-      slow too    busy evening       2      4  100.0%      0.777        0             -
-      unpaced     forecast           2      4  100.0%      0.570        0             -
-      unpaced     busy evening       2      4  100.0%      0.576        0             -
+                                Days    Out  Budget    Evening  Chasing         First
+    Controller  Traffic       passed  early    used  relevance    pairs  failing seed
+    hasty       forecast           2      2   98.8%      0.780        4             -
+    hasty       busy evening       2      3  100.0%      0.784        4             -
+    slow        forecast           2      2  100.0%      0.774        0             -
+    slow        busy evening       2      4  100.0%      0.777        0             -
+    slow too    forecast           2      2  100.0%      0.774        0             -
+    slow too    busy evening       2      4  100.0%      0.777        0             -
+    unpaced     forecast           2      4  100.0%      0.570        0             -
+    unpaced     busy evening       2      4  100.0%      0.576        0             -
 
-      Each figure is the worst over the seeds, and ! marks one that misses its goal. To see a day,
-      run it with --seed, and with --surprise unless it's the forecast.
+    Each figure is the worst over the seeds, and ! marks one that misses its goal. To see a day,
+    run it with --seed, and with --surprise unless it's the forecast.
 
-      Controller  Days passed  Relevance
-      hasty                 4      0.758
-      slow                  4      0.776
-      slow too              4      0.776
-      unpaced               4      0.742
+    Controller  Days passed  Relevance
+    hasty                 4      0.758
+    slow                  4      0.776
+    slow too              4      0.776
+    unpaced               4      0.742
 
-      Best: slow.
+    Best: slow.
 
-      """
-  })
+    """
 }
 
 test "a figure that only rounds to its goal misses it" with scenarios {
-  with_day(lone(33_067, list("controllers", [unpaced])), () => {
-    expect printed("--stress 1 --seed 4") == """
-      Seeds 4 to 4. Days: 1, the same for each controller.
-      Goals: max_out_early 0, min_budget_used 0.9, min_evening_relevance 0, max_chasing_pairs 0.
+  source = lone(33_067, list("controllers", [unpaced]))
+  expect printed(source, "--stress 1 --seed 4") == """
+    Seeds 4 to 4. Days: 1, the same for each controller.
+    Goals: max_out_early 0, min_budget_used 0.9, min_evening_relevance 0, max_chasing_pairs 0.
 
-                              Days    Out  Budget    Evening  Chasing         First
-      Controller  Traffic   passed  early    used  relevance    pairs  failing seed
-      unpaced     forecast       0      0  !90.0%      0.500        0             4
+                            Days    Out  Budget    Evening  Chasing         First
+    Controller  Traffic   passed  early    used  relevance    pairs  failing seed
+    unpaced     forecast       0      0  !90.0%      0.500        0             4
 
-      Each figure is the worst over the seeds, and ! marks one that misses its goal. To see a day,
-      run it with --seed, and with --surprise unless it's the forecast.
+    Each figure is the worst over the seeds, and ! marks one that misses its goal. To see a day,
+    run it with --seed, and with --surprise unless it's the forecast.
 
-      Controller  Days passed  Relevance
-      unpaced               0      0.500
+    Controller  Days passed  Relevance
+    unpaced               0      0.500
 
-      No controller passed a day.
+    No controller passed a day.
 
-      """
-  })
+    """
 }
 
 test "with no budget and no ads, only a minimum relevance is missed" with scenarios {
@@ -226,26 +204,24 @@ test "with no budget and no ads, only a minimum relevance is missed" with scenar
     ("0", "unpaced forecast 2 0 - - 0 -", "Best: unpaced."),
     ("0.0001", "unpaced forecast 0 0 - !- 0 1", "No controller passed a day."),
   )
-  with_day(lone(0, fields([unpaced], [], "\"min_evening_relevance\": {minimum}")), () => {
-    lines = printed("--stress 2").lines().map(line => line.words().list().join(" "))
-    expect lines[5] == row and lines[11].ends_with(" -") and lines.last() == verdict
-  })
+  source = lone(0, fields([unpaced], [], "\"min_evening_relevance\": {minimum}"))
+  lines = rows(printed(source, "--stress 2"))
+  expect lines[5] == row and lines[11].ends_with(" -") and lines.last() == verdict
 }
 
 test "--stress needs 1 to 1,000 seeds that are all in range, and no --surprise" with scenarios {
   most = Int.max_value()
-  with_day(lone(20_000, fields([paced], [outage])), () => {
-    expect printed("--stress 2 --seed {most - 1}").starts_with("Seeds {most - 1} to {most}. ")
-    for (options, reason) in [
-      ("--stress 0", "1 to 1000"),
-      ("--stress 1001", "1 to 1000"),
-      ("--stress 2 --surprise outage", "can't be used with --surprise"),
-      ("--stress 2 --seed 9223372036854775807", "the last seed of --stress is out of range"),
-    ] {
-      result = run_command("day.json {options}")
-      expect result.exit_code == 2 and result.stdout == "" and result.stderr.contains(reason)
-    }
-  })
+  source = lone(20_000, fields([paced], [outage]))
+  expect printed(source, "--stress 2 --seed {most - 1}").starts_with("Seeds {most - 1} to {most}. ")
+  for (options, reason) in [
+    ("--stress 0", "1 to 1000"),
+    ("--stress 1001", "1 to 1000"),
+    ("--stress 2 --surprise outage", "can't be used with --surprise"),
+    ("--stress 2 --seed 9223372036854775807", "the last seed of --stress is out of range"),
+  ] {
+    result = run(source, options)
+    expect result.exit_code == 2 and result.stdout == "" and result.stderr.contains(reason)
+  }
 }
 
 fn day_json(
@@ -277,15 +253,13 @@ test "--stress with --json lists every day, and the goals that it missed" with s
     day_json(dark, 8, 0, 12_060, "null", unspent),
   ]
   source = lone(20_000, fields([unpaced, paced], [dark_evening], `"min_evening_relevance": 0.5`))
-  with_day(source, () => {
-    expect printed("--stress 2 --seed 7 --json")
-      == `{"budget":20000,"best":"paced","controllers":[`
-        + `{"name":"unpaced","days_passed":0,"average_relevance":0.5,"days":[`
-        + unpaced_days.join(",")
-        + `]},{"name":"paced","days_passed":2,"average_relevance":0.5,"days":[`
-        + paced_days.join(",")
-        + "]}]}\n"
-  })
+  expect printed(source, "--stress 2 --seed 7 --json")
+    == `{"budget":20000,"best":"paced","controllers":[`
+      + `{"name":"unpaced","days_passed":0,"average_relevance":0.5,"days":[`
+      + unpaced_days.join(",")
+      + `]},{"name":"paced","days_passed":2,"average_relevance":0.5,"days":[`
+      + paced_days.join(",")
+      + "]}]}\n"
 }
 
 test "a stress test's JSON has null for no best and no ads, and sums that pass an Int"
@@ -293,11 +267,9 @@ test "a stress test's JSON has null for no best and no ads, and sums that pass a
   source = market(list("controllers", [unpaced]))
     .replace("120000", "{Int.max_value()}")
     .replace(`"reserve_price": 10`, `"reserve_price": 1000`)
-  with_day(source, () => {
-    expect printed("--stress 1 --json")
-      == `{"budget":9223372036855010807,"best":null,"controllers":[`
-        + `{"name":"unpaced","days_passed":0,"average_relevance":null,"days":[`
-        + day_json("null", 1, 0, 0, "null", `"min_budget_used"`)
-        + "]}]}\n"
-  })
+  expect printed(source, "--stress 1 --json")
+    == `{"budget":9223372036855010807,"best":null,"controllers":[`
+      + `{"name":"unpaced","days_passed":0,"average_relevance":null,"days":[`
+      + day_json("null", 1, 0, 0, "null", `"min_budget_used"`)
+      + "]}]}\n"
 }

@@ -1,7 +1,7 @@
 // Small worlds for the tests to start from.
-import ./auction { Terms }
-import ./units { Fraction, Money }
-import ./world { Audience, Campaign, Clicks, World }
+import ../auction { Terms }
+import ../units { Fraction, Money }
+import ../world { Audience, Campaign, Clicks, World }
 
 pub fn audience(name: Str, per_hour: Size, spread: Fraction = 0) -> Audience {
   Audience { name, hourly_visitors: List.filled(24, per_hour), relevance_spread: spread }
