@@ -2,28 +2,16 @@
 import server/scenarios
 import ./testing/command { printed, refused, run }
 import ./testing/reports { rows }
+import ./testing/sources {
+  Source, audience, busy_evening, campaign, cooks_by_hour, market, stepper,
+}
 
 // A campaign that can afford its one bid all day.
 fn fixed(name: Str, bid: Int, relevance: Str, boost: Str? = none) -> Text {
-  extra = if boost is some(given) { ", \"boost\": {given}" } else { "" }
-  """
-    \{"name": "{name}", "budget": 100000, "opening_bid": {bid}, "max_bid": {bid},
-      "relevance": \{"runners": {relevance}}{extra}}
-    """
+  campaign(name, 100_000, bid, bid, "\"runners\": {relevance}", boost)
 }
 
-// Two unpaced campaigns, and one visitor a minute.
-fn duel(first: Str, second: Str) -> Text {
-  """
-    \{
-      "auction": \{"relevance_floor": 0.3, "reserve_price": 10},
-      "clicks": \{"rate": 1, "min_delay_minutes": 0, "max_delay_minutes": 0},
-      "audiences": [\{"name": "runners", "hourly_visitors": [60{",60".repeat(23)}]}],
-      "campaigns": [{first}, {second}],
-      "controllers": [\{"name": "unpaced", "rule": \{"type": "fixed"}}]
-    }
-    """
-}
+fn duel(first: Str, second: Str) -> Source { Source { campaigns: [first, second] } }
 
 test "a boosted ad beats a better one, and is reported at its true relevance" with scenarios {
   lines = rows(printed(duel(fixed("shoes", 40, "0.7"), fixed("socks", 40, "0.5", "0.25"))))
@@ -60,58 +48,39 @@ test "a boost that's out of range is refused" with scenarios {
 }
 
 test "a traffic plan saves money for an audience that only the boost can reach" with scenarios {
-  (busy, quiet) = (List.filled(12, "120").join(","), List.filled(12, "0").join(","))
-  source = """
-    \{
-      "auction": \{"relevance_floor": 0.3, "reserve_price": 10},
-      "clicks": \{"rate": 1, "min_delay_minutes": 0, "max_delay_minutes": 0},
-      "audiences": [
-        \{"name": "runners", "hourly_visitors": [{busy},{quiet}]},
-        \{"name": "cooks", "relevance_spread": 0.1, "hourly_visitors": [{quiet},{busy}]}],
-      "campaigns": [\{"name": "socks", "budget": 9000, "opening_bid": 16, "max_bid": 20,
-        "relevance": \{"runners": 0.8, "cooks": 0.4}, "boost": 0.15}],
-      "controllers": [\{"name": "paced", "rule": \{"type": "step", "size": 0.1}, "every_minutes": 20}]
-    }
-    """
+  (busy, quiet) = (List.filled(12, 120), List.filled(12, 0))
+  source = Source {
+    audiences: [audience("runners", busy + quiet), audience("cooks", quiet + busy, spread: "0.1")],
+    campaigns: [campaign("socks", 9000, 16, 20, `"runners": 0.8, "cooks": 0.4`, boost: "0.15")],
+    controllers: [stepper("paced", "0.1", every_minutes: 20)],
+  }
+
   lines = rows(printed(source))
   expect lines[4] == "paced 9,000 100.0% 16 0 0.721 0.469 18.5% 0.0% 0"
   expect lines[13] == "socks 9,000 9,000 16 23:16 1,055 757 0.721 0"
   expect lines.has("socks: 01:20-13:40 (34 turns)")
 }
 
-const market_fields = `
-  "auction": {"relevance_floor": 0.3, "reserve_price": 10},
-  "clicks": {"rate": 0.5, "min_delay_minutes": 10, "max_delay_minutes": 30},
-  "audiences": [
-    {"name": "runners", "relevance_spread": 0.15, "hourly_visitors": [
-      300, 200, 200, 200, 300, 500, 800, 1000, 1000, 900, 900, 1000,
-      1100, 1000, 900, 900, 1000, 1200, 1400, 1500, 1400, 1200, 800, 500]},
-    {"name": "cooks", "relevance_spread": 0.15, "hourly_visitors": [
-      200, 100, 100, 100, 100, 200, 400, 500, 500, 600, 700, 900,
-      900, 700, 700, 800, 1100, 1400, 1400, 1200, 900, 700, 500, 300]}
-  ],
-  "campaigns": [
-    {"name": "shoes", "budget": 120000, "opening_bid": 40, "max_bid": 150, "relevance": {"runners": 0.8}},
-    {"name": "watches", "budget": 90000, "opening_bid": 45, "max_bid": 150,
-      "relevance": {"runners": 0.7}, "boost": 0.2},
-    {"name": "pans", "budget": 100000, "opening_bid": 40, "max_bid": 150, "relevance": {"cooks": 0.8}},
-    {"name": "socks", "budget": 45000, "opening_bid": 40, "max_bid": 150,
-      "relevance": {"runners": 0.5, "cooks": 0.5}, "boost": 0.3}
-  ],
-  "surprises": [{"name": "busy evening", "changes": [{"from_hour": 18, "percent": 150}]}],
-  "goals": {"max_out_early": 3, "min_evening_relevance": 0.72}
-  `
+const calm = stepper("calm", "0.03")
+const hasty = stepper("hasty", "0.12")
 
-const calm = `{"name": "calm", "rule": {"type": "step", "size": 0.03}}`
-const hasty = `{"name": "hasty", "rule": {"type": "step", "size": 0.12}}`
+// Watches may have a boost, and so may socks, which takes the place of loans.
+fn boosted(take controllers: List<Text>, watches: Str? = "0.2", socks: Str? = "0.3") -> Source {
+  var source = Source {
+    ..market,
+    controllers,
+    surprises: [busy_evening],
+    goals: `"max_out_early": 3, "min_evening_relevance": 0.72`,
+  }
 
-// Four campaigns, of which two are boosted.
-fn market(controllers: [Str]) -> Text {
-  "\{{market_fields}, \"controllers\": [{controllers.join(", ")}]}"
+  source.audiences[1] = audience("cooks", cooks_by_hour, spread: "0.15")
+  source.campaigns[1] = campaign("watches", 90_000, 45, 150, `"runners": 0.7`, watches)
+  source.campaigns[3] = campaign("socks", 45_000, 40, 150, `"runners": 0.5, "cooks": 0.5`, socks)
+  source
 }
 
 test "boosts apply in the replays that measure a chase" with scenarios {
-  lines = rows(printed(market([hasty]), "--seed 3"))
+  lines = rows(printed(boosted([hasty]), "--seed 3"))
   expect lines[4] == "hasty 354,083 99.7% 2,789 1 0.741 0.760 100.0% 12.5% 3"
   expect lines[13..17] == [
     "shoes 120,000 120,000 1,236 23:28 9,217 3,845 0.822 1,396",
@@ -138,7 +107,7 @@ test "boosts apply in the replays that measure a chase" with scenarios {
 }
 
 test "boosts apply in surprises and stress tests" with scenarios {
-  expect printed(market([calm, hasty]), "--stress 2") == """
+  expect printed(boosted([calm, hasty]), "--stress 2") == """
     Seeds 1 to 2. Days: 4, the same for each controller.
     Goals: max_out_early 3, min_budget_used 0.9, min_evening_relevance 0.72, max_chasing_pairs 0.
 
@@ -162,8 +131,7 @@ test "boosts apply in surprises and stress tests" with scenarios {
 }
 
 test "boosts of 0 give the same reports as none" with scenarios {
-  source =
-    market([hasty]).replace(`"boost": 0.2`, `"boost": 0`).replace(`"boost": 0.3`, `"boost": 0`)
   options = each("", "--json", "--stress 1")
-  expect printed(source, options) == printed(source.replace(`, "boost": 0`, ""), options)
+  expect printed(boosted([hasty], "0", "0"), options)
+    == printed(boosted([hasty], none, none), options)
 }

@@ -3,29 +3,13 @@ import json
 import server/scenarios { run_command }
 import ./testing/command { printed, refused, run, with_day }
 import ./testing/reports { rows }
-
-// One visitor a minute, who always clicks, at a price of 10 that's charged 20 minutes later.
-const tiny = `
-  {
-    "auction": {"relevance_floor": 0.3, "reserve_price": 10},
-    "clicks": {"rate": 1, "min_delay_minutes": 20, "max_delay_minutes": 20},
-    "audiences": [{"name": "all", "relevance_spread": 0, "hourly_visitors":
-      [60,60,60,60,60,60,60,60,60,60,60,60,60,60,60,60,60,60,60,60,60,60,60,60]}],
-    "campaigns": [
-      {"name": "shoes", "budget": 4995, "opening_bid": 20, "max_bid": 50, "relevance": {"all": 1}},
-      {"name": "spam", "budget": 5005, "opening_bid": 900, "max_bid": 900, "relevance": {"all": 0.2}}
-    ],
-    "controllers": [
-      {"name": "unpaced", "rule": {"type": "fixed"}, "every_minutes": 10, "plan": "even"}
-    ]
-  }
-  `
+import ./testing/sources { Source, audience, campaign, stepper, tiny }
 
 test "a day that can be worked out by hand" with scenarios {
   with_day(tiny, () => {
     result = run_command("day.json --seed 7")
     expect result.exit_code == 0 and result.stderr == ""
-    expect run_command("- --seed 7", input: tiny) == result
+    expect run_command("- --seed 7", input: tiny.text()) == result
 
     lines = rows(result.stdout)
     expect lines[0]
@@ -77,7 +61,7 @@ test "the seed is 1 by default, and may be negative" with scenarios {
 test "bad input is explained, and exits with 2" with scenarios {
   with_day(tiny, () => {
     expect run_command("x") == refused(`"x": no such file or folder`)
-    expect run_command("-", input: tiny.replace("4995", "49.95"))
+    expect run_command("-", input: tiny.text().replace("4995", "49.95"))
       == refused(`"campaigns[0].budget": must be a whole number`)
     expect run_command("").exit_code == 2
     expect run_command("day.json --seed soon").exit_code == 2
@@ -85,16 +69,22 @@ test "bad input is explained, and exits with 2" with scenarios {
 }
 
 test "the ends of each range give a report within budget" {
-  most = "{Int.max_value()}"
-  source = tiny
-    .replace("60,", each("0,", "2,"))
-    .replace("60]", "0]")
-    .replace("4995", each("0", most))
-    .replace(`"opening_bid": 20, "max_bid": 50`, "\"opening_bid\": {most}, \"max_bid\": {most}")
-    .replace(`"reserve_price": 10`, "\"reserve_price\": {each("1", most)}")
-    .replace(`delay_minutes": 20`, "delay_minutes\": {each(0, 1 << 55)}")
-    .replace(`"fixed"`, `"proportional", "gain": 9000000000000, "damping": 9000000000000`)
-  rehearsed = rehearsal.rehearse(scenario.parse(source), Int.min_value())
+  most = Int.max_value()
+  delay = each(0, 1 << 55)
+  source = Source {
+    reserve: each(1, most),
+    delays: (delay, delay),
+    audiences: [audience("runners", List.filled(23, each(0, 2)) + [0])],
+    campaigns: [campaign("shoes", each(0, most), most, most, `"runners": 1`), tiny.campaigns[1]],
+    controllers: [
+      tiny.controllers[0].replace(
+        `"fixed"`,
+        `"proportional", "gain": 9000000000000, "damping": 9000000000000`,
+      ),
+    ],
+  }
+
+  rehearsed = rehearsal.rehearse(scenario.parse(source.text()), Int.min_value())
   expect not report.text(rehearsed).contains("NaN")
 
   exported = json.parse(export.text(rehearsed))
@@ -116,19 +106,15 @@ data SteppedDay {
 
 // Checks the bid in each of the first intervals, and the campaign's row in the report.
 fn SteppedDay.expect_report(self, bids: [Int], row: Str) {
-  source = """
-    \{
-      "auction": \{"relevance_floor": 0.3, "reserve_price": {@reserve}},
-      "clicks":
-        \{"rate": {@click_rate}, "min_delay_minutes": {@delay}, "max_delay_minutes": {@delay}},
-      "audiences": [\{"name": "all", "hourly_visitors": [60{",60".repeat(23)}]}],
-      "campaigns": [\{"name": "shoes", "budget": {@budget}, "opening_bid": {@opening_bid},
-        "max_bid": {@max_bid}, "relevance": \{"all": 0.8}}],
-      "controllers": [\{"name": "stepper", "rule": \{"type": "step", "size": {@size}},
-        "every_minutes": {@every_minutes}}]
-    }
-    """
-  rehearsed = rehearsal.rehearse(scenario.parse(source), 1)
+  source = Source {
+    reserve: @reserve,
+    click_rate: @click_rate.text(),
+    delays: (@delay, @delay),
+    campaigns: [campaign("shoes", @budget, @opening_bid, @max_bid, `"runners": 0.8`)],
+    controllers: [stepper("stepper", @size, @every_minutes)],
+  }
+
+  rehearsed = rehearsal.rehearse(scenario.parse(source.text()), 1)
   by_minute = rehearsed.trials[0].day.campaigns[0].bids
   expect List.filled_by(bids.size, at => Int(by_minute[at * @every_minutes])) == bids
   expect rows(report.text(rehearsed)).has(row)

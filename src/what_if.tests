@@ -3,73 +3,25 @@ import json
 import server/scenarios
 import ./testing/command { printed, refused, run }
 import ./testing/reports { rows }
-
-const market_fields = `
-  "auction": {"relevance_floor": 0.3, "reserve_price": 10},
-  "clicks": {"rate": 0.5, "min_delay_minutes": 10, "max_delay_minutes": 30},
-  "audiences": [
-    {"name": "runners", "relevance_spread": 0.15, "hourly_visitors": [
-      300, 200, 200, 200, 300, 500, 800, 1000, 1000, 900, 900, 1000,
-      1100, 1000, 900, 900, 1000, 1200, 1400, 1500, 1400, 1200, 800, 500]},
-    {"name": "cooks", "relevance_spread": 0.15, "hourly_visitors": [
-      201, 101, 101, 101, 101, 201, 401, 501, 501, 601, 701, 901,
-      901, 701, 701, 801, 1101, 1401, 1401, 1201, 901, 701, 501, 301]}
-  ],
-  "campaigns": [
-    {"name": "shoes", "budget": 120000, "opening_bid": 40, "max_bid": 150, "relevance": {"runners": 0.8}},
-    {"name": "watches", "budget": 90000, "opening_bid": 45, "max_bid": 150, "relevance": {"runners": 0.7}},
-    {"name": "pans", "budget": 100000, "opening_bid": 40, "max_bid": 150, "relevance": {"cooks": 0.8}},
-    {"name": "loans", "budget": 45000, "opening_bid": 60, "max_bid": 250,
-      "relevance": {"runners": 0.4, "cooks": 0.4}}
-  ]
-  `
-
-// Four campaigns on two audiences. `rest` has the controllers, and any other fields.
-fn market(rest: Str) -> Text { "\{{market_fields}, {rest}}" }
-
-// One campaign, with 121 visitors an hour.
-fn lone(budget: Int, rest: Str) -> Text {
-  """
-    \{
-      "auction": \{"relevance_floor": 0.3, "reserve_price": 10},
-      "clicks": \{"rate": 1, "min_delay_minutes": 0, "max_delay_minutes": 0},
-      "audiences": [\{"name": "runners", "hourly_visitors": [121{",121".repeat(23)}]}],
-      "campaigns": [\{"name": "shoes", "budget": {budget}, "opening_bid": 20, "max_bid": 60,
-        "relevance": \{"runners": 0.5}}],
-      {rest}
-    }
-    """
+import ./testing/sources {
+  Source, busy_evening, campaign, lone, market, race_day, stepper, unpaced,
 }
 
-fn list(field: Str, items: [Str]) -> Text { "\"{field}\": [{items.join(", ")}]" }
+const slow = stepper("slow", "0.01")
+const hasty = stepper("hasty", "0.12")
+const paced = stepper("paced", "0.1", every_minutes: 30)
 
-const unpaced = `{"name": "unpaced", "rule": {"type": "fixed"}}`
-const slow = `{"name": "slow", "rule": {"type": "step", "size": 0.01}}`
-const slow_too = `{"name": "slow too", "rule": {"type": "step", "size": 0.01}}`
-const middling = `{"name": "middling", "rule": {"type": "step", "size": 0.04}}`
-const hasty = `{"name": "hasty", "rule": {"type": "step", "size": 0.12}}`
-const paced = `{"name": "paced", "rule": {"type": "step", "size": 0.1}, "every_minutes": 30}`
-
-const busy_evening = `{"name": "busy evening", "changes": [{"from_hour": 18, "percent": 150}]}`
 const dark_evening = `{"name": "dark evening", "changes": [{"from_hour": 18, "percent": 0}]}`
-const race_day = `
-  {"name": "race day", "changes": [
-    {"audience": "runners", "from_hour": 9, "to_hour": 12, "percent": 250},
-    {"audience": "runners", "from_hour": 12, "to_hour": 14, "percent": 0},
-    {"audience": "cooks", "percent": 75}]}
-  `
 const outage = `
   {"name": "outage", "changes": [
     {"from_hour": 6, "to_hour": 9, "percent": 0},
     {"audience": "runners", "from_hour": 9, "to_hour": 10, "percent": 50}]}
   `
 
-fn fields(controllers: [Str], surprises: [Str], goals: Str = "") -> Text {
-  "{list("controllers", controllers)}, {list("surprises", surprises)}, \"goals\": \{{goals}}"
-}
+const with_outage = Source { ..lone(20_000), controllers: [paced], surprises: [outage] }
 
 test "--surprise gives the usual report for the real day" with scenarios {
-  source = market(fields([hasty], [busy_evening, race_day]))
+  source = Source { ..market, controllers: [hasty], surprises: [busy_evening, race_day] }
   lines = rows(printed(source, `--surprise "race day" --seed 2`))
   expect lines[0]
     == "Seed 2. Visitors: 33,550, the same for each controller. Relevance floor: 0.3. "
@@ -84,8 +36,7 @@ test "--surprise gives the usual report for the real day" with scenarios {
 }
 
 test "--json names the surprise, and counts the visitors who came" with scenarios {
-  source = lone(20_000, fields([paced], [outage]))
-  text = printed(source, "--surprise outage --json")
+  text = printed(with_outage, "--surprise outage --json")
   expect text.starts_with(`{"seed":1,"surprise":"outage","controllers":[{"name":"paced",`)
   expect text.contains(`"spent_by_hour":[560,560,480,440,560,520,0,0,0,700,1080,1100,1100,`)
 
@@ -96,17 +47,19 @@ test "--json names the surprise, and counts the visitors who came" with scenario
 }
 
 test "surprises change neither report unless one is asked for" with scenarios {
-  source = lone(20_000, fields([paced], [outage]))
   options = each("", "--json")
-  expect printed(source, options) == printed(lone(20_000, fields([paced], [])), options)
+  expect printed(with_outage, options) == printed(Source { ..with_outage, surprises: [] }, options)
 }
 
 test "an unknown surprise is refused, and so is a bad one that isn't asked for" with scenarios {
-  source = lone(20_000, fields([paced], [outage]))
   name = each("blizzard", "forecast")
-  expect run(source, "--surprise {name}") == refused("no surprise is named \"{name}\"")
+  expect run(with_outage, "--surprise {name}") == refused("no surprise is named \"{name}\"")
 
-  overlapping = lone(20_000, fields([paced], [outage.replace(`"to_hour": 9`, `"to_hour": 10`)]))
+  overlapping = Source {
+    ..with_outage,
+    surprises: [outage.replace(`"to_hour": 9`, `"to_hour": 10`)],
+  }
+
   expect run(overlapping)
     == refused(`"surprises[0]": two changes in "outage" cover the same audience in hour 9`)
 }
@@ -114,7 +67,13 @@ test "an unknown surprise is refused, and so is a bad one that isn't asked for" 
 test "--stress gives the worst figures of each controller and traffic" with scenarios {
   set_time_limit(120s)
   goals = `"max_out_early": 3, "min_budget_used": 0.98, "min_evening_relevance": 0.765`
-  source = market(fields([slow, middling, hasty], [busy_evening, race_day], goals))
+  source = Source {
+    ..market,
+    controllers: [slow, stepper("middling", "0.04"), hasty],
+    surprises: [busy_evening, race_day],
+    goals,
+  }
+
   expect printed(source, "--stress 3") == """
     Seeds 1 to 3. Days: 9, the same for each controller.
     Goals: max_out_early 3, min_budget_used 0.98, min_evening_relevance 0.765, max_chasing_pairs 0.
@@ -146,9 +105,9 @@ test "--stress gives the worst figures of each controller and traffic" with scen
 
 test "a tie goes to the more relevant controller, and then to the first" with scenarios {
   set_time_limit(120s)
-  controllers: List<Str> = [hasty, slow, slow_too, unpaced]
+  controllers: List<Text> = [hasty, slow, stepper("slow too", "0.01"), unpaced]
   goals = `"max_out_early": 4, "min_budget_used": 0, "max_chasing_pairs": 6`
-  source = market(fields(controllers, [busy_evening], goals))
+  source = Source { ..market, controllers, surprises: [busy_evening], goals }
   expect printed(source, "--stress 2 --seed -1") == """
     Seeds -1 to 0. Days: 4, the same for each controller.
     Goals: max_out_early 4, min_budget_used 0, min_evening_relevance 0, max_chasing_pairs 6.
@@ -179,8 +138,7 @@ test "a tie goes to the more relevant controller, and then to the first" with sc
 }
 
 test "a figure that only rounds to its goal misses it" with scenarios {
-  source = lone(33_067, list("controllers", [unpaced]))
-  expect printed(source, "--stress 1 --seed 4") == """
+  expect printed(lone(33_067), "--stress 1 --seed 4") == """
     Seeds 4 to 4. Days: 1, the same for each controller.
     Goals: max_out_early 0, min_budget_used 0.9, min_evening_relevance 0, max_chasing_pairs 0.
 
@@ -204,22 +162,22 @@ test "with no budget and no ads, only a minimum relevance is missed" with scenar
     ("0", "unpaced forecast 2 0 - - 0 -", "Best: unpaced."),
     ("0.0001", "unpaced forecast 0 0 - !- 0 1", "No controller passed a day."),
   )
-  source = lone(0, fields([unpaced], [], "\"min_evening_relevance\": {minimum}"))
+  source = Source { ..lone(0), surprises: [], goals: "\"min_evening_relevance\": {minimum}" }
   lines = rows(printed(source, "--stress 2"))
   expect lines[5] == row and lines[11].ends_with(" -") and lines.last() == verdict
 }
 
 test "--stress needs 1 to 1,000 seeds that are all in range, and no --surprise" with scenarios {
   most = Int.max_value()
-  source = lone(20_000, fields([paced], [outage]))
-  expect printed(source, "--stress 2 --seed {most - 1}").starts_with("Seeds {most - 1} to {most}. ")
+  expect printed(with_outage, "--stress 2 --seed {most - 1}")
+    .starts_with("Seeds {most - 1} to {most}. ")
   for (options, reason) in [
     ("--stress 0", "1 to 1000"),
     ("--stress 1001", "1 to 1000"),
     ("--stress 2 --surprise outage", "can't be used with --surprise"),
     ("--stress 2 --seed 9223372036854775807", "the last seed of --stress is out of range"),
   ] {
-    result = run(source, options)
+    result = run(with_outage, options)
     expect result.exit_code == 2 and result.stdout == "" and result.stderr.contains(reason)
   }
 }
@@ -252,7 +210,13 @@ test "--stress with --json lists every day, and the goals that it missed" with s
     day_json(dark, 7, 0, 13_560, "null", unspent),
     day_json(dark, 8, 0, 12_060, "null", unspent),
   ]
-  source = lone(20_000, fields([unpaced, paced], [dark_evening], `"min_evening_relevance": 0.5`))
+  source = Source {
+    ..lone(20_000),
+    controllers: [unpaced, paced],
+    surprises: [dark_evening],
+    goals: `"min_evening_relevance": 0.5`,
+  }
+
   expect printed(source, "--stress 2 --seed 7 --json")
     == `{"budget":20000,"best":"paced","controllers":[`
       + `{"name":"unpaced","days_passed":0,"average_relevance":0.5,"days":[`
@@ -264,9 +228,8 @@ test "--stress with --json lists every day, and the goals that it missed" with s
 
 test "a stress test's JSON has null for no best and no ads, and sums that pass an Int"
     with scenarios {
-  source = market(list("controllers", [unpaced]))
-    .replace("120000", "{Int.max_value()}")
-    .replace(`"reserve_price": 10`, `"reserve_price": 1000`)
+  var source = Source { ..market, reserve: 1000 }
+  source.campaigns[0] = campaign("shoes", Int.max_value(), 40, 150, `"runners": 0.8`)
   expect printed(source, "--stress 1 --json")
     == `{"budget":9223372036855010807,"best":null,"controllers":[`
       + `{"name":"unpaced","days_passed":0,"average_relevance":null,"days":[`
