@@ -3,7 +3,7 @@ import server/scenarios
 import ./testing/command { printed, refused, run }
 import ./testing/reports { rows }
 import ./testing/sources {
-  Source, audience, busy_evening, campaign, cooks_by_hour, market, stepper,
+  Source, audience, busy_evening, campaign, cooks_by_hour, hasty, market, stepper,
 }
 
 // A campaign that can afford its one bid all day.
@@ -62,7 +62,6 @@ test "a traffic plan saves money for an audience that only the boost can reach" 
 }
 
 const calm = stepper("calm", "0.03")
-const hasty = stepper("hasty", "0.12")
 
 // Watches may have a boost, and so may socks, which takes the place of loans.
 fn boosted(take controllers: List<Text>, watches: Str? = "0.2", socks: Str? = "0.3") -> Source {

@@ -3,7 +3,7 @@ import json
 import server/scenarios { run_command }
 import ./testing/command { printed, refused, run, with_day }
 import ./testing/reports { rows }
-import ./testing/sources { Source, audience, campaign, stepper, tiny }
+import ./testing/sources { Source, audience, campaign, stepper, tiny, with_outage }
 
 test "a day that can be worked out by hand" with scenarios {
   with_day(tiny, () => {
@@ -202,4 +202,19 @@ test "with steps of 0.02, the example's shoes is back at its opening bid at 00:4
   var given = scenario.parse(weekday.replace(`"fixed"`, `"step", "size": 0.02`))
   given.controllers.truncate(1)
   expect rehearsal.rehearse(given, 1).trials[0].day.campaigns[0].bids[40] == 40
+}
+
+test "--stress needs 1 to 1,000 seeds that are all in range, and no --surprise" with scenarios {
+  most = Int.max_value()
+  expect printed(with_outage, "--stress 2 --seed {most - 1}")
+    .starts_with("Seeds {most - 1} to {most}. ")
+  for (options, reason) in [
+    ("--stress 0", "1 to 1000"),
+    ("--stress 1001", "1 to 1000"),
+    ("--stress 2 --surprise outage", "can't be used with --surprise"),
+    ("--stress 2 --seed 9223372036854775807", "the last seed of --stress is out of range"),
+  ] {
+    result = run(with_outage, options)
+    expect result.exit_code == 2 and result.stdout == "" and result.stderr.contains(reason)
+  }
 }

@@ -1,11 +1,9 @@
 import ./day { CampaignDay, Hour }
-import ./pacing { Proportional, Step }
-import ./testing/samples
-import ./surprise { Change, Percent }
+import ./pacing { Step }
+import ./testing/samples { unpaced }
 import ./units { Fraction }
 
-const unpaced = Controller { name: "unpaced", rule: :fixed }
-const stepper = Controller { name: "stepper", rule: :step(Step { size: 0.1 }) }
+const stepper = samples.stepper(0.1)
 
 // All of each day but its proof-only visits, which can't be compared.
 fn days(take controllers: List<Controller>, seed: Int) -> List<(List<CampaignDay>, List<Hour>)> {
@@ -47,62 +45,6 @@ test "a campaign with its own controller and its own audience has the same day i
   expect trials[0].day.campaigns[0] != trials[1].day.campaigns[0]
   expect trials[0].day.campaigns[1] == trials[1].day.campaigns[1]
   expect trials[0].day.campaigns[1].bids[10] == 55
-}
-
-// One of the audiences is small enough to skip minutes.
-fn two_audiences(take controllers: List<Controller>) -> Scenario {
-  var loans = samples.campaign("loans", 9000, "runners", 0.6)
-  loans.relevance["cooks"] = 0.5
-  var world = samples.world(
-    [samples.audience("runners", 100, spread: 0.2), samples.audience("cooks", 25, spread: 0.3)],
-    [samples.campaign("shoes", 12_000, "runners", 0.8), loans],
-  )
-  world.clicks.max_delay_minutes = 90
-  Scenario { world, controllers }
-}
-
-type FirstHour = Int where 0 <= it < 24
-
-test "no controller foresees a surprise" (
-  hour: FirstHour,
-  percent: Percent,
-  is_for_everyone: Bool,
-  seed: Int,
-) {
-  set_time_limit(120s)
-  eager = Controller { name: "eager", rule: :proportional(Proportional { gain: 0.2 }) }
-  scenario = two_audiences([stepper, eager])
-  audience: Name? = if is_for_everyone { none } else { "cooks" }
-  odd = Surprise { name: "odd", changes: [Change { audience, from_hour: hour, percent }] }
-  as_forecast = rehearse(scenario, seed).trials
-  for at, trial in rehearse(scenario, seed, odd).trials {
-    expected = as_forecast[at].day
-    expect trial.day.hours[..hour] == expected.hours[..hour]
-    for place, campaign in trial.day.campaigns {
-      twin = expected.campaigns[place]
-
-      // The hour's first bid is set before any of its visitors come.
-      expect campaign.bids.first_items(hour * 60 + 1) == twin.bids.first_items(hour * 60 + 1)
-      expect campaign.billing.account.spent_by_period[..hour]
-        == twin.billing.account.spent_by_period[..hour]
-    }
-  }
-}
-
-test "a surprise is a scenario with its counts, but for the traffic plans" {
-  scenario = two_audiences([Controller { ..stepper, name: "even", plan: :even }, stepper])
-  rush = Surprise { name: "rush", changes: [Change { from_hour: 12, percent: 250 }] }
-  var foreseen = copy scenario
-  for at, count in [250, 62] {
-    for hour in 12..24 { foreseen.world.audiences[at].hourly_visitors[hour] = count }
-  }
-
-  seed = each(1..4)
-  (surprised, known) = (rehearse(scenario, seed, rush).trials, rehearse(foreseen, seed).trials)
-  expect surprised[0].day.campaigns == known[0].day.campaigns
-  expect surprised[0].day.hours == known[0].day.hours
-  expect surprised[0].findings == known[0].findings and not known[0].findings.chases.is_empty()
-  expect surprised[1].day.campaigns[0].bids[..720] != known[1].day.campaigns[0].bids[..720]
 }
 
 test "a campaign with no last hour is never out early, and its plan makes no difference" {

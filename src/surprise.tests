@@ -1,4 +1,12 @@
+import json
+import server/scenarios
+import ./pacing { Controller, Proportional }
+import ./rehearsal { rehearse }
+import ./scenario { Scenario }
+import ./testing/command { printed, refused, run }
+import ./testing/reports { rows }
 import ./testing/samples
+import ./testing/sources { Source, busy_evening, hasty, market, outage, race_day, with_outage }
 
 const names: List<Text> = ["runners", "cooks", "readers"]
 
@@ -69,4 +77,103 @@ test "overlaps and counts agree with marking each audience's hours" (
       row => row.map(percents => Size(Int(per_hour) * (percents.first() else 100) / 100))
     )
   }
+}
+
+// One of the audiences is small enough to skip minutes.
+fn two_audiences(take controllers: List<Controller>) -> Scenario {
+  var loans = samples.campaign("loans", 9000, "runners", 0.6)
+  loans.relevance["cooks"] = 0.5
+  var world = samples.world(
+    [samples.audience("runners", 100, spread: 0.2), samples.audience("cooks", 25, spread: 0.3)],
+    [samples.campaign("shoes", 12_000, "runners", 0.8), loans],
+  )
+  world.clicks.max_delay_minutes = 90
+  Scenario { world, controllers }
+}
+
+test "no controller foresees a surprise" (
+  hour: Start,
+  percent: Percent,
+  is_for_everyone: Bool,
+  seed: Int,
+) {
+  set_time_limit(120s)
+  eager = Controller { name: "eager", rule: :proportional(Proportional { gain: 0.2 }) }
+  scenario = two_audiences([samples.stepper(0.1), eager])
+  audience: Name? = if is_for_everyone { none } else { "cooks" }
+  odd = Surprise { name: "odd", changes: [Change { audience, from_hour: hour, percent }] }
+  as_forecast = rehearse(scenario, seed).trials
+  for at, trial in rehearse(scenario, seed, odd).trials {
+    expected = as_forecast[at].day
+    expect trial.day.hours[..hour] == expected.hours[..hour]
+    for place, campaign in trial.day.campaigns {
+      twin = expected.campaigns[place]
+
+      // The hour's first bid is set before any of its visitors come.
+      expect campaign.bids.first_items(hour * 60 + 1) == twin.bids.first_items(hour * 60 + 1)
+      expect campaign.billing.account.spent_by_period[..hour]
+        == twin.billing.account.spent_by_period[..hour]
+    }
+  }
+}
+
+test "a surprise is a scenario with its counts, but for the traffic plans" {
+  stepper = samples.stepper(0.1)
+  scenario = two_audiences([Controller { ..stepper, name: "even", plan: :even }, stepper])
+  rush = Surprise { name: "rush", changes: [Change { from_hour: 12, percent: 250 }] }
+  var foreseen = copy scenario
+  for at, count in [250, 62] {
+    for hour in 12..24 { foreseen.world.audiences[at].hourly_visitors[hour] = count }
+  }
+
+  seed = each(1..4)
+  (surprised, known) = (rehearse(scenario, seed, rush).trials, rehearse(foreseen, seed).trials)
+  expect surprised[0].day.campaigns == known[0].day.campaigns
+  expect surprised[0].day.hours == known[0].day.hours
+  expect surprised[0].findings == known[0].findings and not known[0].findings.chases.is_empty()
+  expect surprised[1].day.campaigns[0].bids[..720] != known[1].day.campaigns[0].bids[..720]
+}
+
+test "--surprise gives the usual report for the real day" with scenarios {
+  source = Source { ..market, controllers: [hasty], surprises: [busy_evening, race_day] }
+  lines = rows(printed(source, `--surprise "race day" --seed 2`))
+  expect lines[0]
+    == "Seed 2. Visitors: 33,550, the same for each controller. Relevance floor: 0.3. "
+      + "Surprise: race day."
+  expect lines[4] == "hasty 349,904 98.6% 7,081 3 0.755 0.788 75.1% 20.8% 4"
+  expect lines.last_items(4) == [
+    "pans and loans: 00:40-17:30",
+    "Top two in 6,219 auctions. Of their 10,249 ads, 25.9% pushed a better one aside.",
+    "With loans held steady, pans bids 28.3% differently, and swings by 22.4% instead of 22.8%.",
+    "With pans held steady, loans bids 22.4% differently, and swings by 16.3% instead of 19.3%.",
+  ]
+}
+
+test "--json names the surprise, and counts the visitors who came" with scenarios {
+  text = printed(with_outage, "--surprise outage --json")
+  expect text.starts_with(`{"seed":1,"surprise":"outage","controllers":[{"name":"paced",`)
+  expect text.contains(`"spent_by_hour":[560,560,480,440,560,520,0,0,0,700,1080,1100,1100,`)
+
+  report = json.parse(text)
+  hours = report.at("controllers").item(0).at("hours")
+  expect List.filled_by(24, hour => hours.item(hour).at("visitors").int())
+    == List.filled(6, 121) + [0, 0, 0, 60] + List.filled(14, 121)
+}
+
+test "surprises change neither report unless one is asked for" with scenarios {
+  options = each("", "--json")
+  expect printed(with_outage, options) == printed(Source { ..with_outage, surprises: [] }, options)
+}
+
+test "an unknown surprise is refused, and so is a bad one that isn't asked for" with scenarios {
+  name = each("blizzard", "forecast")
+  expect run(with_outage, "--surprise {name}") == refused("no surprise is named \"{name}\"")
+
+  overlapping = Source {
+    ..with_outage,
+    surprises: [outage.replace(`"to_hour": 9`, `"to_hour": 10`)],
+  }
+
+  expect run(overlapping)
+    == refused(`"surprises[0]": two changes in "outage" cover the same audience in hour 9`)
 }

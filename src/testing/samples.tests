@@ -1,5 +1,6 @@
 // Small worlds for the tests to start from.
 import ../auction { Terms }
+import ../pacing { Controller, Gain, Step }
 import ../units { Fraction, Money }
 import ../world { Audience, Campaign, Clicks, World }
 
@@ -36,4 +37,10 @@ pub fn world(
     audiences,
     campaigns,
   }
+}
+
+pub const unpaced = Controller { name: "unpaced", rule: :fixed }
+
+pub fn stepper(size: Gain) -> Controller {
+  Controller { name: "stepper", rule: :step(Step { size }) }
 }

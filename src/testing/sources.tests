@@ -66,12 +66,20 @@ pub fn stepper(name: Str, size: Str, every_minutes: Int? = none) -> Text {
     """
 }
 
+pub const hasty = stepper("hasty", "0.12")
+pub const paced = stepper("paced", "0.1", every_minutes: 30)
+
 pub const busy_evening = `{"name": "busy evening", "changes": [{"from_hour": 18, "percent": 150}]}`
 pub const race_day = `
   {"name": "race day", "changes": [
     {"audience": "runners", "from_hour": 9, "to_hour": 12, "percent": 250},
     {"audience": "runners", "from_hour": 12, "to_hour": 14, "percent": 0},
     {"audience": "cooks", "percent": 75}]}
+  `
+pub const outage = `
+  {"name": "outage", "changes": [
+    {"from_hour": 6, "to_hour": 9, "percent": 0},
+    {"audience": "runners", "from_hour": 9, "to_hour": 10, "percent": 50}]}
   `
 
 // Shoes gets a click a minute, at a price of 10 that's charged 20 minutes later.
@@ -94,6 +102,8 @@ pub fn lone(budget: Int) -> Source {
     campaigns: [campaign("shoes", budget, 20, 60, `"runners": 0.5`)],
   }
 }
+
+pub const with_outage = Source { ..lone(20_000), controllers: [paced], surprises: [outage] }
 
 const runners_by_hour = [
   300, 200, 200, 200, 300, 500, 800, 1000, 1000, 900, 900, 1000,
