@@ -1,7 +1,8 @@
 import random
 import ./billing { Billing }
 import ./day { CampaignDay }
-import ./pacing { Controller, Gain, Pacer, Proportional, Step }
+import ./pacing { Controller, Gain, Pacer, Proportional }
+import ./testing/reports { rehearsed_rows }
 import ./testing/samples
 import ./world { Campaign }
 
@@ -189,7 +190,7 @@ test "a campaign that has run out in the replay before a chase begins isn't said
     Campaign { ..samples.campaign("ad", 145_900, "runners", 0.5), opening_bid: 35, max_bid: 100 },
   ]
   town = samples.world([runners], campaigns, delay: 0)
-  stepper = Controller { name: "stepper", rule: :step(Step { size: 0.2 }) }
+  stepper = samples.stepper(0.2)
   bidders = town.campaigns.map(campaign => Bidder.paced(Pacer(stepper, campaign, town)))
 
   // The first campaign only oscillates from 11:30. With the last held steady, it's out by 08:04.
@@ -267,4 +268,41 @@ test "scattered campaigns often have several chases" {
   set_time_limit(120s)
   expect List.filled_by(20, seed => expect_plain_chases(seed)).count(each => each.pairs().size > 1)
     >= 10
+}
+
+test "a rival that's held steady is only compared until it runs out" {
+  town = samples.world(
+    [samples.audience("all", 240, spread: 0.1)],
+    [
+      samples.campaign("shoes", 48_000, "all", 0.8),
+      samples.campaign("watches", 24_000, "all", 0.7),
+    ],
+    click_rate: 0.5,
+  )
+
+  // When it's held steady, watches runs out at 13:56.
+  expect rehearsed_rows(town, Controller { ..samples.stepper(0.25), every_minutes: 20 })
+      .last_items(4)
+    == [
+      "shoes and watches: 00:40-22:00",
+      "Top two in 5,366 auctions. Of their 5,520 ads, 29.5% pushed a better one aside.",
+      "With watches held steady, shoes bids 21.9% differently, and swings by 20.2% instead of 19.5%.",
+      "With shoes held steady, watches bids 18.1% differently, and swings by 21.7% instead of 21.0%.",
+    ]
+}
+
+test "answering a rival's absence isn't chasing" {
+  campaigns: List<Campaign> = [
+    Campaign { ..samples.campaign("shoes", 75_000, "all", 0.8), opening_bid: 30 },
+    Campaign { ..samples.campaign("watches", 90_000, "all", 0.7), opening_bid: 40 },
+  ]
+  town = samples.world([samples.audience("all", 600, spread: 0.1)], campaigns, click_rate: 0.5)
+  printed = rehearsed_rows(town, Controller { ..samples.stepper(0.3), every_minutes: 20 })
+  expect printed[4] == "stepper 165,000 100.0% 1,741 1 0.747 0.715 87.4% 6.8% 0"
+  expect printed.last_items(4) == [
+    "shoes: 01:00-19:20 (19 turns)",
+    "watches: 00:20-21:40 (22 turns)",
+    "Chasing one another",
+    "nobody",
+  ]
 }

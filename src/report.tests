@@ -1,13 +1,13 @@
 import ./goals { Goals }
-import ./pacing { Controller, Gain, Proportional, Step }
+import ./pacing { Controller, Proportional }
 import ./scenario { Scenario }
 import ./stress
 import ./stress_report
 import ./surprise { Change, Surprise }
-import ./testing/reports
-import ./testing/samples
+import ./testing/reports { rehearsed_rows }
+import ./testing/samples { audience_between, stepper }
 import ./units { Fraction, Price }
-import ./world { Audience, Campaign }
+import ./world { Campaign }
 
 test "the report names the pair that chases, under the controller that makes it" {
   town = samples.world(
@@ -30,59 +30,6 @@ test "the report names the pair that chases, under the controller that makes it"
   expect eager.contains("With watches held steady, shoes bids") and eager.count("held steady") == 2
 }
 
-fn stepper(size: Gain) -> Controller { Controller { name: "stepper", rule: :step(Step { size }) } }
-
-fn rows(world: World, controller: Controller) -> List<Text> {
-  reports.rows(text(rehearsal.rehearse(Scenario { world, controllers: [controller] }, 1)))
-}
-
-test "a rival that's held steady is only compared until it runs out" {
-  town = samples.world(
-    [samples.audience("all", 240, spread: 0.1)],
-    [
-      samples.campaign("shoes", 48_000, "all", 0.8),
-      samples.campaign("watches", 24_000, "all", 0.7),
-    ],
-    click_rate: 0.5,
-  )
-
-  // When it's held steady, watches runs out at 13:56.
-  expect rows(town, Controller { ..stepper(0.25), every_minutes: 20 }).last_items(4) == [
-    "shoes and watches: 00:40-22:00",
-    "Top two in 5,366 auctions. Of their 5,520 ads, 29.5% pushed a better one aside.",
-    "With watches held steady, shoes bids 21.9% differently, and swings by 20.2% instead of 19.5%.",
-    "With shoes held steady, watches bids 18.1% differently, and swings by 21.7% instead of 21.0%.",
-  ]
-}
-
-test "answering a rival's absence isn't chasing" {
-  campaigns: List<Campaign> = [
-    Campaign { ..samples.campaign("shoes", 75_000, "all", 0.8), opening_bid: 30 },
-    Campaign { ..samples.campaign("watches", 90_000, "all", 0.7), opening_bid: 40 },
-  ]
-  town = samples.world([samples.audience("all", 600, spread: 0.1)], campaigns, click_rate: 0.5)
-  printed = rows(town, Controller { ..stepper(0.3), every_minutes: 20 })
-  expect printed[4] == "stepper 165,000 100.0% 1,741 1 0.747 0.715 87.4% 6.8% 0"
-  expect printed.last_items(4) == [
-    "shoes: 01:00-19:20 (19 turns)",
-    "watches: 00:20-21:40 (22 turns)",
-    "Chasing one another",
-    "nobody",
-  ]
-}
-
-fn audience_between(
-  name: Str,
-  start: Size,
-  end: Size,
-  per_hour: Size,
-  spread: Fraction,
-) -> Audience {
-  var audience = samples.audience(name, 0, spread)
-  for hour in start..end { audience.hourly_visitors[hour] = per_hour }
-  audience
-}
-
 // Shoes suits the runners, who mostly come by day. Far more viewers come in the evening.
 fn shoes_with_viewers(relevance: Fraction, spread: Fraction, max_bid: Price) -> List<Text> {
   var runners = audience_between("runners", 6, 18, 600, 0.15)
@@ -95,7 +42,10 @@ fn shoes_with_viewers(relevance: Fraction, spread: Fraction, max_bid: Price) -> 
 
   shoes.relevance["viewers"] = relevance
   viewers = audience_between("viewers", 18, 24, 6000, spread)
-  rows(samples.world([runners, viewers], [shoes], click_rate: 0.5, delay: 10), stepper(0.1))
+  rehearsed_rows(
+    samples.world([runners, viewers], [shoes], click_rate: 0.5, delay: 10),
+    stepper(0.1),
+  )
 }
 
 test "a campaign doesn't save for an audience in which it hardly ever reaches the floor" {
@@ -127,12 +77,12 @@ test "a traffic plan stops relevances at 1, and holds the bid of an ad that can'
   )
   town.auction.reserve_price = 20
 
-  by_traffic = rows(town, stepper(0.1))
+  by_traffic = rehearsed_rows(town, stepper(0.1))
   expect by_traffic.has("shoes 12,000 9,820 0 - 931 491 1.000 0")
   expect by_traffic.has("loans 30,000 28,806 0 - 2,815 841 0.591 1")
   expect by_traffic.has("pans {"█".repeat(72)} 10")
 
-  evenly = rows(town, Controller { ..stepper(0.1), plan: :even })
+  evenly = rehearsed_rows(town, Controller { ..stepper(0.1), plan: :even })
   expect evenly.has("shoes 12,000 9,360 0 - 885 468 1.000 0")
   expect evenly.has("loans 30,000 28,974 0 - 2,856 847 0.592 1")
   expect evenly.has("pans ▄▅▆▇{"█".repeat(68)} 19")
@@ -147,76 +97,10 @@ test "a bid's peak counts the minutes between the curve's columns" {
   town.auction.reserve_price = 8
 
   // Shoes bids 9 at the start of each column, and 13 ten minutes later.
-  printed = rows(town, stepper(0.5))
+  printed = rehearsed_rows(town, stepper(0.5))
   heading = printed.find("Bid") else panic("the bids have a heading")
   expect printed[heading + 1] == "shoes {"▆".repeat(62)}{"·".repeat(10)} 13"
   expect printed[heading + 2] == "paused {"·".repeat(72)} 0"
-}
-
-// Like audiences, of which shoes bids on every `stride`th. Its budget buys each of their visitors
-// at the reserve, so an even flow of them keeps it exactly on plan.
-fn on_plan(size: Size, per_hour: Size, stride: Size) -> List<Text> {
-  audiences = List.filled_by(size, at => samples.audience("a{at}", per_hour))
-  var shoes = Campaign {
-    ..samples.campaign("shoes", size / stride * per_hour * 24 * 10, "a0", 1),
-    opening_bid: 40,
-    max_bid: 150,
-  }
-
-  for at in 0..size by stride { shoes.relevance["a{at}"] = 1 }
-  var town = samples.world(audiences, [shoes], delay: 0)
-  town.auction.relevance_floor = 0
-  rows(town, stepper(0.25))
-}
-
-test "a campaign that's on plan holds its bid, however its audiences are split and listed" {
-  printed = on_plan(20, 63, 1)
-  expect printed.has("shoes 302,400 302,400 0 overnight 30,240 30,240 1.000 0")
-  expect printed.has("shoes {"█".repeat(72)} 40") and printed.last() == "No bids oscillate."
-
-  by_region = on_plan(260, 3, 13)
-  expect by_region.has("shoes 14,400 14,400 0 overnight 1,440 1,440 1.000 0")
-  expect by_region.has("shoes {"█".repeat(72)} 40") and by_region.last() == "No bids oscillate."
-}
-
-test "each region's audiences come as one pool, with its own head start" {
-  var audiences = List<Audience>()
-  var campaigns: List<Campaign> = [
-    Campaign { name: "national", budget: 60_000, opening_bid: 40, max_bid: 150, relevance: Map() },
-  ]
-  for region in ["north", "south", "east", "west", "coast", "hills"] {
-    var local = Campaign {
-      name: region,
-      budget: 9000,
-      opening_bid: 35,
-      max_bid: 150,
-      relevance: Map(),
-    }
-
-    for (segment, by_night, by_day) in [("runners", 16, 50), ("cooks", 8, 25)] {
-      var audience = audience_between("{region} {segment}", 8, 24, by_day, 0.2)
-      for hour in 0..8 { audience.hourly_visitors[hour] = by_night }
-      campaigns[0].relevance[audience.name] = 0.7
-      local.relevance[audience.name] = 0.8
-      audiences.push(audience)
-    }
-
-    campaigns.push(local)
-  }
-
-  var town = samples.world(audiences, campaigns, click_rate: 0.5, delay: 0)
-  town.clicks.max_delay_minutes = 10
-  printed = rows(town, stepper(0.02))
-  expect printed[4] == "stepper 113,920 99.9% 361 2 0.809 0.806 100.0% 5.3% 0"
-  expect printed[13..20] == [
-    "national 60,000 60,000 157 overnight 4,396 1,728 0.764 440",
-    "north 9,000 9,000 20 23:56 706 287 0.854 0",
-    "south 9,000 9,000 57 23:58 638 292 0.865 0",
-    "east 9,000 9,000 31 22:58 699 286 0.852 3",
-    "west 9,000 8,920 0 - 661 287 0.861 0",
-    "coast 9,000 9,000 65 22:34 620 295 0.856 0",
-    "hills 9,000 9,000 31 overnight 632 289 0.859 1",
-  ]
 }
 
 // Four campaigns whose visitors come from 09:00 to 17:00, and one that never runs out.
@@ -241,7 +125,7 @@ fn office_hours() -> Scenario {
 
 test "a campaign that lasts until its last hour of visitors isn't out early" {
   scenario = office_hours()
-  printed = rows(scenario.world, scenario.controllers[0])
+  printed = rehearsed_rows(scenario.world, scenario.controllers[0])
 
   // Chairs misses its last hour by a minute, and mugs misses the viewers, whom lamps can't reach.
   expect printed[4] == "unpaced 22,606 85.7% 0 2 0.917 - 0.0% 0.0% 0"

@@ -1,7 +1,7 @@
 // The stress test as JSON. It's written a day at a time, since all of it may be large.
 import json { Json }
 import ./export { number }
-import ./goals { Figures, Goal }
+import ./goals { Goal }
 import ./stress { Series, StressTest }
 
 data DayReport {

@@ -44,3 +44,16 @@ pub const unpaced = Controller { name: "unpaced", rule: :fixed }
 pub fn stepper(size: Gain) -> Controller {
   Controller { name: "stepper", rule: :step(Step { size }) }
 }
+
+// Its visitors come from the hour `start`, up to but not including `end`.
+pub fn audience_between(
+  name: Str,
+  start: Size,
+  end: Size,
+  per_hour: Size,
+  spread: Fraction,
+) -> Audience {
+  var made = audience(name, 0, spread)
+  for hour in start..end { made.hourly_visitors[hour] = per_hour }
+  made
+}
