@@ -1,9 +1,11 @@
 import random
 import ./billing { Billing }
+import ./controller { Controller, Proportional }
 import ./day { CampaignDay }
-import ./pacing { Controller, Gain, Pacer, Proportional }
+import ./pacing { Pacer }
 import ./testing/reports { rehearsed_rows }
 import ./testing/samples
+import ./units { Gain }
 import ./world { Campaign }
 
 fn advertiser(audience: Str) -> Campaign { samples.campaign("ad", 100_000, audience, 0.8) }

@@ -2,11 +2,12 @@
 // and compares their numbers with a slow model's.
 import random { Rng }
 import ./chase { Findings }
+import ./controller { Controller, Proportional, Rule, Step }
 import ./day { Bidder, Day }
 import ./oscillation { Oscillation }
-import ./pacing { Controller, Gain, Pacer, Proportional, Rule, Step }
+import ./pacing { Pacer }
 import ./testing/samples
-import ./units { Fraction, Money }
+import ./units { Fraction, Gain, Money }
 import ./world { Campaign, World }
 
 const island_names: List<Text> = ["runners", "cooks"]

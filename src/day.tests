@@ -1,4 +1,4 @@
-import ./pacing { Controller, Proportional, Rule }
+import ./controller { Controller, Proportional, Rule }
 import ./testing/samples
 import ./world { Campaign }
 

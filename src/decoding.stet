@@ -1,8 +1,7 @@
 // Says why a scenario couldn't be decoded. The JSON reader's words are used, but for one mistake:
 // if a number with an exponent has too many places, it calls that out of range or invalid.
 import json
-import ./pacing { gain_places, gain_scale }
-import ./units { fraction_places }
+import ./units { fraction_places, gain_places, gain_scale }
 
 const number_characters = ascii_set("0123456789+-.eE")
 

@@ -1,31 +1,13 @@
 // Controllers, which raise or lower a campaign's bid according to how fast it's spending. They see
 // only the clicks that have been charged, so they always act on old news.
 import big { Integer }
-import json { Json }
 import ./auction { Offer, Terms }
+import ./controller { Controller, Plan, Proportional, Rule, Step }
 import ./stepper { Pace, Stepper }
-import ./units { Fraction, Minute, Money, fraction_scale, hours_per_day, minutes_per_hour }
-import ./world { Audience, Campaign, Name, World }
-
-pub data Controller { name: Name, rule: Rule, every_minutes: Interval = 10, plan: Plan = :traffic }
-
-pub type Interval = Int where it >= 1, "must be at least 1", it <= Size.largest(), "is too large"
-
-// How the money that's left should be shared over the rest of the day.
-pub type Plan = even | traffic
-
-pub type Rule = fixed | step(Step) | proportional(Proportional)
-
-pub data Step { size: Gain }
-pub data Proportional { gain: Gain, damping: Gain = 0 }
-pub type Gain = Decimal(6) where it >= 0
-pub const gain_places = 6
-
-// How many of a Gain's units make 1.
-pub const gain_scale = 1_000_000
-
-pub Rule is Json { tag = :member("type") }
-pub Controller is Json
+import ./units {
+  Fraction, Gain, Minute, Money, fraction_scale, gain_scale, hours_per_day, minutes_per_hour,
+}
+import ./world { Audience, Campaign, World }
 
 // The time between two checks. The plan is made anew at each check, so a campaign that fell behind
 // tries to catch up: it's to spend `available` × `weight` ÷ `weight_to_midnight`.

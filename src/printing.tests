@@ -1,9 +1,9 @@
 // The proofs stop at the played day. These check that its numbers are printed in the right places.
 import json
 import ./chase { Chase, Chaser, Findings }
+import ./controller { Controller }
 import ./export
 import ./oscillation { Oscillation }
-import ./pacing { Controller }
 import ./rehearsal { Rehearsal }
 import ./report
 import ./scenario { Scenario }

@@ -1,9 +1,10 @@
 // Plays the same day once for each controller, and sums up how each did.
 import ./chase { Findings }
+import ./controller { Controller }
 import ./day { Bidder, Day }
 import ./directory { Directory }
 import ./goals { Figures }
-import ./pacing { Controller, Pacer }
+import ./pacing { Pacer }
 import ./scenario { Scenario }
 import ./surprise { Surprise }
 import ./tally { Tally }

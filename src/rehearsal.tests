@@ -1,5 +1,5 @@
+import ./controller { Step }
 import ./day { CampaignDay, Hour }
-import ./pacing { Step }
 import ./testing/samples { unpaced }
 import ./units { Fraction }
 

@@ -1,4 +1,5 @@
-import ./pacing { Controller, Pacer, Rule }
+import ./controller { Controller, Rule }
+import ./pacing { Pacer }
 import ./testing/samples
 
 // Otherwise a replay could differ for some other reason, and that would pass for a response.

@@ -1,5 +1,5 @@
+import ./controller { Controller, Proportional }
 import ./goals { Goals }
-import ./pacing { Controller, Proportional }
 import ./scenario { Scenario }
 import ./stress
 import ./stress_report

@@ -2,9 +2,9 @@
 // that each surprise gives one day.
 import format
 import json { Json }
+import ./controller { Controller }
 import ./decoding
 import ./goals { Goals }
-import ./pacing { Controller }
 import ./surprise { Surprise, forecast_name }
 import ./world { Campaign, World }
 

@@ -1,9 +1,10 @@
 // Compares step controllers with a slow model of the rule, for any bids, size, budget and traffic.
 import big { Integer }
 import random
-import ./pacing { Controller, Gain, Pacer, Plan, Rule, Step }
+import ./controller { Controller, Plan, Rule, Step }
+import ./pacing { Pacer }
 import ./testing/samples
-import ./units { Fraction, Money, Price }
+import ./units { Fraction, Gain, Money, Price }
 import ./world { Audience, Campaign }
 
 data Setup {

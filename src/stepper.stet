@@ -1,8 +1,7 @@
 // The bid of a step controller. It's kept as an exact fraction, since an error of any size can take
 // it across a whole number, and one unit can change who wins.
 import big { Integer, power }
-import ./pacing { Gain, gain_scale }
-import ./units { Money, Price }
+import ./units { Gain, Money, Price, gain_scale }
 
 // How a campaign's spending compares with its plan.
 pub type Pace = behind | on_plan | ahead

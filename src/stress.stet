@@ -1,7 +1,7 @@
 // Plays every controller on the forecast and each surprise, over many seeds, and finds the one that
 // holds up best. Only one day is in memory at a time.
+import ./controller { Controller }
 import ./goals { Figures, Goal, Goals }
-import ./pacing { Controller }
 import ./rehearsal
 import ./scenario { Scenario }
 import ./surprise { Surprise }

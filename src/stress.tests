@@ -1,6 +1,6 @@
-import ./pacing { Step }
-import ./testing/samples
+import ./controller { Step }
 import ./surprise { Change }
+import ./testing/samples
 
 fn small_market() -> Scenario {
   Scenario {

@@ -1,6 +1,6 @@
 import json
 import server/scenarios
-import ./pacing { Controller, Proportional }
+import ./controller { Controller, Proportional }
 import ./rehearsal { rehearse }
 import ./scenario { Scenario }
 import ./testing/command { printed, refused, run }

@@ -1,4 +1,4 @@
-// The units of money, relevance and time that the other modules share.
+// The units of money, relevance, gain and time that the other modules share.
 
 pub type Money = Int where it >= 0
 pub type Price = Int where it >= 1
@@ -13,6 +13,13 @@ pub const fraction_places = 4
 
 // How many of a Fraction's units make 1.
 pub const fraction_scale = 10_000
+
+// How hard a controller's rule corrects a bid.
+pub type Gain = Decimal(6) where it >= 0
+pub const gain_places = 6
+
+// How many of a Gain's units make 1.
+pub const gain_scale = 1_000_000
 
 pub const minutes_per_hour = 60
 pub const hours_per_day = 24

@@ -1,5 +1,5 @@
 // Helps a test to read a report.
-import ../pacing { Controller }
+import ../controller { Controller }
 import ../rehearsal
 import ../report
 import ../scenario { Scenario }

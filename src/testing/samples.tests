@@ -1,7 +1,7 @@
 // Small worlds for the tests to start from.
 import ../auction { Terms }
-import ../pacing { Controller, Gain, Step }
-import ../units { Fraction, Money }
+import ../controller { Controller, Step }
+import ../units { Fraction, Gain, Money }
 import ../world { Audience, Campaign, Clicks, World }
 
 pub fn audience(name: Str, per_hour: Size, spread: Fraction = 0) -> Audience {
