@@ -2,7 +2,6 @@ import random
 import ./billing { Billing }
 import ./controller { Controller, Proportional }
 import ./day { CampaignDay }
-import ./pacing { Pacer }
 import ./testing/reports { rehearsed_rows }
 import ./testing/samples
 import ./units { Gain }
@@ -18,7 +17,7 @@ fn findings(entrants: [(Campaign, Gain)], seed: Int) -> Findings {
   town = samples.world(audiences, entrants.map(each => each.0))
   bidders = entrants.map(((campaign, gain)) => {
     controller = Controller { name: "tried", rule: :proportional(Proportional { gain }) }
-    Bidder.paced(Pacer(controller, campaign, town))
+    Bidder.paced(samples.pacer(controller, campaign, town))
   })
 
   investigate(town, seed, bidders, day.play(town, seed, bidders))
@@ -133,7 +132,7 @@ test "turns may be two hours apart, and three times the longest delay and the in
   var town = samples.world([], [], delay: 5)
   town.clicks.max_delay_minutes = 30
   controller = Controller { name: "slow", rule: :fixed, every_minutes: 7 }
-  expect max_gap(:paced(Pacer(controller, advertiser("runners"), town)), town) == 231
+  expect max_gap(:paced(samples.pacer(controller, advertiser("runners"), town)), town) == 231
 }
 
 test "following a rival that doesn't react isn't chasing" {
@@ -142,7 +141,7 @@ test "following a rival that doesn't react isn't chasing" {
     List.filled(2, advertiser("runners")),
   )
   eager = Controller { name: "eager", rule: :proportional(Proportional { gain: 0.25 }) }
-  var bidders = List.filled(2, Bidder.paced(Pacer(eager, town.campaigns[0], town)))
+  var bidders = List.filled(2, Bidder.paced(samples.pacer(eager, town.campaigns[0], town)))
   bidders[each(0, 1)] = :scripted(List.filled_by(1440, now => Money(20 + now / 60 % 2 * 20)))
 
   found = investigate(town, 1, bidders, day.play(town, 1, bidders))
@@ -156,7 +155,7 @@ test "a chase's numbers are those of a replay, over just its own minutes" {
   )
   bidders = [Gain(0.2), Gain(0.3)].map(gain => {
     controller = Controller { name: "tried", rule: :proportional(Proportional { gain }) }
-    Bidder.paced(Pacer(controller, town.campaigns[0], town))
+    Bidder.paced(samples.pacer(controller, town.campaigns[0], town))
   })
 
   played = day.play(town, 5, bidders)
@@ -193,7 +192,7 @@ test "a campaign that has run out in the replay before a chase begins isn't said
   ]
   town = samples.world([runners], campaigns, delay: 0)
   stepper = samples.stepper(0.2)
-  bidders = town.campaigns.map(campaign => Bidder.paced(Pacer(stepper, campaign, town)))
+  bidders = town.campaigns.map(campaign => Bidder.paced(samples.pacer(stepper, campaign, town)))
 
   // The first campaign only oscillates from 11:30. With the last held steady, it's out by 08:04.
   found = investigate(town, 1, bidders, day.play(town, 1, bidders))
@@ -215,7 +214,9 @@ fn scattered(seed: Int) -> (World, List<Bidder>) {
   town = samples.world(audiences, campaigns, delay: rng.below(30))
   bidders = town.campaigns.map(campaign => {
     rule = Proportional { gain: Gain.units(rng.between(0, 400_000)) }
-    Bidder.paced(Pacer(Controller { name: "tried", rule: :proportional(rule) }, campaign, town))
+    Bidder.paced(
+      samples.pacer(Controller { name: "tried", rule: :proportional(rule) }, campaign, town)
+    )
   })
 
   (town, bidders)

@@ -5,7 +5,6 @@ import ./chase { Findings }
 import ./controller { Controller, Proportional, Rule, Step }
 import ./day { Bidder, Day }
 import ./oscillation { Oscillation }
-import ./pacing { Pacer }
 import ./testing/samples
 import ./units { Fraction, Gain, Money }
 import ./world { Campaign, World }
@@ -46,7 +45,7 @@ fn any_bidder(campaign: Campaign, world: World, edit rng: Rng) -> Bidder {
     else => :proportional(Proportional { gain })
   }
 
-  :paced(Pacer(Controller { name: "tried", rule, every_minutes }, campaign, world))
+  :paced(samples.pacer(Controller { name: "tried", rule, every_minutes }, campaign, world))
 }
 
 fn Islands.findings(self) -> Findings {

@@ -21,7 +21,8 @@ test "an unpaced campaign runs out, and its late clicks are written off" {
 test "a controller makes the money last" {
   world = town([samples.campaign("shoes", 5000, "runners", 1)])
   controller = Controller { name: "gentle", rule: :proportional(Proportional { gain: 0.1 }) }
-  shoes = play(world, 1, [:paced(Pacer(controller, world.campaigns[0], world))]).campaigns[0]
+  shoes =
+    play(world, 1, [:paced(samples.pacer(controller, world.campaigns[0], world))]).campaigns[0]
   expect (shoes.ran_out_at else 1439) > 22 * 60 and shoes.billing.account.spent > 4750
   expect play(world, 1, [always_bids(50)]).campaigns[0].ran_out_at == 520
 }
@@ -163,7 +164,7 @@ test "a controller sees only what's been charged, and stops with its campaign" (
     delay: delay,
   )
   var pacer =
-    Pacer(Controller { name: "hourly", rule, every_minutes: 60 }, world.campaigns[0], world)
+    samples.pacer(Controller { name: "hourly", rule, every_minutes: 60 }, world.campaigns[0], world)
   shoes = play(world, 1, [:paced(pacer)]).campaigns[0]
   expect shoes.bids.size == (shoes.ran_out_at else 1440)
   for hour, bids in shoes.bids.chunks(60) {

@@ -1,46 +1,47 @@
 // Finds a campaign's audiences by their names. A look at every audience for every campaign would
 // take time that grows with the square of the scenario.
-import ./world { Audience, Campaign, Name, World }
+import ./world { Audience, Campaign, Name }
 
-pub type Directory { world: read World, by_name: Map<Name, List<Audience>> }
+pub type Directory { by_name: Map<Name, List<Audience>> }
 
-pub fn Directory.new(world: World) -> Directory {
-  claim result.is_of(world)
+pub fn Directory.new(audiences: [Audience]) -> Directory {
+  claim result.is_of(audiences)
 
-  Directory { world, by_name: world.audiences.group_by(audience => audience.name) }
+  Directory { by_name: audiences.group_by(audience => audience.name) }
 }
 
-// The world with just the audiences that this campaign bids on, and no campaigns.
-pub fn Directory.narrowed_to(self, campaign: Campaign) -> World {
-  claim every world: World {
-    if @is_of(world) {
-      result.auction == world.auction and every audience: Audience {
-        result.audiences.has(audience)
-          == (world.audiences.has(audience) and campaign.relevance.has(audience.name))
+// The audiences that this campaign bids on.
+pub fn Directory.audiences_of(self, campaign: Campaign) -> List<Audience> {
+  claim every listed: [Audience] {
+    if @is_of(listed) {
+      every audience: Audience {
+        result.has(audience) == (listed.has(audience) and campaign.relevance.has(audience.name))
       }
     }
   }
 
   var audiences = List<Audience>()
   for name, _ in campaign.relevance {
-    invariant if @is_of(@world) {
-      every audience: Audience {
-        audiences.has(audience)
-          == (@world.audiences.has(audience)
-            and campaign.relevance.has(audience.name)
-            and not _rest.has(audience.name))
+    invariant every listed: [Audience] {
+      if @is_of(listed) {
+        every audience: Audience {
+          audiences.has(audience)
+            == (listed.has(audience)
+              and campaign.relevance.has(audience.name)
+              and not _rest.has(audience.name))
+        }
       }
     }
 
     audiences.extend(@by_name.get(name) else continue)
   }
 
-  World { auction: @world.auction, clicks: @world.clicks, audiences, campaigns: [] }
+  audiences
 }
 
-pub spec fn Directory.is_of(self, world: World) -> Bool {
-  identical(@world, world) and every name: Name, audience: Audience {
+pub spec fn Directory.is_of(self, audiences: [Audience]) -> Bool {
+  every name: Name, audience: Audience {
     (@by_name.get(name) is some(named) and named.has(audience))
-      == (world.audiences.has(audience) and audience.name == name)
+      == (audiences.has(audience) and audience.name == name)
   }
 }

@@ -7,7 +7,7 @@ import ./stepper { Pace, Stepper }
 import ./units {
   Fraction, Gain, Minute, Money, fraction_scale, gain_scale, hours_per_day, minutes_per_hour,
 }
-import ./world { Audience, Campaign, World }
+import ./world { Audience, Campaign }
 
 // The time between two checks. The plan is made anew at each check, so a campaign that fell behind
 // tries to catch up: it's to spend `available` × `weight` ÷ `weight_to_midnight`.
@@ -58,9 +58,9 @@ fn to_float(gain: Gain) -> F64 { F64(gain.units) / F64(gain_scale) }
 // What each rule carries from one check to the next.
 type State = fixed | step(Stepper) | proportional(ProportionalState)
 
-fn State.new(rule: Rule, campaign: Campaign, world: World) -> State {
+fn State.new(rule: Rule, campaign: Campaign, terms: Terms) -> State {
   // Half of this is low enough to stop all spending. Going lower would only delay the way back.
-  min_halves = min(world.auction.reserve_price, campaign.opening_bid)
+  min_halves = min(terms.reserve_price, campaign.opening_bid)
   match rule {
     :fixed => :fixed
     :step(Step { size }) => :step(Stepper(size, campaign.opening_bid, min_halves, campaign.max_bid))
@@ -85,24 +85,30 @@ pub type Pacer {
   claim @bid <= @max_bid
   claim if @state is :step(state) { state.max_bid == @max_bid and state.rounds_down_to(@bid) }
 
-pub fn Pacer.new(take controller: Controller, campaign: Campaign, world: World) -> Pacer {
+// `audiences` has the forecast's visitors. It needs only those that the campaign bids on.
+pub fn Pacer.new(
+  take controller: Controller,
+  campaign: Campaign,
+  audiences: [Audience],
+  terms: Terms,
+) -> Pacer {
   claim result.max_bid == campaign.max_bid and result.bid == campaign.opening_bid
   claim result.controller == old controller
   claim result.last_check == 0 and result.last_remaining == campaign.budget
   claim every hour in 0..hours_per_day {
     result.hour_weights.get(hour) is some(weight)
-      and weight == planned_weight(result.controller.plan, hour, campaign, world)
+      and weight == planned_weight(result.controller.plan, hour, campaign, audiences, terms)
   }
 
   claim (result.state is :fixed) == (result.controller.rule is :fixed)
   claim if result.controller.rule is :step(Step { size }) {
-    min_halves = min(world.auction.reserve_price, campaign.opening_bid)
+    min_halves = min(terms.reserve_price, campaign.opening_bid)
     result.state is :step(state)
       and state.opens_with(size, campaign.opening_bid, min_halves, campaign.max_bid)
   }
 
-  hour_weights = hour_weights_for(controller.plan, campaign, world)
-  state = State.new(controller.rule, campaign, world)
+  hour_weights = hour_weights_for(controller.plan, campaign, audiences, terms)
+  state = State.new(controller.rule, campaign, terms)
   Pacer {
     controller,
     hour_weights,
@@ -113,13 +119,18 @@ pub fn Pacer.new(take controller: Controller, campaign: Campaign, world: World) 
   }
 }
 
-fn hour_weights_for(plan: Plan, campaign: Campaign, world: World) -> List<i128> {
+fn hour_weights_for(
+  plan: Plan,
+  campaign: Campaign,
+  audiences: [Audience],
+  terms: Terms,
+) -> List<i128> {
   match plan {
     :even => List.filled(hours_per_day, i128(1))
     :traffic => {
       var weights = List.filled(hours_per_day, i128(0))
-      for audience in world.audiences {
-        share = reachable_share(campaign, audience, world.auction)
+      for audience in audiences {
+        share = reachable_share(campaign, audience, terms)
         if share == 0 { continue }
         for hour, edit weight in weights {
           weight += i128(audience.hourly_visitors[hour]) * share.units
@@ -156,13 +167,16 @@ fn reachable_share(campaign: Campaign, audience: Audience, terms: Terms) -> Frac
 }
 
 // The last hour in which visitors come from an audience that a traffic plan would count.
-pub fn last_hour(campaign: Campaign, world: World) -> Size? {
-  claim if result is some(last) { last < 24 and has_visitors_in(last, campaign, world) }
-  claim every hour in 0..24 {
-    if has_visitors_in(hour, campaign, world) { result is some(last) and hour <= last }
+pub fn last_hour(campaign: Campaign, audiences: [Audience], terms: Terms) -> Size? {
+  claim if result is some(last) {
+    last < 24 and has_visitors_in(last, campaign, audiences, terms)
   }
 
-  reached = world.audiences.filter(each => reachable_share(campaign, each, world.auction) > 0)
+  claim every hour in 0..24 {
+    if has_visitors_in(hour, campaign, audiences, terms) { result is some(last) and hour <= last }
+  }
+
+  reached = audiences.filter(each => reachable_share(campaign, each, terms) > 0)
   for hour in reverse 0..hours_per_day {
     if reached.any(audience => audience.hourly_visitors[hour] > 0) { return hour }
   }
@@ -245,20 +259,30 @@ spec fn Pacer.weight_left(self, minute: Minute) -> Int {
   @hour_weights[hour..].sum() * minutes_per_hour - weight * (minute % minutes_per_hour)
 }
 
-spec fn planned_weight(plan: Plan, hour: Int, campaign: Campaign, world: World) -> Int {
+spec fn planned_weight(
+  plan: Plan,
+  hour: Int,
+  campaign: Campaign,
+  audiences: [Audience],
+  terms: Terms,
+) -> Int {
   match plan {
     :even => 1
-    :traffic => world.audiences.sum(audience => {
-      (audience.hourly_visitors.get(hour) else 0) * counted_share(campaign, audience, world.auction)
+    :traffic => audiences.sum(audience => {
+      (audience.hourly_visitors.get(hour) else 0) * counted_share(campaign, audience, terms)
     })
   }
 }
 
 // Whether visitors come in this hour from an audience whose share is above 0.
-pub spec fn has_visitors_in(hour: Int, campaign: Campaign, world: World) -> Bool {
-  any audience in world.audiences {
-    (audience.hourly_visitors.get(hour) else 0) > 0
-      and counted_share(campaign, audience, world.auction) > 0
+pub spec fn has_visitors_in(
+  hour: Int,
+  campaign: Campaign,
+  audiences: [Audience],
+  terms: Terms,
+) -> Bool {
+  any audience in audiences {
+    (audience.hourly_visitors.get(hour) else 0) > 0 and counted_share(campaign, audience, terms) > 0
   }
 }
 

@@ -10,7 +10,7 @@ fn pacer_with(rule: Rule, plan: Plan = :even) -> Pacer {
   var shoes = samples.campaign("shoes", 14_400, "runners", 0.8)
   shoes.relevance["cooks"] = 0.1
   town = samples.world([runners, samples.audience("cooks", 60)], [shoes])
-  Pacer(Controller { name: "tried", rule, plan }, shoes, town)
+  samples.pacer(Controller { name: "tried", rule, plan }, shoes, town)
 }
 
 // The bid after each ten minutes, if these amounts are charged in them.
@@ -72,7 +72,7 @@ test "a step holds only when exactly on plan, however large the budget" {
   town = samples.world([samples.audience("runners", 60)], [shoes])
   controller = Controller { name: "tried", rule: quarter_steps, plan: each(Plan.all) }
   bids = [planned - 1, planned, planned + 1].map(charged => {
-    var pacer = Pacer(controller, shoes, town)
+    var pacer = samples.pacer(controller, shoes, town)
     pacer.advance(10, shoes.budget - charged)
     pacer.bid
   })
@@ -84,7 +84,7 @@ test "a traffic plan counts an audience only if the ad can reach the floor for s
   shoes = samples.campaign("shoes", 14_400, "runners", 0.2)
   bids = [Fraction(0.0999), Fraction(0.1)].map(spread => {
     town = samples.world([samples.audience("runners", 60, spread)], [shoes])
-    var pacer = Pacer(Controller { name: "tried", rule: quarter_steps }, shoes, town)
+    var pacer = samples.pacer(Controller { name: "tried", rule: quarter_steps }, shoes, town)
     pacer.advance(10, shoes.budget)
     pacer.bid
   })
@@ -142,7 +142,7 @@ test "a traffic plan adds up the campaign's audiences, hour by hour" {
 
   // 20 of its 1,500 visitors come in the first ten minutes.
   bids = [199, 200, 201].map(charged => {
-    var pacer = Pacer(Controller { name: "tried", rule: quarter_steps }, shoes, town)
+    var pacer = samples.pacer(Controller { name: "tried", rule: quarter_steps }, shoes, town)
     pacer.advance(10, shoes.budget - charged)
     pacer.bid
   })
@@ -159,7 +159,8 @@ test "a proportional controller that's on plan keeps every digit of a large bid"
   }
 
   controller = Controller { name: "tried", rule: :proportional(Proportional { gain: 0.5 }) }
-  var pacer = Pacer(controller, shoes, samples.world([samples.audience("runners", 60)], [shoes]))
+  var pacer =
+    samples.pacer(controller, shoes, samples.world([samples.audience("runners", 60)], [shoes]))
   pacer.advance(10, 14_300)
   expect pacer.bid == large
 }
@@ -169,7 +170,7 @@ test "a proportional controller that's on plan holds its bid, with a large budge
   shoes = samples.campaign("shoes", 144 * planned, "runners", 0.8)
   town = samples.world([samples.audience("runners", 6001)], [shoes])
   controller = Controller { name: "tried", rule: :proportional(Proportional { gain: 1 }) }
-  var pacer = Pacer(controller, shoes, town)
+  var pacer = samples.pacer(controller, shoes, town)
   pacer.advance(10, shoes.budget - planned)
   expect pacer.bid == 50
 }

@@ -66,16 +66,17 @@ pub fn try_controller(scenario: Scenario, controller: Controller, real: World, s
 fn count_out_early(played: Day, real: World) -> Int {
   claim result == range_list(0, real.campaigns.size).count(at => missed_an_hour(at, played, real))
 
-  directory = Directory(real)
+  directory = Directory(real.audiences)
   var count = 0
   for at, campaign in real.campaigns {
     minute = played.campaigns[at].ran_out_at else continue
-    own = directory.narrowed_to(campaign)
+    own = directory.audiences_of(campaign)
     prove every hour in 0..24 {
-      pacing.has_visitors_in(hour, campaign, own) == pacing.has_visitors_in(hour, campaign, real)
+      pacing.has_visitors_in(hour, campaign, own, real.auction)
+        == pacing.has_visitors_in(hour, campaign, real.audiences, real.auction)
     }
 
-    last_hour = pacing.last_hour(campaign, own) else continue
+    last_hour = pacing.last_hour(campaign, own, real.auction) else continue
     if campaign.budget > 0 and minute < last_hour * minutes_per_hour { count += 1 }
   }
 
@@ -89,17 +90,16 @@ spec fn missed_an_hour(at: Int, played: Day, real: World) -> Bool {
     and campaign.budget > 0
     and played.campaigns.get(at)?.ran_out_at is some(minute)
     and any hour in 0..24 {
-      minute < hour * 60 and pacing.has_visitors_in(hour, campaign, real)
+      minute < hour * 60 and pacing.has_visitors_in(hour, campaign, real.audiences, real.auction)
     }
 }
 
 // Plans are made from the forecast. This isn't given the real day, so that none can foresee it.
 fn bidders_for(scenario: Scenario, controller: Controller) -> List<Bidder> {
-  forecast = Directory(scenario.world)
+  forecast = Directory(scenario.world.audiences)
   scenario.world.campaigns.map(campaign => {
-    Bidder.paced(
-      Pacer(scenario.controller_for(campaign, controller), campaign, forecast.narrowed_to(campaign))
-    )
+    chosen = scenario.controller_for(campaign, controller)
+    Bidder.paced(Pacer(chosen, campaign, forecast.audiences_of(campaign), scenario.world.auction))
   })
 }
 

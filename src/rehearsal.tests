@@ -75,5 +75,5 @@ test "a campaign is planned as it would be from the whole forecast" (
   }
 
   expect bidders_for(Scenario { world, controllers: [stepper] }, stepper)
-    == world.campaigns.map(campaign => Bidder.paced(Pacer(stepper, campaign, world)))
+    == world.campaigns.map(campaign => Bidder.paced(samples.pacer(stepper, campaign, world)))
 }

@@ -1,5 +1,4 @@
 import ./controller { Controller, Rule }
-import ./pacing { Pacer }
 import ./testing/samples
 
 // Otherwise a replay could differ for some other reason, and that would pass for a response.
@@ -13,7 +12,7 @@ test "a replay with no swings to take out gives the same day" (
   )
   bidders = List.filled_by(entrants.size, at => {
     Bidder.paced(
-      Pacer(Controller { name: "tried", rule: entrants[at].1 }, town.campaigns[at], town)
+      samples.pacer(Controller { name: "tried", rule: entrants[at].1 }, town.campaigns[at], town)
     )
   })
 

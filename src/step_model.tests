@@ -42,7 +42,7 @@ fn Setup.pacer(self, budget: Money, targets: [Target], every_minutes: Size, plan
   town.auction.reserve_price = @reserve
   town.auction.relevance_floor = @floor
   rule = Rule.step(Step { size: @size })
-  Pacer(Controller { name: "tried", rule, every_minutes, plan }, shoes, town)
+  samples.pacer(Controller { name: "tried", rule, every_minutes, plan }, shoes, town)
 }
 
 // In ten-thousandths.

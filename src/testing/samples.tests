@@ -1,6 +1,7 @@
 // Small worlds for the tests to start from.
 import ../auction { Terms }
 import ../controller { Controller, Step }
+import ../pacing { Pacer }
 import ../units { Fraction, Gain, Money }
 import ../world { Audience, Campaign, Clicks, World }
 
@@ -56,4 +57,8 @@ pub fn audience_between(
   var made = audience(name, 0, spread)
   for hour in start..end { made.hourly_visitors[hour] = per_hour }
   made
+}
+
+pub fn pacer(controller: Controller, paced: Campaign, forecast: World) -> Pacer {
+  Pacer(controller, paced, forecast.audiences, forecast.auction)
 }
