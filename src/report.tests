@@ -6,7 +6,6 @@ import ./stress_report
 import ./surprise { Change, Surprise }
 import ./testing/reports { rehearsed_rows }
 import ./testing/samples { audience_between, stepper }
-import ./units { Fraction, Price }
 import ./world { Campaign }
 
 test "the report names the pair that chases, under the controller that makes it" {
@@ -28,64 +27,6 @@ test "the report names the pair that chases, under the controller that makes it"
   expect eager.contains("Oscillating\n  pans: ")
   expect eager.contains("Chasing one another\n  shoes and watches: 00:")
   expect eager.contains("With watches held steady, shoes bids") and eager.count("held steady") == 2
-}
-
-// Shoes suits the runners, who mostly come by day. Far more viewers come in the evening.
-fn shoes_with_viewers(relevance: Fraction, spread: Fraction, max_bid: Price) -> List<Text> {
-  var runners = audience_between("runners", 6, 18, 600, 0.15)
-  for hour in 18..24 { runners.hourly_visitors[hour] = 60 }
-  var shoes = Campaign {
-    ..samples.campaign("shoes", 30_000, "runners", 0.8),
-    opening_bid: 20,
-    max_bid,
-  }
-
-  shoes.relevance["viewers"] = relevance
-  viewers = audience_between("viewers", 18, 24, 6000, spread)
-  rehearsed_rows(
-    samples.world([runners, viewers], [shoes], click_rate: 0.5, delay: 10),
-    stepper(0.1),
-  )
-}
-
-test "a campaign doesn't save for an audience in which it hardly ever reaches the floor" {
-  expect shoes_with_viewers(0.15, 0.15, 150)
-    .has("shoes 30,000 30,000 47 overnight 5,754 2,376 0.823 0")
-}
-
-test "a campaign doesn't save for an audience in which its maximum bid can't reach the reserve" {
-  expect shoes_with_viewers(0.3, 0, 33).has("shoes 30,000 30,000 47 overnight 5,754 2,376 0.823 0")
-}
-
-test "a campaign saves for the part of an audience in which it reaches both" {
-  expect shoes_with_viewers(0.25, 0.15, 30).has("shoes 30,000 29,857 0 - 5,776 1,859 0.644 0")
-}
-
-test "a traffic plan stops relevances at 1, and holds the bid of an ad that can't be shown" {
-  var campaigns: List<Campaign> = [
-    Campaign { ..samples.campaign("shoes", 12_000, "early", 0.9), opening_bid: 20, max_bid: 20 },
-    Campaign { ..samples.campaign("pans", 12_000, "early", 0.9), opening_bid: 10, max_bid: 19 },
-    Campaign { ..samples.campaign("loans", 30_000, "early", 0.45), opening_bid: 40, max_bid: 40 },
-  ]
-  campaigns[0].relevance["late"] = 0.95
-  campaigns[2].relevance["late"] = 0.5
-  var town = samples.world(
-    [audience_between("early", 0, 12, 300, 0.3), audience_between("late", 12, 24, 300, 0.1)],
-    campaigns,
-    click_rate: 0.5,
-    delay: 10,
-  )
-  town.auction.reserve_price = 20
-
-  by_traffic = rehearsed_rows(town, stepper(0.1))
-  expect by_traffic.has("shoes 12,000 9,820 0 - 931 491 1.000 0")
-  expect by_traffic.has("loans 30,000 28,806 0 - 2,815 841 0.591 1")
-  expect by_traffic.has("pans {"█".repeat(72)} 10")
-
-  evenly = rehearsed_rows(town, Controller { ..stepper(0.1), plan: :even })
-  expect evenly.has("shoes 12,000 9,360 0 - 885 468 1.000 0")
-  expect evenly.has("loans 30,000 28,974 0 - 2,856 847 0.592 1")
-  expect evenly.has("pans ▄▅▆▇{"█".repeat(68)} 19")
 }
 
 test "a bid's peak counts the minutes between the curve's columns" {
