@@ -2,7 +2,7 @@
 import json
 import server/scenarios { run_command }
 import ./testing/command { printed, refused, run, with_day }
-import ./testing/reports { rows }
+import ./testing/reports { report_rows, rows }
 import ./testing/sources { Source, audience, campaign, stepper, tiny, with_outage }
 
 test "a day that can be worked out by hand" with scenarios {
@@ -117,7 +117,7 @@ fn SteppedDay.expect_report(self, bids: [Int], row: Str) {
   rehearsed = rehearsal.rehearse(scenario.parse(source.text()), 1)
   by_minute = rehearsed.trials[0].day.campaigns[0].bids
   expect List.filled_by(bids.size, at => Int(by_minute[at * @every_minutes])) == bids
-  expect rows(report.text(rehearsed)).has(row)
+  expect report_rows(rehearsed).has(row)
 }
 
 test "a step that lands on a whole bid offers all of it" {

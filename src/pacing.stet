@@ -3,7 +3,7 @@
 import big { Integer }
 import ./auction { Terms }
 import ./controller { Controller, Proportional, Rule, Step }
-import ./plan { counted_share, hour_weights_for, planned_weight, reachable_share }
+import ./plan { hour_weights_for, planned_weight }
 import ./stepper { Pace, Stepper }
 import ./units { Gain, Minute, Money, fraction_scale, gain_scale, hours_per_day, minutes_per_hour }
 import ./world { Audience, Campaign }
@@ -118,24 +118,6 @@ pub fn Pacer.new(
   }
 }
 
-// The last hour in which visitors come from an audience that a traffic plan would count.
-pub fn last_hour(campaign: Campaign, audiences: [Audience], terms: Terms) -> Size? {
-  claim if result is some(last) {
-    last < 24 and has_visitors_in(last, campaign, audiences, terms)
-  }
-
-  claim every hour in 0..24 {
-    if has_visitors_in(hour, campaign, audiences, terms) { result is some(last) and hour <= last }
-  }
-
-  reached = audiences.filter(each => reachable_share(campaign, each, terms) > 0)
-  for hour in reverse 0..hours_per_day {
-    if reached.any(audience => audience.hourly_visitors[hour] > 0) { return hour }
-  }
-
-  none
-}
-
 // Corrects the bid if a check is due. `remaining` is the part of the budget that isn't charged yet.
 pub fn Pacer.advance(edit self, now: Minute, remaining: Money) {
   spec is_due = now - (old @last_check) >= (old @controller.every_minutes)
@@ -209,16 +191,4 @@ spec fn Pacer.weight_left(self, minute: Minute) -> Int {
   hour = minute / minutes_per_hour
   weight = @hour_weights.get(hour) else return 0
   @hour_weights[hour..].sum() * minutes_per_hour - weight * (minute % minutes_per_hour)
-}
-
-// Whether visitors come in this hour from an audience whose share is above 0.
-pub spec fn has_visitors_in(
-  hour: Int,
-  campaign: Campaign,
-  audiences: [Audience],
-  terms: Terms,
-) -> Bool {
-  any audience in audiences {
-    (audience.hourly_visitors.get(hour) else 0) > 0 and counted_share(campaign, audience, terms) > 0
-  }
 }

@@ -1,32 +1,16 @@
 // The proofs stop at the played day. These check that its numbers are printed in the right places.
 import json
 import ./chase { Chase, Chaser, Findings }
-import ./controller { Controller }
 import ./export
 import ./oscillation { Oscillation }
-import ./rehearsal { Rehearsal }
 import ./report
-import ./scenario { Scenario }
 import ./tally { Tally }
-import ./testing/reports
-import ./testing/samples
+import ./testing/reports { rehearsal_with, report_rows }
 import ./units { Fraction, Minute, Money }
-
-// Shoes gets a click a minute, at a price of 10 that's charged 20 minutes later.
-fn rehearsal_with(budget: Money) -> Rehearsal {
-  world = samples.world(
-    [samples.audience("all", 60)],
-    [samples.campaign("shoes", budget, "all", 1), samples.campaign("broke", 0, "all", 1)],
-  )
-  controllers: List<Controller> = [Controller { name: "unpaced", rule: :fixed }]
-  rehearsal.rehearse(Scenario { world, controllers }, 7)
-}
-
-fn Rehearsal.rows(self) -> List<Text> { reports.rows(report.text(self)) }
 
 test "clicks after midnight are kept out of the curve, and can use a budget up overnight" {
   rehearsed = rehearsal_with(14_330)
-  expect rehearsed.rows().has("shoes 14,330 14,330 70 overnight 1,440 1,440 1.000 0")
+  expect report_rows(rehearsed).has("shoes 14,330 14,330 70 overnight 1,440 1,440 1.000 0")
 
   printed = export.text(rehearsed)
   expect printed.starts_with(`{"seed":7,"controllers":[{"name":"unpaced","shown":{"ads":1440,`)
@@ -45,11 +29,6 @@ test "the JSON repeats a campaign's last bid, or the opening bid if it made none
   expect printed.contains(`"bid_by_minute":` + "[50{",50".repeat(1439)}]")
 }
 
-test "with visitors all day, a campaign is out early if it had money, and has none before 23:00" {
-  expect rehearsal_with(13_590).rows().has("unpaced 13,590 100.0% 200 1 1.000 1.000 83.1% 0.0% 0")
-  expect rehearsal_with(13_591).rows().has("unpaced 13,591 100.0% 209 0 1.000 1.000 83.3% 0.0% 0")
-}
-
 test "the evening's relevance, and the ads pushed aside, have their own columns" {
   var rehearsed = rehearsal_with(20_000)
   edit played = rehearsed.trials[0].day
@@ -59,8 +38,8 @@ test "the evening's relevance, and the ads pushed aside, have their own columns"
 
   played.campaigns[0].shown = Tally { ads: 2000, relevance_units: 15_000_000, pushed_aside: 3 }
   played.campaigns[0].lowest_relevance = 0.4
-  expect rehearsed.rows().has("unpaced 14,400 72.0% 0 0 0.460 0.820 83.3% 23.0% 0")
-  expect rehearsed.rows().has("shoes 20,000 14,400 0 - 2,000 1,440 0.750 3")
+  expect report_rows(rehearsed).has("unpaced 14,400 72.0% 0 0 0.460 0.820 83.3% 23.0% 0")
+  expect report_rows(rehearsed).has("shoes 20,000 14,400 0 - 2,000 1,440 0.750 3")
   expect export.text(rehearsed).contains(
     `"clicks":1440,"shown":{"ads":2000,"average_relevance":0.75,"pushed_aside":3},`
       + `"lowest_relevance":0.4000,`
@@ -86,7 +65,7 @@ test "each number of an oscillation and of a chase is in its place" {
     shown: Tally { ads: 80, relevance_units: 600_000, pushed_aside: 20 },
   })
 
-  expect rehearsed.rows().last_items(4) == [
+  expect report_rows(rehearsed).last_items(4) == [
     "shoes and broke: 00:40-02:20",
     "Top two in 70 auctions. Of their 80 ads, 25.0% pushed a better one aside.",
     "With broke held steady, shoes bids 10.0% differently, and swings by 30.0% instead of 20.0%.",
@@ -116,7 +95,7 @@ test "a bid's row is scaled to the highest bid of any minute, and prints it" (
   bids.truncate(minutes)
   rehearsed.trials[0].day.campaigns[0].bids = bids
 
-  rows = rehearsed.rows()
+  rows = report_rows(rehearsed)
   heading = rows.find("Bid") else panic("the bids have a heading")
   words = rows[heading + 1].words().list()
   peak = words[2].replace(",", "").to_int() else panic("a row ends with its peak")
@@ -153,7 +132,7 @@ test "an hour shows as ** from where it rounds to 100%" {
   (units, cell, next_line) = each((9949, "99", ""), (9950, "**", "** is 100%."))
   var rehearsed = rehearsal_with(100)
   rehearsed.trials[0].day.hours[0].shown = Tally { ads: 1, relevance_units: units }
-  rows = rehearsed.rows()
+  rows = report_rows(rehearsed)
   row = rows.find("relevance, % {cell}{" -".repeat(23)}") else panic("no row has {cell}")
   expect rows[row + 1] == next_line
 }

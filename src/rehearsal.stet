@@ -4,11 +4,11 @@ import ./controller { Controller }
 import ./day { Bidder, Day }
 import ./directory { Directory }
 import ./goals { Figures }
+import ./out_early { missed_an_hour }
 import ./pacing { Pacer }
 import ./scenario { Scenario }
 import ./surprise { Surprise }
 import ./tally { Tally }
-import ./units { minutes_per_hour }
 import ./world { Name, World }
 
 pub const first_evening_hour = 18
@@ -57,41 +57,8 @@ pub fn try_controller(scenario: Scenario, controller: Controller, real: World, s
     controller: controller.name,
     day: played,
     findings: chase.investigate(real, seed, bidders, played),
-    out_early: count_out_early(played, real),
+    out_early: out_early.count(played, real),
   }
-}
-
-// A controller that aims at the last visitor runs out shortly before then about half the time, so
-// a campaign has lasted if it gets as far as its last hour.
-fn count_out_early(played: Day, real: World) -> Int {
-  claim result == range_list(0, real.campaigns.size).count(at => missed_an_hour(at, played, real))
-
-  directory = Directory(real.audiences)
-  var count = 0
-  for at, campaign in real.campaigns {
-    minute = played.campaigns[at].ran_out_at else continue
-    own = directory.audiences_of(campaign)
-    prove every hour in 0..24 {
-      pacing.has_visitors_in(hour, campaign, own, real.auction)
-        == pacing.has_visitors_in(hour, campaign, real.audiences, real.auction)
-    }
-
-    last_hour = pacing.last_hour(campaign, own, real.auction) else continue
-    if campaign.budget > 0 and minute < last_hour * minutes_per_hour { count += 1 }
-  }
-
-  count
-}
-
-// Whether a campaign had a budget, and had run out before some hour of its visitors began. So one
-// that has money when the last of them begins hasn't, and nor has one with no such hour.
-spec fn missed_an_hour(at: Int, played: Day, real: World) -> Bool {
-  real.campaigns.get(at) is some(campaign)
-    and campaign.budget > 0
-    and played.campaigns.get(at)?.ran_out_at is some(minute)
-    and any hour in 0..24 {
-      minute < hour * 60 and pacing.has_visitors_in(hour, campaign, real.audiences, real.auction)
-    }
 }
 
 // Plans are made from the forecast. This isn't given the real day, so that none can foresee it.

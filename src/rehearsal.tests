@@ -47,21 +47,6 @@ test "a campaign with its own controller and its own audience has the same day i
   expect trials[0].day.campaigns[1].bids[10] == 55
 }
 
-test "a campaign with no last hour is never out early, and its plan makes no difference" {
-  // In the first case, only 1 visitor in 20,001 reaches the floor, which is a share of 0.
-  (relevance, spread, out_early) =
-    each((Fraction(0), Fraction(1), 0), (Fraction(1), Fraction(0), 1))
-  var world = samples.world(
-    [samples.audience("all", 6000, spread)],
-    [samples.campaign("shoes", 1, "all", relevance)],
-  )
-  world.auction.relevance_floor = 1
-
-  controller = Controller { ..unpaced, plan: each(:even, :traffic) }
-  trial = rehearse(Scenario { world, controllers: [controller] }, 1).trials[0]
-  expect (trial.day.campaigns[0].ran_out_at else 1440) < 23 * 60 and trial.out_early == out_early
-}
-
 test "a campaign is planned as it would be from the whole forecast" (
   audiences: [(u8, Fraction); 4],
   relevances: [[Fraction?; 4]; 3],
