@@ -1,4 +1,4 @@
-// A controller's settings, as a scenario gives them. pacing.stet puts them to work.
+// A controller's settings, as a scenario gives them. pacer.stet puts them to work.
 import json { Json }
 import ./units { Gain }
 import ./world { Name }

@@ -4,7 +4,7 @@ part day_rules
 
 import ./auction { Offer, Sale }
 import ./billing { Billing }
-import ./pacing { Pacer }
+import ./pacer { Pacer }
 import ./tally { Tally }
 import ./traffic { Interest, Traffic, Visitor }
 import ./units { Fraction, Minute, Money, hours_per_day, minutes_per_day, minutes_per_hour }

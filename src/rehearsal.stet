@@ -5,7 +5,7 @@ import ./day { Bidder, Day }
 import ./directory { Directory }
 import ./goals { Figures }
 import ./out_early { missed_an_hour }
-import ./pacing { Pacer }
+import ./pacer { Pacer }
 import ./scenario { Scenario }
 import ./surprise { Surprise }
 import ./tally { Tally }

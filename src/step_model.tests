@@ -2,7 +2,7 @@
 import big { Integer }
 import random
 import ./controller { Controller, Plan, Rule, Step }
-import ./pacing { Pacer }
+import ./pacer { Pacer }
 import ./testing/samples
 import ./units { Fraction, Gain, Money, Price }
 import ./world { Audience, Campaign }

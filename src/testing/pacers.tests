@@ -1,6 +1,6 @@
 // One controller at work on one campaign, with no auctions. A test says what's been charged.
 import ../controller { Controller, Plan, Rule, Step }
-import ../pacing { Pacer }
+import ../pacer { Pacer }
 import ../units { Money }
 import ./samples
 

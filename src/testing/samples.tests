@@ -1,7 +1,7 @@
 // Small worlds for the tests to start from.
 import ../auction { Terms }
 import ../controller { Controller, Step }
-import ../pacing { Pacer }
+import ../pacer { Pacer }
 import ../units { Fraction, Gain, Money }
 import ../world { Audience, Campaign, Clicks, World }
 

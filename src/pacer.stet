@@ -1,11 +1,12 @@
-// Controllers, which raise or lower a campaign's bid according to how fast it's spending. They see
-// only the clicks that have been charged, so they always act on old news.
+// A controller at work. At each check it compares a campaign's spending with its plan, and has its
+// rule correct the bid. It sees only the clicks that have been charged, so it acts on old news.
 import big { Integer }
 import ./auction { Terms }
-import ./controller { Controller, Proportional, Rule, Step }
+import ./controller { Controller, Rule, Step }
 import ./plan { hour_weights_for, planned_weight }
+import ./proportional { ProportionalBid }
 import ./stepper { Pace, Stepper }
-import ./units { Gain, Minute, Money, fraction_scale, gain_scale, hours_per_day, minutes_per_hour }
+import ./units { Minute, Money, fraction_scale, hours_per_day, minutes_per_hour }
 import ./world { Audience, Campaign }
 
 // The time between two checks. The plan is made anew at each check, so a campaign that fell behind
@@ -33,29 +34,8 @@ fn Stretch.shortfall(self) -> F64 {
   1.0 - F64(@charged) / planned
 }
 
-// The bid of a proportional controller, which is approximate.
-data ProportionalState {
-  rule: Proportional,
-  level: F64,  // the bid before it's rounded down, so that small corrections add up
-  min_level: F64,
-  last_shortfall: F64 = 0.0,
-}
-
-// Returns the new bid, or none if it holds.
-fn ProportionalState.correct(edit self, shortfall: F64, max_bid: Money) -> Money? {
-  change = shortfall - @last_shortfall
-  factor = (to_float(@rule.gain) * shortfall + to_float(@rule.damping) * change).exp()
-  @last_shortfall = shortfall
-  if factor == 1.0 { return none }  // A large bid wouldn't come back from a float exactly.
-
-  @level = (@level * factor).clamp(@min_level, F64(max_bid))
-  @level.to_int_clamped(0, max_bid)
-}
-
-fn to_float(gain: Gain) -> F64 { F64(gain.units) / F64(gain_scale) }
-
 // What each rule carries from one check to the next.
-type State = fixed | step(Stepper) | proportional(ProportionalState)
+type State = fixed | step(Stepper) | proportional(ProportionalBid)
 
 fn State.new(rule: Rule, campaign: Campaign, terms: Terms) -> State {
   // Half of this is low enough to stop all spending. Going lower would only delay the way back.
@@ -63,11 +43,7 @@ fn State.new(rule: Rule, campaign: Campaign, terms: Terms) -> State {
   match rule {
     :fixed => :fixed
     :step(Step { size }) => :step(Stepper(size, campaign.opening_bid, min_halves, campaign.max_bid))
-    :proportional(gains) => :proportional(ProportionalState {
-      rule: gains,
-      level: F64(campaign.opening_bid),
-      min_level: F64(min_halves) / 2.0,
-    })
+    :proportional(gains) => :proportional(ProportionalBid(gains, campaign.opening_bid, min_halves))
   }
 }
 
