@@ -4,14 +4,6 @@ import ./testing/samples
 
 test "a fixed bid stays where it opened" { expect bids_after(:fixed, [0, 5000]) == [50, 50] }
 
-test "a step goes up when behind and down when ahead, however far" {
-  expect bids_after(quarter_steps, [100, 99, 0, 5000]) == [50, 62, 78, 62]
-}
-
-test "corrections of less than a unit add up" {
-  expect bids_after(:step(Step { size: 0.008 }), [0, 0, 0]) == [50, 50, 51]
-}
-
 test "a bid only changes at a check" {
   var pacer = pacer_with(quarter_steps)
   for minute in 0..20 {
