@@ -1,8 +1,13 @@
+// The proofs stop at the played day. These check that its numbers are printed in the right places,
+// some of them in the JSON as well.
+import json
+import ./chase { Findings }
 import ./controller { Controller, Proportional }
+import ./export
+import ./oscillation { Oscillation }
 import ./scenario { Scenario }
-import ./testing/reports { rehearsed_rows }
-import ./testing/samples { stepper }
-import ./world { Campaign }
+import ./testing/reports { rehearsal_with, report_rows }
+import ./testing/samples
 
 test "the report names the pair that chases, under the controller that makes it" {
   town = samples.world(
@@ -12,7 +17,7 @@ test "the report names the pair that chases, under the controller that makes it"
     ),
   )
   controllers: List<Controller> = [
-    Controller { name: "unpaced", rule: :fixed },
+    samples.unpaced,
     Controller { name: "eager", rule: :proportional(Proportional { gain: 0.25 }) },
   ]
   written = text(rehearsal.rehearse(Scenario { world: town, controllers }, 1))
@@ -25,17 +30,69 @@ test "the report names the pair that chases, under the controller that makes it"
   expect eager.contains("With watches held steady, shoes bids") and eager.count("held steady") == 2
 }
 
-test "a bid's peak counts the minutes between the curve's columns" {
-  campaigns: List<Campaign> = [
-    Campaign { ..samples.campaign("shoes", 5000, "all", 0.8), opening_bid: 9, max_bid: 100 },
-    Campaign { ..samples.campaign("paused", 0, "all", 0.8), max_bid: 100 },
-  ]
-  var town = samples.world([samples.audience("all", 60)], campaigns, delay: 0)
-  town.auction.reserve_price = 8
+test "clicks after midnight are kept out of the curve, and can use a budget up overnight" {
+  rehearsed = rehearsal_with(14_330)
+  expect report_rows(rehearsed).has("shoes 14,330 14,330 70 overnight 1,440 1,440 1.000 0")
 
-  // Shoes bids 9 at the start of each column, and 13 ten minutes later.
-  printed = rehearsed_rows(town, stepper(0.5))
-  heading = printed.find("Bid") else panic("the bids have a heading")
-  expect printed[heading + 1] == "shoes {"▆".repeat(62)}{"·".repeat(10)} 13"
-  expect printed[heading + 2] == "paused {"·".repeat(72)} 0"
+  printed = export.text(rehearsed)
+  expect printed.starts_with(`{"seed":7,"controllers":[{"name":"unpaced","shown":{"ads":1440,`)
+  expect printed.contains(
+    `"spent":14330,"written_off":70,"spent_by_hour":`
+      + "[400{",600".repeat(23)}],"
+      + `"spent_after_midnight":130,"ran_out_at_minute":null,`
+  )
+}
+
+test "the evening's relevance, and the ads pushed aside, have their own columns" {
+  var rehearsed = rehearsal_with(20_000)
+  edit played = rehearsed.trials[0].day
+  for at, edit hour in played.hours {
+    hour.shown = Tally { ads: 50, relevance_units: 20_000 * at, pushed_aside: at }
+  }
+
+  played.campaigns[0].shown = Tally { ads: 2000, relevance_units: 15_000_000, pushed_aside: 3 }
+  played.campaigns[0].lowest_relevance = 0.4
+  expect report_rows(rehearsed).has("unpaced 14,400 72.0% 0 0 0.460 0.820 83.3% 23.0% 0")
+  expect report_rows(rehearsed).has("shoes 20,000 14,400 0 - 2,000 1,440 0.750 3")
+  expect export.text(rehearsed).contains(
+    `"clicks":1440,"shown":{"ads":2000,"average_relevance":0.75,"pushed_aside":3},`
+      + `"lowest_relevance":0.4000,`
+  )
+}
+
+test "each number of an oscillation and of a chase is in its place" {
+  var rehearsed = rehearsal_with(100)
+  rehearsed.trials[0].findings = Findings {
+    oscillations: [[], [Oscillation { turns: [30, 60, 90, 120, 150] }]],
+    chases: [],
+  }
+
+  expect text(rehearsed)
+    .ends_with("\nOscillating\n  broke: 00:30-02:30 (5 turns)\nChasing one another\n  nobody\n")
+
+  rehearsed.trials[0].findings.chases.push(Chase {
+    first: Chaser { campaign: 0, response: 0.1, swing: 0.2, swing_if_rival_steady: 0.3 },
+    second: Chaser { campaign: 1, response: 0.4, swing: 0.5, swing_if_rival_steady: 0.6 },
+    start: 40,
+    end: 140,
+    meetings: 70,
+    shown: Tally { ads: 80, relevance_units: 600_000, pushed_aside: 20 },
+  })
+
+  expect report_rows(rehearsed).last_items(4) == [
+    "shoes and broke: 00:40-02:20",
+    "Top two in 70 auctions. Of their 80 ads, 25.0% pushed a better one aside.",
+    "With broke held steady, shoes bids 10.0% differently, and swings by 30.0% instead of 20.0%.",
+    "With shoes held steady, broke bids 40.0% differently, and swings by 60.0% instead of 50.0%.",
+  ]
+
+  printed = json.parse(export.text(rehearsed))
+  trial = printed.at("controllers").item(0)
+  expect trial.at("campaigns").item(1).at("oscillations").json()
+    == `[{"start_minute":30,"end_minute":150,"turns":5}]`
+  expect trial.at("chases").json()
+    == `[{"campaigns":[{"name":"shoes","response":0.1,"swing":0.2,"swing_if_rival_steady":0.3},`
+      + `{"name":"broke","response":0.4,"swing":0.5,"swing_if_rival_steady":0.6}],`
+      + `"start_minute":40,"end_minute":140,"meetings":70,`
+      + `"shown":{"ads":80,"average_relevance":0.75,"pushed_aside":20}}]`
 }

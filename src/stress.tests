@@ -1,4 +1,3 @@
-import ./controller { Step }
 import ./surprise { Change }
 import ./testing/samples
 
@@ -11,10 +10,7 @@ fn small_market() -> Scenario {
         samples.campaign("loans", 9000, "runners", 0.6),
       ],
     ),
-    controllers: [
-      Controller { name: "unpaced", rule: :fixed },
-      Controller { name: "stepper", rule: :step(Step { size: 0.1 }) },
-    ],
+    controllers: [samples.unpaced, samples.stepper(0.1)],
     surprises: [
       Surprise { name: "rush", changes: [Change { from_hour: 18, percent: 150 }] },
       Surprise { name: "dark", changes: [Change { from_hour: 18, percent: 0 }] },
