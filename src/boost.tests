@@ -3,7 +3,7 @@ import server/scenarios
 import ./testing/command { printed, refused, run }
 import ./testing/reports { rows }
 import ./testing/sources {
-  Source, audience, busy_evening, campaign, cooks_by_hour, hasty, market, stepper,
+  Source, all_day, audience, busy_evening, campaign, cooks_by_hour, hasty, market, stepper, unpaced,
 }
 
 // A campaign that can afford its one bid all day.
@@ -133,4 +133,33 @@ test "boosts of 0 give the same reports as none" with scenarios {
   options = each("", "--json", "--stress 1")
   expect printed(boosted([hasty], "0", "0"), options)
     == printed(boosted([hasty], none, none), options)
+}
+
+test "in a mixed market, a boosted ad wins only where a visitor's taste takes it over the floor"
+    with scenarios {
+  source = Source {
+    ..market,
+    audiences: [audience("runners", all_day(240), spread: "0.1")],
+    campaigns: [
+      campaign("shoes", 30_000, 40, 150, `"runners": 0.8`),
+      campaign("watches", 24_000, 40, 150, `"runners": 0.7`)
+        .replace(`"budget"`, `"controller": "slow", "budget"`),
+      campaign("socks", 6000, 40, 150, `"runners": 0.25`, boost: "0.5"),
+      campaign("casino", 9000, 900, 900, `"runners": 0.1999`, boost: "1"),
+    ],
+    controllers: [unpaced, stepper("slow", "0.02")],
+  }
+
+  lines = rows(printed(source))
+  expect lines[4..6] == [
+    "unpaced 59,957 86.9% 829 1 0.690 0.605 93.9% 10.2% 0",
+    "slow 60,000 87.0% 679 2 0.700 0.750 93.3% 30.0% 0",
+  ]
+
+  expect lines[14..18] == [
+    "shoes 30,000 30,000 572 14:43 2,061 837 0.825 0",
+    "watches 24,000 24,000 257 23:31 2,635 927 0.720 576",
+    "socks 6,000 5,957 0 - 976 170 0.326 0",
+    "casino 9,000 0 0 - 0 0 - 0",
+  ]
 }

@@ -1,9 +1,13 @@
+import json
 import random
+import server/scenarios
 import ./billing { Billing }
 import ./controller { Controller, Proportional }
 import ./day { CampaignDay }
+import ./testing/command { printed }
 import ./testing/reports { rehearsed_rows }
 import ./testing/samples
+import ./testing/sources { Source, all_day, market }
 import ./units { Gain }
 import ./world { Campaign }
 
@@ -308,4 +312,48 @@ test "answering a rival's absence isn't chasing" {
     "Chasing one another",
     "nobody",
   ]
+}
+
+const three_chases = `
+  [{"campaigns":[{"name":"shoes","response":0.1448177394446225,"swing":0.16987768237287654,
+  "swing_if_rival_steady":0.17736282330190958},
+  {"name":"loans","response":0.08450704225352113,"swing":0.1997037834926619,
+  "swing_if_rival_steady":0.19173974161590468}],
+  "start_minute":40,"end_minute":1340,"meetings":5520,
+  "shown":{"ads":7821,"average_relevance":0.7456820099731493,"pushed_aside":4084}},
+  {"campaigns":[{"name":"novels","response":0.30837255740978464,"swing":0.18968978876226564,
+  "swing_if_rival_steady":0.1927213534096855},
+  {"name":"maps","response":0.1426743530123963,"swing":0.1947111105024582,
+  "swing_if_rival_steady":0.19640667934897485}],
+  "start_minute":20,"end_minute":1310,"meetings":6592,
+  "shown":{"ads":6600,"average_relevance":0.7842866060606061,"pushed_aside":2545}},
+  {"campaigns":[{"name":"pans","response":0.23390124169794976,"swing":0.19427351147826574,
+  "swing_if_rival_steady":0.1841730972915721},
+  {"name":"loans","response":0.1975408728550196,"swing":0.19740826626653935,
+  "swing_if_rival_steady":0.20598277808763316}],
+  "start_minute":40,"end_minute":1280,"meetings":5280,
+  "shown":{"ads":7612,"average_relevance":0.7440144114555964,"pushed_aside":4052}}]
+  `
+
+test "a campaign can chase two rivals, while two more chase in a market of their own"
+    with scenarios {
+  source = Source {
+    ..market,
+    audiences: [("runners", 240), ("cooks", 240), ("readers", 300)].map(
+      ((name, per_hour)) => sources.audience(name, all_day(per_hour), spread: "0.1")
+    ),
+    campaigns: [
+      sources.campaign("shoes", 30_000, 40, 150, `"runners": 0.8`),
+      sources.campaign("novels", 36_000, 40, 150, `"readers": 0.8`),
+      sources.campaign("pans", 30_000, 40, 150, `"cooks": 0.8`),
+      sources.campaign("maps", 30_000, 40, 150, `"readers": 0.75`),
+      sources.campaign("loans", 45_000, 40, 150, `"runners": 0.7, "cooks": 0.7`),
+      sources.campaign("paused", 0, 35, 150, `"readers": 0.9`),
+    ],
+    controllers: [sources.stepper("hasty", "0.15")],
+  }
+
+  exported = json.parse(printed(source, "--seed 2 --json"))
+  expect exported.at("controllers").item(0).at("chases").json()
+    == three_chases.words().list().join("")
 }

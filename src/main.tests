@@ -79,3 +79,11 @@ test "--stress needs 1 to 1,000 seeds that are all in range, and no --surprise" 
     expect result.exit_code == 2 and result.stdout == "" and result.stderr.contains(reason)
   }
 }
+
+test "a gain with too many places is refused, and so is an empty list of controllers"
+    with scenarios {
+  gentle = `{"name": "gentle", "rule": {"type": "proportional", "gain": 1e-07}}`
+  expect run(Source { ..tiny, controllers: [gentle] })
+    == refused(`"controllers[0].rule.gain": must have at most 6 digits after the point`)
+  expect run(Source { ..tiny, controllers: [] }) == refused(`"controllers": can't be empty`)
+}

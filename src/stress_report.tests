@@ -1,7 +1,10 @@
 import server/scenarios
 import ./testing/command { printed }
 import ./testing/reports { rows }
-import ./testing/sources { Source, busy_evening, hasty, lone, market, race_day, stepper, unpaced }
+import ./testing/sources {
+  Source, all_day, audience, busy_evening, campaign, hasty, lone, market, race_day, stepper,
+  unpaced,
+}
 
 const slow = stepper("slow", "0.01")
 
@@ -106,4 +109,33 @@ test "with no budget and no ads, only a minimum relevance is missed" with scenar
   source = Source { ..lone(0), surprises: [], goals: "\"min_evening_relevance\": {minimum}" }
   lines = rows(printed(source, "--stress 2"))
   expect lines[5] == row and lines[11].ends_with(" -") and lines.last() == verdict
+}
+
+test "a paced campaign with no budget leaves dashes in both tables" with scenarios {
+  source = Source {
+    ..market,
+    audiences: [audience("runners", all_day(60), spread: "0.15")],
+    campaigns: [campaign("paused", 0, 40, 150, `"runners": 0.8`)],
+    controllers: [stepper("paced", "0.1")],
+    surprises: [],
+    goals: `"min_evening_relevance": 0.0001`,
+  }
+
+  expect printed(source, "--stress 2") == """
+    Seeds 1 to 2. Days: 2, the same for each controller.
+    Goals: max_out_early 0, min_budget_used 0.9, min_evening_relevance 0.0001, max_chasing_pairs 0.
+
+                            Days    Out  Budget    Evening  Chasing         First
+    Controller  Traffic   passed  early    used  relevance    pairs  failing seed
+    paced       forecast       0      0       -         !-        0             1
+
+    Each figure is the worst over the seeds, and ! marks one that misses its goal. To see a day,
+    run it with --seed, and with --surprise unless it's the forecast.
+
+    Controller  Days passed  Relevance
+    paced                 0          -
+
+    No controller passed a day.
+
+    """
 }

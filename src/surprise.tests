@@ -6,7 +6,9 @@ import ./scenario { Scenario }
 import ./testing/command { printed, refused, run }
 import ./testing/reports { rows }
 import ./testing/samples
-import ./testing/sources { Source, busy_evening, hasty, market, outage, race_day, with_outage }
+import ./testing/sources {
+  Source, all_day, busy_evening, campaign, hasty, market, outage, race_day, with_outage,
+}
 
 const names: List<Text> = ["runners", "cooks", "readers"]
 
@@ -176,4 +178,56 @@ test "an unknown surprise is refused, and so is a bad one that isn't asked for" 
 
   expect run(overlapping)
     == refused(`"surprises[0]": two changes in "outage" cover the same audience in hour 9`)
+}
+
+// Its visitors come from 07:00 to 21:00, and each hour has 3 more than the last.
+fn growing(name: Str, first: Int, spread: Str) -> Text {
+  hourly = List.filled_by(24, hour => if 7 <= hour < 21 { first + 3 * (hour - 7) } else { 0 })
+  sources.audience(name, hourly, spread)
+}
+
+test "a surprise can swell one audience of a pool, and leave the evening empty" with scenarios {
+  source = Source {
+    ..market,
+    audiences: [
+      growing("clerks", 67, "0.15"),
+      growing("typists", 13, "0"),
+      sources.audience("owls", all_day(7), "0.2"),
+      growing("readers", 41, "0.05"),
+      growing("tasters", 94, "0.2"),
+    ],
+    campaigns: [
+      campaign(
+        "desks",
+        9000,
+        40,
+        150,
+        `"clerks": 0.9, "typists": 0.6, "readers": 0.45, "tasters": 0.6`,
+      ),
+      campaign(
+        "mugs",
+        7000,
+        40,
+        150,
+        `"clerks": 0.5, "typists": 0.8, "readers": 0.7, "tasters": 0.35`,
+      ),
+      campaign("pillows", 900, 40, 150, `"owls": 0.7`),
+    ],
+    controllers: [sources.stepper("paced", "0.05")],
+    surprises: [
+      `{"name": "early close", "changes": [{"from_hour": 17, "percent": 0},`
+        + `{"audience": "clerks", "to_hour": 17, "percent": 180}]}`,
+    ],
+  }
+
+  lines = rows(printed(source, `--surprise "early close"`))
+  expect lines[0].starts_with("Seed 1. Visitors: 3,449, ")
+  expect lines[4] == "paced 14,255 84.3% 0 0 0.773 - - 8.8% 0"
+  expect lines[13..16] == [
+    "desks 9,000 8,272 0 - 1,069 482 0.848 0",
+    "mugs 7,000 5,369 0 - 900 306 0.693 183",
+    "pillows 900 614 0 - 119 41 0.712 0",
+  ]
+
+  expect lines.last_items(3) == ["desks: 13:30-16:50 (5 turns)", "Chasing one another", "nobody"]
 }
