@@ -4,16 +4,14 @@
 // separate markets. So this doesn't compare curves. It replays the day with one campaign's bid held
 // steady, and sees whose bids come out differently.
 import cores
-import ./day { Bidder, Day, Hour }
+import ./day { Bidder, Day }
 import ./markets
 import ./oscillation { Oscillation }
 import ./replay { Original, Pairing }
+import ./rivalry { Rivalry, find_rivalries, have_met }
 import ./tally { Tally }
 import ./units { Minute, Money, minutes_per_hour }
 import ./world { World }
-
-// Rivals have to take the top two places in this share of the auctions that each one wins.
-const min_meeting_percent = 10
 
 // Steadying one's bid has to move the other's by this share, on average. That's about how far the
 // smallest oscillation takes a bid from its trend.
@@ -49,12 +47,12 @@ pub data Chaser {
   swing_if_rival_steady: F64,
 }
 
-// A stretch in which two campaigns both oscillated, and often met. It may or may not be a chase.
-data Rivalry { first: Size, second: Size, start: Minute, end: Minute, meetings: Int, shown: Tally }
-
 // Each of the two is held steady in turn.
-fn Rivalry.pairings(self) -> List<Pairing> {
-  [Pairing { steady: @first, rival: @second }, Pairing { steady: @second, rival: @first }]
+fn pairings_of(rivalry: Rivalry) -> List<Pairing> {
+  [
+    Pairing { steady: rivalry.first, rival: rivalry.second },
+    Pairing { steady: rivalry.second, rival: rivalry.first },
+  ]
 }
 
 pub fn investigate(world: World, seed: Int, bidders: [Bidder], played: Day) -> Findings {
@@ -87,17 +85,13 @@ pub fn investigate(world: World, seed: Int, bidders: [Bidder], played: Day) -> F
     oscillation.find(played.campaigns[at].bids, max_gap(bidders[at], world))
   })
 
-  met = Set.of(played.hours.flat_map(hour => hour.meetings.keys())).keys().sorted()
-  rivalries =
-    met.flat_map(((first, second)) => rivalries_between(first, second, oscillations, played))
-
-  prove every each in rivalries { have_met(each.first, each.second, played.hours) }
+  rivalries = find_rivalries(oscillations, played)
 
   // For each seat, what the rivals bid if its campaigns are steady. These replays take most of the
   // time.
   seats = markets.seats(world)
   original = Original { world, seed, bidders, played, oscillations, seats }
-  by_seat = rivalries.flat_map(each => each.pairings()).group_by(each => seats[each.steady])
+  by_seat = rivalries.flat_map(each => pairings_of(each)).group_by(each => seats[each.steady])
   answers = cores.map(everyone, seat => original.bids_if_steady(seat, by_seat.get(seat) else []))
 
   prove every seat, answer in answers {
@@ -127,51 +121,6 @@ pub fn investigate(world: World, seed: Int, bidders: [Bidder], played: Day) -> F
 fn max_gap(bidder: Bidder, world: World) -> Int {
   interval = if bidder is :paced(pacer) { pacer.controller.every_minutes } else { 0 }
   2 * minutes_per_hour + 3 * (world.clicks.max_delay_minutes + interval)
-}
-
-fn rivalries_between(
-  first: Size,
-  second: Size,
-  oscillations: [List<Oscillation>],
-  played: Day,
-) -> List<Rivalry> {
-  claim every each in result { have_met(each.first, each.second, played.hours) }
-
-  oscillations[first].flat_map(one => oscillations[second].filter_map(other => {
-    start = max(one.start(), other.start())
-    end = min(one.end(), other.end())
-    if not (turns_both_ways(one, start, end) and turns_both_ways(other, start, end)) { return none }
-
-    hours = played.hours[start / minutes_per_hour..end / minutes_per_hour + 1]
-    meetings = try meetings_of_rivals(first, second, hours)
-    shown = tally.total([wins(first, hours), wins(second, hours)])
-    Rivalry { first, second, start, end, meetings, shown }
-  }))
-}
-
-fn turns_both_ways(swings: Oscillation, start: Size, end: Size) -> Bool {
-  swings.turns.count(turn => start <= turn <= end) >= 2
-}
-
-fn wins(campaign: Size, hours: [Hour]) -> Tally {
-  tally.total(hours.map(hour => hour.wins.get(campaign) else Tally {}))
-}
-
-spec fn have_met(first: Size, second: Size, hours: [Hour]) -> Bool {
-  any hour in hours { hour.meetings.has((first, second)) }
-}
-
-// Returns none if the two seldom met. Even a rare meeting can make a replay drift, which isn't a
-// chase.
-fn meetings_of_rivals(first: Size, second: Size, hours: [Hour]) -> Int? {
-  claim if result is not none { have_met(first, second, hours) }
-
-  meetings = hours.sum(hour => hour.meetings.get((first, second)) else 0)
-  is_frequent = [first, second].all(campaign => {
-    meetings * 100 >= min_meeting_percent * wins(campaign, hours).ads
-  })
-
-  if meetings > 0 and is_frequent { meetings } else { none }
 }
 
 // Returns none if the campaign bids much the same when its rival is steady, or if either has run
