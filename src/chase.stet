@@ -1,13 +1,12 @@
 // Finds the campaigns whose controllers chase one another.
 //
 // Two bids can swing in step with no link between them, as when one controller overshoots in two
-// separate markets. So this doesn't compare curves. It replays the day with one campaign's bid held
-// steady, and sees whose bids come out differently.
-import cores
+// separate markets. So this doesn't compare curves. It takes each rivalry, and asks what either
+// campaign would have bid had the other been held steady. The replays that answer this are shared
+// between markets, as replay.stet describes.
 import ./day { Bidder, Day }
-import ./markets
 import ./oscillation { Oscillation }
-import ./replay { Original, Pairing }
+import ./replay { Original, Pairing, Replays }
 import ./rivalry { Rivalry, find_rivalries, have_met }
 import ./tally { Tally }
 import ./units { Minute, Money, minutes_per_hour }
@@ -47,14 +46,6 @@ pub data Chaser {
   swing_if_rival_steady: F64,
 }
 
-// Each of the two is held steady in turn.
-fn pairings_of(rivalry: Rivalry) -> List<Pairing> {
-  [
-    Pairing { steady: rivalry.first, rival: rivalry.second },
-    Pairing { steady: rivalry.second, rival: rivalry.first },
-  ]
-}
-
 pub fn investigate(world: World, seed: Int, bidders: [Bidder], played: Day) -> Findings {
   // A replay of some other day would differ everywhere, and that would pass for a response.
   proved require identical(played, day.play(world, seed, bidders))
@@ -62,58 +53,24 @@ pub fn investigate(world: World, seed: Int, bidders: [Bidder], played: Day) -> F
   // Two campaigns are only said to chase if steadying either changes the other's bids meanwhile,
   // while both still have money.
   claim every each in result.chases {
-    original = Original {
-      world,
-      seed,
-      bidders,
-      played,
-      oscillations: result.oscillations,
-      seats: markets.seats(world),
-    }
-
+    original = Original { world, seed, bidders, played, oscillations: result.oscillations }
     (first, second) = (each.first.campaign, each.second.campaign)
-    original.sways(first, second, each.start, each.end)
-      and original.sways(second, first, each.start, each.end)
+    original.sways(Pairing { campaign: first, steady_rival: second }, each.start, each.end)
+      and original.sways(Pairing { campaign: second, steady_rival: first }, each.start, each.end)
   }
 
   claim every each in result.chases {
     have_met(each.first.campaign, each.second.campaign, played.hours)
   }
 
-  everyone = List.filled_by(bidders.size, at => Size(at))
-  oscillations = everyone.map(at => {
+  oscillations = List.filled_by(bidders.size, at => {
     oscillation.find(played.campaigns[at].bids, max_gap(bidders[at], world))
   })
 
   rivalries = find_rivalries(oscillations, played)
-
-  // For each seat, what the rivals bid if its campaigns are steady. These replays take most of the
-  // time.
-  seats = markets.seats(world)
-  original = Original { world, seed, bidders, played, oscillations, seats }
-  by_seat = rivalries.flat_map(each => pairings_of(each)).group_by(each => seats[each.steady])
-  answers = cores.map(everyone, seat => original.bids_if_steady(seat, by_seat.get(seat) else []))
-
-  prove every seat, answer in answers {
-    every each, bids in answer {
-      if seats.get(each.steady) == seat { original.are_bids_against(each.steady, each.rival, bids) }
-    }
-  }
-
-  chases = rivalries.filter_map(rivalry => {
-    Rivalry { first, second, start, end, meetings, shown } = rivalry
-    first_bids = answers[seats[second]][Pairing { steady: second, rival: first }]
-    second_bids = answers[seats[first]][Pairing { steady: first, rival: second }]
-    Chase {
-      first: try chaser(first, oscillations[first], first_bids, rivalry, played),
-      second: try chaser(second, oscillations[second], second_bids, rivalry, played),
-      start,
-      end,
-      meetings,
-      shown,
-    }
-  })
-
+  original = Original { world, seed, bidders, played, oscillations }
+  replays = original.replay_all(rivalries.flat_map(each => pairings(each)))
+  chases = rivalries.filter_map(each => chase_in(each, replays, oscillations, played))
   Findings { oscillations, chases }
 }
 
@@ -121,6 +78,33 @@ pub fn investigate(world: World, seed: Int, bidders: [Bidder], played: Day) -> F
 fn max_gap(bidder: Bidder, world: World) -> Int {
   interval = if bidder is :paced(pacer) { pacer.controller.every_minutes } else { 0 }
   2 * minutes_per_hour + 3 * (world.clicks.max_delay_minutes + interval)
+}
+
+// Each of the two is watched in turn, with the other held steady.
+fn pairings(rivalry: Rivalry) -> [Pairing; 2] {
+  [
+    Pairing { campaign: rivalry.first, steady_rival: rivalry.second },
+    Pairing { campaign: rivalry.second, steady_rival: rivalry.first },
+  ]
+}
+
+// A rivalry is a chase if each of the two answers the other.
+fn chase_in(
+  rivalry: Rivalry,
+  replays: Replays,
+  oscillations: [List<Oscillation>],
+  played: Day,
+) -> Chase? {
+  Rivalry { first, second, start, end, meetings, shown } = rivalry
+  [of_first, of_second] = pairings(rivalry)
+  Chase {
+    first: try chaser(first, oscillations[first], replays.bids(of_first), rivalry, played),
+    second: try chaser(second, oscillations[second], replays.bids(of_second), rivalry, played),
+    start,
+    end,
+    meetings,
+    shown,
+  }
 }
 
 // Returns none if the campaign bids much the same when its rival is steady, or if either has run

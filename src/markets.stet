@@ -3,8 +3,11 @@
 import graph { UnionFind }
 import ./world { Campaign, Name, World }
 
-// For each campaign, how many of its market's are listed before it.
-pub fn seats(world: World) -> List<Size> {
+// A campaign's place in its own market: how many of that market's are listed before it.
+pub type Seat = distinct Int
+
+// Each campaign's seat.
+pub fn seats(world: World) -> List<Seat> {
   claim result.size == world.campaigns.size
 
   // No two campaigns of one market have the same seat.
@@ -15,7 +18,7 @@ pub fn seats(world: World) -> List<Size> {
   }
 
   markets = market_of_each(world)
-  var taken = Map<Size, Size>(), seats = List<Size>()
+  var taken = Map<Size, Seat>(), seats = List<Seat>()
   for at, market in markets {
     invariant seats.size == at
     invariant every one in 0..at { seats[one] < (taken.get(markets[one]) else 0) }

@@ -18,7 +18,7 @@ test "a replay with no swings to take out gives the same day" (
 
   played = day.play(town, seed, bidders)
   calm = List.filled(entrants.size, List<Oscillation>())
-  replayed =
-    Original { world: town, seed, bidders, played, oscillations: calm, seats: [0, 1, 2] }.replay(1)
+  original = Original { world: town, seed, bidders, played, oscillations: calm }
+  replayed = original.replay_seat(1, [0, 1, 2])
   expect replayed.campaigns == played.campaigns and replayed.hours == played.hours
 }
