@@ -5,8 +5,9 @@ part day_rules
 import ./auction { Offer, Sale }
 import ./billing { Billing }
 import ./pacer { Pacer }
+import ./profile { Interest }
 import ./tally { Tally }
-import ./traffic { Interest, Traffic, Visitor }
+import ./traffic { Traffic, Visitor }
 import ./units { Fraction, Minute, Money, hours_per_day, minutes_per_day, minutes_per_hour }
 import ./visits { Visit }
 import ./world { World }
@@ -106,7 +107,7 @@ pub fn play(world: World, seed: Int, take bidders: List<Bidder>) -> Day {
     hours: List.filled(hours_per_day, Hour {}),
   }
 
-  expected = Traffic(world)
+  traffic = Traffic(world)
   for now in 0..minutes_per_day {
     invariant day.keeps_rules(world) and day.has_bids_until(now)
     invariant day.is_charged_until(now, world)
@@ -116,7 +117,7 @@ pub fn play(world: World, seed: Int, take bidders: List<Bidder>) -> Day {
     }
 
     day.begin_minute(now, edit bidders)
-    for visitor in expected.crowd(seed, now) {
+    for visitor in traffic.stream(seed, now) {
       invariant day.keeps_rules(world) and day.has_bids_until(now + 1)
       invariant day.is_charged_until(now, world) and _rest.is_from(world)
       invariant visits.arrivals(day.visits) + visits.arriving(_rest.remaining(), now)

@@ -106,11 +106,11 @@ test "charges and ads pushed aside agree with a plain model" (
   world.clicks.max_delay_minutes = delay
   day = play(world, seed, entrants.map(each => always_bids(each.bid)))
 
-  expected = Traffic(world)
+  traffic = Traffic(world)
   var waiting = List<(Int, Sale)>(), arrived = [0; 3], pushed_aside = [0; 3]
   for now in 0..1440 + 256 {
     if now < 1440 {
-      for visitor in expected.crowd(seed, now) {
+      for visitor in traffic.stream(seed, now) {
         offers = visitor.interests
           .filter(each => arrived[each.campaign] < entrants[each.campaign].budget)
           .map(each => Offer {

@@ -1,7 +1,42 @@
 // Spreads each hour's visitors over its minutes. Audiences on which the same campaigns bid are
 // spread together, as a pool. One at a time, they'd round alike, and come in bursts.
+import ./profile { Profile }
 import ./units { Minute, hours_per_day, minutes_per_hour }
 import ./world { HourlyVisitors }
+
+// When each audience's visitors come.
+pub type Timetable {
+  audience_count: Size,
+  pools: List<Pool>,
+  members: List<List<Size>>,  // for each pool, its audiences' places in the scenario
+}
+
+// Forms the pools, and numbers them in the order of their first audiences.
+pub fn Timetable.new(profiles: [Profile]) -> Timetable {
+  by_campaigns = List
+    .filled_by(profiles.size, place => Size(place))
+    .group_by(place => profiles[place].typical.map(interest => interest.campaign))
+    .values()
+
+  // Like audiences become neighbors, so that those which suit an ad come evenly, however they're
+  // listed.
+  members = by_campaigns.map(places => places.sorted_by(place => profiles[place].tastes()))
+  pools = List.filled_by(members.size, number => {
+    Pool(number, members[number].map(place => profiles[place].audience.hourly_visitors))
+  })
+
+  Timetable { audience_count: profiles.size, pools, members }
+}
+
+// How many visitors each of the scenario's audiences sends in this minute.
+pub fn Timetable.arrivals(self, minute: Minute) -> List<Int> {
+  var sizes = List.filled(@audience_count, 0)
+  for number, pool in @pools {
+    for at, size in pool.arrivals(minute) { sizes[@members[number][at]] = size }
+  }
+
+  sizes
+}
 
 // `head_start` is in sixtieths of a visitor.
 pub type Pool { head_start: Int, hours: List<Counts> }
@@ -24,7 +59,7 @@ pub fn Pool.new(number: Size, audiences: [HourlyVisitors]) -> Pool {
   }
 }
 
-// How many visitors each audience sends in this minute.
+// How many visitors each of the pool's audiences sends in this minute.
 pub fn Pool.arrivals(self, minute: Minute) -> List<Size> {
   // Together that depends on the hour's total, and not on how it's split.
   claim every number: Size, audiences: [HourlyVisitors] {

@@ -21,7 +21,7 @@ test "each hour has its own count, spread evenly" (counts: [Size; 24], number: S
 test "sixty audiences with one visitor an hour don't all send it in the same minute" {
   world = samples.world(List.filled(60, samples.audience("niche", 1)), [])
   expect List
-    .filled_by(60, minute => Traffic(world).crowd(1, minute).count())
+    .filled_by(60, minute => Traffic(world).stream(1, minute).count())
     .all(count => count <= 2)
 }
 
@@ -39,7 +39,7 @@ test "like audiences that are quiet keep within three visitors of an even flow b
   world = samples.world(audiences, [])
   var came = 0
   for past in 0..60 {
-    came += Traffic(world).crowd(seed, 120 + past).count()
+    came += Traffic(world).stream(seed, 120 + past).count()
     expect (came * 60 - size * per_hour * (past + 1)).abs() <= 3 * 60
   }
 
@@ -68,7 +68,7 @@ fn segmented(segments: [Segment]) -> World {
 // The visitors of each minute of the third hour.
 fn third_hour(world: World) -> List<List<Visitor>> {
   traffic = Traffic(world)
-  List.filled_by(60, past => traffic.crowd(1, 120 + past).list())
+  List.filled_by(60, past => traffic.stream(1, 120 + past).list())
 }
 
 fn Visitor.is_bid_on(self) -> [Bool; 3] {

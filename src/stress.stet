@@ -22,7 +22,7 @@ pub data StressTest { goals: Goals, budget: i128, seeds: Seeds, standings: List<
 // How one controller did: on the forecast, and then on each surprise.
 pub data Standing { controller: Name, series: List<Series> }
 
-// One controller's days on one traffic.
+// One controller's days on one surprise, or on the forecast if that's none.
 pub data Series {
   surprise: Name?,
   summary: Summary,
@@ -34,10 +34,11 @@ pub data Summary { passed: Int, worst: Figures, first_failing_seed: Int? }
 
 // Unless it `keeps_days`, the result's size doesn't depend on the number of seeds.
 pub fn run(scenario: Scenario, seeds: Seeds, keeps_days: Bool) -> StressTest {
-  traffics: List<Surprise?> = [none] + scenario.surprises.map(each => some(each))
+  // The forecast comes first, as the day with no surprise.
+  surprises: List<Surprise?> = [none] + scenario.surprises.map(each => some(each))
   standings = scenario.controllers.map(controller => Standing {
     controller: controller.name,
-    series: traffics.map(traffic => play_series(scenario, controller, traffic, seeds, keeps_days)),
+    series: surprises.map(each => play_series(scenario, controller, each, seeds, keeps_days)),
   })
 
   StressTest { goals: scenario.goals, budget: scenario.world.budget(), seeds, standings }

@@ -23,12 +23,12 @@ test "each day has the same figures as that traffic and seed run alone" {
   first = each(Int.min_value(), -1, Int.max_value() - 2)
   tested = run(scenario, Seeds { first, count: 3 }, keeps_days: true)
   expect tested.budget == 25_000
-  for place, traffic in [none, some(scenario.surprises[0]), some(scenario.surprises[1])] {
-    alone = List.filled_by(3, at => rehearsal.rehearse(scenario, first + at, traffic))
+  for place, surprise in [none, some(scenario.surprises[0]), some(scenario.surprises[1])] {
+    alone = List.filled_by(3, at => rehearsal.rehearse(scenario, first + at, surprise))
     for at, standing in tested.standings {
       series = standing.series[place]
       expect standing.controller == scenario.controllers[at].name and standing.series.size == 3
-      expect series.surprise == traffic?.name
+      expect series.surprise == surprise?.name
       expect series.days == alone.map(each => each.trials[at].figures())
       expect series.shown == tally.total(alone.map(each => each.trials[at].shown()))
     }

@@ -1,12 +1,10 @@
 // Draws the day's visitors. Every random choice is made here, before any ad is picked, so nothing
 // that a controller does can change who comes later or what they'd click.
 import random { Rng }
-import ./pool { Pool }
+import ./pool { Timetable }
+import ./profile { Interest, Profile, interests_before, profiles_of }
 import ./units { Fraction, Minute, fraction_scale }
-import ./world { Audience, Clicks, Name, World }
-
-// How relevant one campaign's ad is.
-pub data Interest { campaign: Size, relevance: Fraction }
+import ./world { Clicks, World }
 
 pub data Visitor {
   interests: List<Interest>,  // in a random order, so that ties favor no campaign
@@ -19,70 +17,40 @@ pub fn Visitor.clicks(self, relevance: Fraction, rate: Fraction) -> Bool {
   relevance.units * rate.units >= @click_threshold
 }
 
-// What's known of the visitors before the day begins. It's made once, for all of its minutes.
-pub type Traffic { groups: List<Group>, pools: List<Pooled>, clicks: Clicks }
-
-// An audience, with the campaigns that bid on it.
-data Group { audience: Audience, typical: List<Interest> }
-
-// A pool, with its audiences' places in the list.
-data Pooled { pool: Pool, places: List<Size> }
+// The visitors who really come, on a surprise's day too. No controller is given this. It's made
+// once, for all of a day's minutes.
+pub type Traffic { profiles: List<Profile>, timetable: Timetable, clicks: Clicks }
 
 pub fn Traffic.new(world: World) -> Traffic {
   claim result.is_from(world)
 
-  interests = typical_interests(world)
-  groups = world.audiences.map(audience => Group {
-    audience,
-    typical: interests.get(audience.name) else [],
-  })
-
-  Traffic { groups, pools: pooled(groups), clicks: world.clicks }
-}
-
-fn pooled(groups: [Group]) -> List<Pooled> {
-  by_campaigns = List
-    .filled_by(groups.size, place => Size(place))
-    .group_by(place => groups[place].typical.map(interest => interest.campaign))
-    .values()
-  List.filled_by(by_campaigns.size, number => {
-    // Like audiences become neighbors, so that those which suit an ad come evenly, however they're
-    // listed.
-    places = by_campaigns[number].sorted_by(place => groups[place].tastes())
-    Pooled {
-      pool: Pool(number, places.map(place => groups[place].audience.hourly_visitors)),
-      places,
-    }
-  })
-}
-
-fn Group.tastes(self) -> (List<Fraction>, Fraction) {
-  (@typical.map(interest => interest.relevance), @audience.relevance_spread)
+  profiles = profiles_of(world)
+  timetable = Timetable(profiles)
+  Traffic { profiles, timetable, clicks: world.clicks }
 }
 
 // One minute's visitors, an audience at a time. Each is only drawn when it's asked for.
-pub type Crowd {
+pub type VisitorStream {
   traffic: read Traffic,
-  sizes: List<Int>,  // how many each group sends
+  sizes: List<Int>,  // how many each audience sends
   rng: Rng,
-  group: Size = 0,
-  served: Int = 0,
+  audience: Size = 0,  // the place of the one that's sending
+  served: Int = 0,     // how many of its visitors have been drawn
 }
 
-pub fn Traffic.crowd(self, seed: Int, minute: Minute) -> Crowd {
+pub fn Traffic.stream(self, seed: Int, minute: Minute) -> VisitorStream {
   claim every world: World {
     if @is_from(world) { result.is_from(world) }
   }
 
-  var sizes = List.filled(@groups.size, 0)
-  for each in @pools {
-    for at, size in each.pool.arrivals(minute) { sizes[each.places[at]] = size }
+  VisitorStream {
+    traffic: self,
+    sizes: @timetable.arrivals(minute),
+    rng: random.stream(seed, minute),
   }
-
-  Crowd { traffic: self, sizes, rng: random.stream(seed, minute) }
 }
 
-pub Crowd is Iterator {
+pub VisitorStream is Iterator {
   fn next(edit self) -> Visitor? {
     claim if result is some(visitor) { (old self).remaining() == [visitor] + @remaining() }
     claim if result is none { (old self).remaining().is_empty() }
@@ -92,13 +60,13 @@ pub Crowd is Iterator {
       }
     }
 
-    while @group < @sizes.size {
-      if @served < @sizes[@group] {
+    while @audience < @sizes.size {
+      if @served < @sizes[@audience] {
         @served += 1
-        return @traffic.groups[@group].draw(@traffic.clicks, edit @rng)
+        return draw(@traffic.profiles[@audience], @traffic.clicks, edit @rng)
       }
 
-      @group += 1
+      @audience += 1
       @served = 0
     }
 
@@ -106,38 +74,19 @@ pub Crowd is Iterator {
   }
 }
 
-fn Group.draw(self, clicks: Clicks, edit rng: Rng) -> Visitor {
+fn draw(profile: Profile, clicks: Clicks, edit rng: Rng) -> Visitor {
   claim every interest in result.interests {
-    any typical in @typical { typical.campaign == interest.campaign }
+    any typical in profile.typical { typical.campaign == interest.campaign }
   }
 
-  var interests = @typical.map(interest => varied(interest, @audience.relevance_spread, edit rng))
+  var interests =
+    profile.typical.map(interest => varied(interest, profile.audience.relevance_spread, edit rng))
   rng.shuffle(edit interests)
   Visitor {
     interests,
     click_threshold: rng.between(1, fraction_scale * fraction_scale),
     click_delay: rng.between(clicks.min_delay_minutes, clicks.max_delay_minutes),
   }
-}
-
-// For each audience's name, the campaigns that bid on it, in their order.
-fn typical_interests(world: World) -> Map<Name, List<Interest>> {
-  claim every name: Name { lists_interests(result, world.campaigns.size, world, name) }
-
-  var interests = Map<Name, List<Interest>>()
-  for at, campaign in world.campaigns {
-    invariant every name: Name { lists_interests(interests, at, world, name) }
-
-    for audience, relevance in campaign.relevance {
-      invariant every name: Name {
-        lists_interests(interests, if _rest.has(name) { at } else { at + 1 }, world, name)
-      }
-
-      interests.get_or_insert(audience, []).push(Interest { campaign: at, relevance })
-    }
-  }
-
-  interests
 }
 
 fn varied(interest: Interest, spread: Fraction, edit rng: Rng) -> Interest {
@@ -150,39 +99,15 @@ pub spec fn Visitor.is_from(self, world: World) -> Bool {
   any audience in 0..world.audiences.size { all_bid_on(audience, @interests, world) }
 }
 
-pub spec fn Crowd.is_from(self, world: World) -> Bool { @traffic.is_from(world) }
+pub spec fn VisitorStream.is_from(self, world: World) -> Bool { @traffic.is_from(world) }
 
 pub spec fn Traffic.is_from(self, world: World) -> Bool {
-  @groups.size == world.audiences.size
-    and every audience, group in @groups { all_bid_on(audience, group.typical, world) }
+  @profiles.size == world.audiences.size
+    and every audience, profile in @profiles { all_bid_on(audience, profile.typical, world) }
 }
 
 spec fn all_bid_on(audience: Int, interests: [Interest], world: World) -> Bool {
   every interest in interests { world.bids_on(interest.campaign, audience) }
-}
-
-spec fn lists_interests(
-  interests: Map<Name, List<Interest>>,
-  end: Int,
-  world: World,
-  audience: Name,
-) -> Bool {
-  (interests.get(audience) else []) == interests_before(end, world, audience)
-}
-
-// The interests of the campaigns that are listed before `end`.
-spec fn interests_before(end: Int, world: World, audience: Name) -> [Interest] {
-  decreases end
-
-  claim every interest in result {
-    world.campaigns.get(interest.campaign) is some(campaign)
-      and campaign.relevance.get(audience) == interest.relevance
-  }
-
-  if not (0 < end <= world.campaigns.size) { return [] }
-  earlier = interests_before(end - 1, world, audience)
-  relevance = world.campaigns[end - 1].relevance.get(audience) else return earlier
-  earlier + [Interest { campaign: end - 1, relevance }]
 }
 
 // The same people come, with the same tastes, readiness to click and delays.
@@ -203,37 +128,39 @@ pub proof fn boosts_change_no_visitor(one: World, other: World, seed: Int, minut
 // Who comes in this minute, in order. Only the world and the seed decide that.
 pub spec fn visitors_in(world: World, seed: Int, minute: Minute) -> [Visitor] {
   traffic = traffic_of(world) else return []
-  crowd = gathered(traffic, seed, minute) else return []
-  crowd.remaining()
+  stream = stream_of(traffic, seed, minute) else return []
+  stream.remaining()
 }
 
-pub spec fn Crowd.remaining(self) -> [Visitor] {
-  visitors_from(@traffic, @sizes, @group, @served, @rng)
+pub spec fn VisitorStream.remaining(self) -> [Visitor] {
+  visitors_from(@traffic, @sizes, @audience, @served, @rng)
 }
 
 spec fn visitors_from(
   traffic: Traffic,
   sizes: [Int],
-  group: Int,
+  audience: Int,
   served: Int,
   rng: Rng,
 ) -> [Visitor] {
-  decreases (sizes.size - group, (sizes.get(group) else 0) - served)
+  decreases (sizes.size - audience, (sizes.get(audience) else 0) - served)
 
-  if not (0 <= group < sizes.size) { return [] }
-  if served >= sizes[group] { return visitors_from(traffic, sizes, group + 1, 0, rng) }
-  source = traffic.groups.get(group) else return []
-  (visitor, later) = drawn(source, traffic.clicks, rng) else return []
-  [visitor] + visitors_from(traffic, sizes, group, served + 1, later)
+  if not (0 <= audience < sizes.size) { return [] }
+  if served >= sizes[audience] { return visitors_from(traffic, sizes, audience + 1, 0, rng) }
+  profile = traffic.profiles.get(audience) else return []
+  (visitor, later) = drawn(profile, traffic.clicks, rng) else return []
+  [visitor] + visitors_from(traffic, sizes, audience, served + 1, later)
 }
 
 // These let a spec call the real code. To a proof they're none if that call doesn't return.
 fn traffic_of(world: World) -> Traffic? { Traffic(world) }
 
-fn gathered(traffic: Traffic, seed: Int, minute: Minute) -> Crowd? { traffic.crowd(seed, minute) }
+fn stream_of(traffic: Traffic, seed: Int, minute: Minute) -> VisitorStream? {
+  traffic.stream(seed, minute)
+}
 
-fn drawn(group: Group, clicks: Clicks, rng: Rng) -> (Visitor, Rng)? {
+fn drawn(profile: Profile, clicks: Clicks, rng: Rng) -> (Visitor, Rng)? {
   var later = rng
-  visitor = group.draw(clicks, edit later)
+  visitor = draw(profile, clicks, edit later)
   (visitor, later)
 }

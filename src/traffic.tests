@@ -14,7 +14,7 @@ fn town() -> World {
 }
 
 fn visitors_at(seed: Int, minute: Minute) -> List<Visitor> {
-  Traffic(town()).crowd(seed, minute).list()
+  Traffic(town()).stream(seed, minute).list()
 }
 
 test "the seed and the minute decide who comes" {
@@ -57,7 +57,7 @@ test "each audience sends its own visitors, even after one that's empty" (
 
   var came = [0; 3]
   for minute in 60..120 {
-    for visitor in Traffic(world).crowd(seed, minute) {
+    for visitor in Traffic(world).stream(seed, minute) {
       expect visitor.interests.size == 1 and visitor.interests[0].relevance == 0.5
       came[visitor.interests[0].campaign] += 1
     }
@@ -76,5 +76,5 @@ test "tastes reach both ends of the spread" {
 test "a boost changes no visitor" (boosts: [Fraction; 3], seed: Int, minute: Minute) {
   var boosted = town()
   for at, boost in boosts { boosted.campaigns[at].boost = boost }
-  expect Traffic(boosted).crowd(seed, minute).list() == visitors_at(seed, minute)
+  expect Traffic(boosted).stream(seed, minute).list() == visitors_at(seed, minute)
 }
