@@ -75,32 +75,8 @@ fn Bidder.bid_at(edit self, now: Minute, remaining: Money) -> Money {
 pub fn play(world: World, seed: Int, take bidders: List<Bidder>) -> Day {
   require bidders.size == world.campaigns.size
 
-  claim result.campaigns.size == world.campaigns.size
-  claim every at, campaign in result.campaigns {
-    campaign.billing.account.spent <= campaign.billing.account.budget
-      and campaign.billing.account.budget == world.campaigns[at].budget
-  }
-
-  // The record has no bid that wasn't offered, so nothing can be measured on one.
-  claim every campaign in result.campaigns {
-    campaign.bids.size == (campaign.ran_out_at else minutes_per_day)
-  }
-
-  claim result.met_visitors_of(world, seed)
-  claim result.held_each_auction(world)
-  claim result.charged_within_bids()
+  claim result.kept_rules_at_any_bids(world, seed)
   claim if respect_maximums(old bidders, world) { result.bid_within_maximums(world) }
-  claim result.kept_the_floor(world)
-  claim result.counted_each_ad()
-  claim result.counted_each_hour()
-  claim result.billed_each_click(world)
-  claim result.charged_on_time(world, minutes_per_day)
-  claim result.bid_until_spent(world)
-  claim result.met_only_rivals(world)
-  claim every campaign in result.campaigns { campaign.billing.is_settled() }
-  claim every campaign in result.campaigns {
-    if campaign.lowest_relevance is some(lowest) { lowest >= world.auction.relevance_floor }
-  }
 
   var day = Day {
     campaigns: world.campaigns.map(campaign => CampaignDay { billing: Billing(campaign.budget) }),
@@ -166,12 +142,7 @@ fn CampaignDay.begin_minute(edit self, now: Minute, edit bidder: Bidder) {
 fn Day.serve(edit self, visitor: Visitor, now: Minute, world: World) {
   proved require @keeps_rules(world) and @has_bids_until(now + 1) and visitor.is_from(world)
 
-  claim @held_each_auction(world) and @has_bids_until(now + 1)
-  claim @counted_each_ad()
-  claim @counted_each_hour()
-  claim @billed_each_click(world)
-  claim @met_only_rivals(world)
-  claim @keeps_rules(world)
+  claim @keeps_rules(world) and @has_bids_until(now + 1)
   claim if (old self).bid_within_maximums(world) { @bid_within_maximums(world) }
   claim if (old self).charged_on_time(world, now) { @charged_on_time(world, now) }
   claim if (old self).bid_until_spent(world) { @bid_until_spent(world) }

@@ -1,6 +1,7 @@
 // The rules of a played day, for claims. They tie the numbers in the report to the day's visits.
 part of day
 
+// Only the world and the seed decide who came.
 pub spec fn Day.met_visitors_of(self, world: World, seed: Int) -> Bool {
   visits.arrivals(@visits) == visits.arrivals_before(minutes_per_day, world, seed)
 }
@@ -118,20 +119,21 @@ pub spec fn Day.met_only_rivals(self, world: World) -> Bool {
 
 // All that's proved of a finished day.
 pub spec fn Day.was_played_by_the_rules(self, world: World, seed: Int) -> Bool {
-  @met_visitors_of(world, seed)
-    and @held_each_auction(world)
+  @kept_rules_at_any_bids(world, seed) and @bid_within_maximums(world)
+}
+
+// The rules that don't depend on how the bidders were set up. A new rule of a finished day goes
+// here.
+pub spec fn Day.kept_rules_at_any_bids(self, world: World, seed: Int) -> Bool {
+  @keeps_rules(world)
+    and @met_visitors_of(world, seed)
     and @charged_within_bids()
-    and @bid_within_maximums(world)
     and @kept_the_floor(world)
-    and @counted_each_ad()
-    and @counted_each_hour()
-    and @billed_each_click(world)
     and @charged_on_time(world, minutes_per_day)
     and @bid_until_spent(world)
-    and @met_only_rivals(world)
     and every at, campaign in @campaigns {
+      // The record has no bid that wasn't offered, so nothing can be measured on one.
       campaign.bids.size == (campaign.ran_out_at else minutes_per_day)
-        and campaign.billing.account.budget == world.campaigns[at].budget
         and campaign.billing.is_settled()
         and campaign.billing.account.spent <= world.campaigns[at].budget
     }

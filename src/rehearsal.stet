@@ -23,8 +23,8 @@ pub fn rehearse(scenario: Scenario, seed: Int, surprise: Surprise? = none) -> Re
   claim result.trials.size == scenario.controllers.size
   claim every at, trial in result.trials { trial.controller == scenario.controllers[at].name }
 
-  // Controllers are compared on the same visitors.
-  claim every trial in result.trials { trial.day.met_visitors_of(result.world, seed) }
+  // One of a day's rules is that only the world and the seed decide who comes, so controllers are
+  // compared on the same visitors.
   claim every trial in result.trials { trial.day.was_played_by_the_rules(result.world, seed) }
 
   // Campaigns with no audience in common are never said to chase one another.
