@@ -27,7 +27,7 @@ test "a campaign with no last hour is never out early, and its plan makes no dif
   world.auction.relevance_floor = 1
 
   controller = Controller { ..unpaced, plan: each(:even, :traffic) }
-  trial = rehearse(Scenario { world, controllers: [controller] }, 1).trials[0]
+  trial = rehearse(samples.scenario(world, [controller]), 1).trials[0]
   expect (trial.day.campaigns[0].ran_out_at else 1440) < 23 * 60 and trial.out_early == out_early
 }
 
@@ -45,12 +45,12 @@ fn office_hours() -> Scenario {
   ]
   campaigns[2].relevance["viewers"] = 0.2
   campaigns[3].relevance["viewers"] = 1
-  Scenario { world: samples.world(audiences, campaigns, delay: 0), controllers: [unpaced] }
+  samples.scenario(samples.world(audiences, campaigns, delay: 0), [unpaced])
 }
 
 test "a campaign that lasts until its last hour of visitors isn't out early" {
   scenario = office_hours()
-  printed = rehearsed_rows(scenario.world, scenario.controllers[0])
+  printed = rehearsed_rows(scenario.forecast.value, scenario.controllers[0])
 
   // Chairs misses its last hour by a minute, and mugs misses the viewers, whom lamps can't reach.
   expect printed[4] == "unpaced 22,606 85.7% 0 2 0.917 - 0.0% 0.0% 0"

@@ -40,7 +40,7 @@ pub fn rehearse(scenario: Scenario, seed: Int, surprise: Surprise? = none) -> Re
 }
 
 pub fn try_controller(scenario: Scenario, controller: Controller, real: World, seed: Int) -> Trial {
-  proved require identical(real.campaigns, scenario.world.campaigns)
+  proved require identical(real.campaigns, scenario.forecast.value.campaigns)
 
   // A stress test's days are played here too.
   claim result.controller == controller.name and result.day.was_played_by_the_rules(real, seed)
@@ -63,10 +63,11 @@ pub fn try_controller(scenario: Scenario, controller: Controller, real: World, s
 
 // Plans are made from the forecast. This isn't given the real day, so that none can foresee it.
 fn bidders_for(scenario: Scenario, controller: Controller) -> List<Bidder> {
-  forecast = Directory(scenario.world.audiences)
-  scenario.world.campaigns.map(campaign => {
+  forecast = scenario.forecast.value
+  directory = Directory(forecast.audiences)
+  forecast.campaigns.map(campaign => {
     chosen = scenario.controller_for(campaign, controller)
-    Bidder.paced(Pacer(chosen, campaign, forecast.audiences_of(campaign), scenario.world.auction))
+    Bidder.paced(Pacer(chosen, campaign, directory.audiences_of(campaign), forecast.auction))
   })
 }
 

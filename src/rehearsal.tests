@@ -14,7 +14,7 @@ fn days(take controllers: List<Controller>, seed: Int) -> List<(List<CampaignDay
       samples.campaign("loans", 9000, "runners", 0.6),
     ],
   )
-  rehearse(Scenario { world, controllers }, seed).trials
+  rehearse(samples.scenario(world, controllers), seed).trials
     .map(trial => (trial.day.campaigns, trial.day.hours))
 }
 
@@ -41,7 +41,7 @@ test "a campaign with its own controller and its own audience has the same day i
   )
   world.clicks.max_delay_minutes = 90
 
-  trials = rehearse(Scenario { world, controllers: [unpaced, stepper] }, each(1..4)).trials
+  trials = rehearse(samples.scenario(world, [unpaced, stepper]), each(1..4)).trials
   expect trials[0].day.campaigns[0] != trials[1].day.campaigns[0]
   expect trials[0].day.campaigns[1] == trials[1].day.campaigns[1]
   expect trials[0].day.campaigns[1].bids[10] == 55
@@ -59,6 +59,6 @@ test "a campaign is planned as it would be from the whole forecast" (
     }
   }
 
-  expect bidders_for(Scenario { world, controllers: [stepper] }, stepper)
+  expect bidders_for(samples.scenario(world, [stepper]), stepper)
     == world.campaigns.map(campaign => Bidder.paced(samples.pacer(stepper, campaign, world)))
 }

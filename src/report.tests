@@ -5,7 +5,6 @@ import ./chase { Findings }
 import ./controller { Controller, Proportional }
 import ./export
 import ./oscillation { Oscillation }
-import ./scenario { Scenario }
 import ./testing/reports { rehearsal_with, report_rows }
 import ./testing/samples
 
@@ -20,7 +19,7 @@ test "the report names the pair that chases, under the controller that makes it"
     samples.unpaced,
     Controller { name: "eager", rule: :proportional(Proportional { gain: 0.25 }) },
   ]
-  written = text(rehearsal.rehearse(Scenario { world: town, controllers }, 1))
+  written = text(rehearsal.rehearse(samples.scenario(town, controllers), 1))
   (calm, some(eager)) = written.cut_text("== eager ==") else panic("each has a section")
 
   expect calm.lines()[4].ends_with(" 0") and calm.lines()[5].ends_with(" 1")

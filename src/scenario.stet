@@ -1,5 +1,5 @@
-// Reads a scenario, and checks what its types can't: that its names are unique and all known, and
-// that each surprise gives one day.
+// Reads a scenario, and checks what its types can't: that it has something to play, that its names
+// are unique and all known, and that each surprise gives one day.
 import format
 import json { Json }
 import ./controller { Controller }
@@ -8,13 +8,15 @@ import ./goals { Goals }
 import ./surprise { Surprise, forecast_name }
 import ./world { Campaign, World }
 
-// `world` has the forecast's visitors.
+// In the file, the forecast's own fields stand beside the other three.
 pub data Scenario {
-  world: World,
+  forecast: format.Flat<World>,
   controllers: List<Controller>,
   surprises: List<Surprise> = [],
   goals: Goals = Goals {},
 }
+
+Scenario is Json
 
 // The controller that paces this campaign while `candidate` is being tried.
 pub fn Scenario.controller_for(self, campaign: Campaign, candidate: Controller) -> Controller {
@@ -26,54 +28,63 @@ pub fn Scenario.controller_for(self, campaign: Campaign, candidate: Controller) 
 pub fn Scenario.real_world(self, on: Surprise?) -> World {
   claim @is_real_world(on, result)
 
-  given = on else return @world
-  given.applied_to(@world) catch _ { panic("parse checks the counts") }
+  given = on else return @forecast.value
+  given.applied_to(@forecast.value) catch _ { panic("parse checks the counts") }
 }
 
 pub spec fn Scenario.is_real_world(self, on: Surprise?, real: World) -> Bool {
-  if on is some(given) { given.turns(@world, real) } else { identical(real, @world) }
+  if on is some(given) {
+    given.turns(@forecast.value, real)
+  } else {
+    identical(real, @forecast.value)
+  }
 }
+
+pub fn Scenario.budget(self) -> i128 { @forecast.value.budget() }
 
 pub data Invalid { message: Text }
 
-data ScenarioFile {
-  world: format.Flat<World>,
-  controllers: List<Controller>,
-  surprises: List<Surprise> = [],
-  goals: Goals = Goals {},
-}
-
-ScenarioFile is Json
-
 pub fn parse(source: [u8]) -> Scenario {
-  file = json.decode_strict<ScenarioFile>(source) catch e {
+  scenario = json.decode_strict<Scenario>(source) catch e {
     fail Invalid { message: decoding.explain(e, source) }
   }
 
-  world = file.world.value
+  check(scenario)
+  scenario
+}
 
-  audiences = unique_names("audiences", world.audiences.map(audience => audience.name))
-  _ = unique_names("campaigns", world.campaigns.map(campaign => campaign.name))
-  controllers = unique_names("controllers", file.controllers.map(controller => controller.name))
-  for at, campaign in world.campaigns {
-    for name, _ in campaign.relevance {
-      if not audiences.has(name) {
-        fail invalid("campaigns[{at}].relevance", "no audience is named {json.quote(name)}")
-      }
-    }
+fn check(scenario: Scenario) {
+  forecast = scenario.forecast.value
 
-    if campaign.controller is some(name) and not controllers.has(name) {
-      fail invalid("campaigns[{at}].controller", "no controller is named {json.quote(name)}")
+  check_not_empty("audiences", forecast.audiences)
+  audiences = unique_names("audiences", forecast.audiences.map(each => each.name))
+
+  check_not_empty("campaigns", forecast.campaigns)
+  _ = unique_names("campaigns", forecast.campaigns.map(each => each.name))
+
+  check_not_empty("controllers", scenario.controllers)
+  controllers = unique_names("controllers", scenario.controllers.map(each => each.name))
+
+  for at, each in forecast.campaigns {
+    check_campaign("campaigns[{at}]", each, audiences, controllers)
+  }
+
+  _ = unique_names("surprises", scenario.surprises.map(each => each.name))
+  for at, each in scenario.surprises {
+    check_surprise("surprises[{at}]", each, forecast, audiences)
+  }
+}
+
+fn check_campaign(path: Str, campaign: Campaign, audiences: Set<Text>, controllers: Set<Text>) {
+  for name, _ in campaign.relevance {
+    if not audiences.has(name) {
+      fail invalid("{path}.relevance", "no audience is named {json.quote(name)}")
     }
   }
 
-  if not file.surprises.is_empty() {
-    _ = unique_names("surprises", file.surprises.map(each => each.name))
+  if campaign.controller is some(name) and not controllers.has(name) {
+    fail invalid("{path}.controller", "no controller is named {json.quote(name)}")
   }
-
-  for at, each in file.surprises { check_surprise("surprises[{at}]", each, world, audiences) }
-
-  Scenario { world, controllers: file.controllers, surprises: file.surprises, goals: file.goals }
 }
 
 fn check_surprise(path: Str, given: Surprise, forecast: World, audiences: Set<Text>) {
@@ -95,9 +106,11 @@ fn check_surprise(path: Str, given: Surprise, forecast: World, audiences: Set<Te
   }
 }
 
-fn unique_names(path: Str, names: [Text]) -> Set<Text> {
-  if names.is_empty() { fail invalid(path, "can't be empty") }
+fn check_not_empty<T>(path: Str, items: [T]) {
+  if items.is_empty() { fail invalid(path, "can't be empty") }
+}
 
+fn unique_names(path: Str, names: [Text]) -> Set<Text> {
   var seen = Set<Text>()
   for name in names {
     if seen.has(name) { fail invalid(path, "two are named {json.quote(name)}") }

@@ -1,3 +1,7 @@
+import server/scenarios
+import ./testing/command { refused, run }
+import ./testing/sources { Source, tiny }
+
 const weekday: [u8] = embed "../examples/weekday.json"
 
 // Why the example is refused once `before` is replaced.
@@ -8,8 +12,8 @@ fn refusal(before: Str, after: Str) -> Text {
 
 test "the example is read, with its defaults" {
   scenario = parse(weekday)
-  expect scenario.world.auction.relevance_floor == 0.3
-  expect scenario.world.campaigns[3].relevance.get("cooks") == 0.4
+  expect scenario.forecast.value.auction.relevance_floor == 0.3
+  expect scenario.forecast.value.campaigns[3].relevance.get("cooks") == 0.4
   expect scenario.controllers[0]
     == Controller { name: "unpaced", rule: :fixed, every_minutes: 10, plan: :traffic }
 }
@@ -28,7 +32,7 @@ test "other values have to be in range" {
 }
 
 test "a boost is from 0 to 1, with up to four places" {
-  expect parse(weekday).world.campaigns.all(campaign => campaign.boost == 0)
+  expect parse(weekday).forecast.value.campaigns.all(campaign => campaign.boost == 0)
   expect refusal(`"loans",`, "\"loans\", \"boost\": {each("0", "0.0001", "1")},") == "accepted"
   for (value, reason) in [
     ("-0.1", "must be 0 to 1"),
@@ -58,6 +62,16 @@ test "there has to be a controller to try" {
   expect parse(concat([start, `"controllers": []}`])) fails Invalid {
     message: `"controllers": can't be empty`,
   }
+}
+
+test "an empty list is refused, and only the first mistake is told" with scenarios {
+  twins = [tiny.campaigns[0], tiny.campaigns[0]]
+  expect run(Source { ..tiny, audiences: [], campaigns: [] })
+    == refused(`"audiences": can't be empty`)
+  expect run(Source { ..tiny, campaigns: [], controllers: [] })
+    == refused(`"campaigns": can't be empty`)
+  expect run(Source { ..tiny, campaigns: twins, controllers: [] })
+    == refused(`"campaigns": two are named "shoes"`)
 }
 
 test "a campaign's own controller has to be listed" {

@@ -41,7 +41,7 @@ pub fn run(scenario: Scenario, seeds: Seeds, keeps_days: Bool) -> StressTest {
     series: surprises.map(each => play_series(scenario, controller, each, seeds, keeps_days)),
   })
 
-  StressTest { goals: scenario.goals, budget: scenario.world.budget(), seeds, standings }
+  StressTest { goals: scenario.goals, budget: scenario.budget(), seeds, standings }
 }
 
 fn play_series(
@@ -59,7 +59,7 @@ fn play_series(
     trial.figures()
   })
 
-  summary = summarize(days, seeds.first, scenario.goals, scenario.world.budget())
+  summary = summarize(days, seeds.first, scenario.goals, scenario.budget())
   Series { surprise: surprise?.name, summary, shown, days: if keeps_days { days } else { [] } }
 }
 

@@ -2,15 +2,15 @@ import ./surprise { Change }
 import ./testing/samples
 
 fn small_market() -> Scenario {
+  forecast = samples.world(
+    [samples.audience("runners", 100, spread: 0.2)],
+    [
+      samples.campaign("shoes", 16_000, "runners", 0.8),
+      samples.campaign("loans", 9000, "runners", 0.6),
+    ],
+  )
   Scenario {
-    world: samples.world(
-      [samples.audience("runners", 100, spread: 0.2)],
-      [
-        samples.campaign("shoes", 16_000, "runners", 0.8),
-        samples.campaign("loans", 9000, "runners", 0.6),
-      ],
-    ),
-    controllers: [samples.unpaced, samples.stepper(0.1)],
+    ..samples.scenario(forecast, [samples.unpaced, samples.stepper(0.1)]),
     surprises: [
       Surprise { name: "rush", changes: [Change { from_hour: 18, percent: 150 }] },
       Surprise { name: "dark", changes: [Change { from_hour: 18, percent: 0 }] },

@@ -90,7 +90,7 @@ fn two_audiences(take controllers: List<Controller>) -> Scenario {
     [samples.campaign("shoes", 12_000, "runners", 0.8), loans],
   )
   world.clicks.max_delay_minutes = 90
-  Scenario { world, controllers }
+  samples.scenario(world, controllers)
 }
 
 test "no controller foresees a surprise" (
@@ -125,7 +125,9 @@ test "a surprise is a scenario with its counts, but for the traffic plans" {
   rush = Surprise { name: "rush", changes: [Change { from_hour: 12, percent: 250 }] }
   var foreseen = copy scenario
   for at, count in [250, 62] {
-    for hour in 12..24 { foreseen.world.audiences[at].hourly_visitors[hour] = count }
+    for hour in 12..24 {
+      foreseen.forecast.value.audiences[at].hourly_visitors[hour] = count
+    }
   }
 
   seed = each(1..4)

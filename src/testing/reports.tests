@@ -2,7 +2,6 @@
 import ../controller { Controller }
 import ../rehearsal { Rehearsal }
 import ../report
-import ../scenario { Scenario }
 import ../units { Money }
 import ../world { World }
 import ./samples
@@ -16,7 +15,7 @@ pub fn report_rows(rehearsed: Rehearsal) -> List<Text> { rows(report.text(rehear
 
 // The rows of the report on one controller, at seed 1.
 pub fn rehearsed_rows(world: World, controller: Controller) -> List<Text> {
-  report_rows(rehearsal.rehearse(Scenario { world, controllers: [controller] }, 1))
+  report_rows(rehearsal.rehearse(samples.scenario(world, [controller]), 1))
 }
 
 // Shoes gets a click a minute, at a price of 10 that's charged 20 minutes later.
@@ -25,5 +24,5 @@ pub fn rehearsal_with(budget: Money) -> Rehearsal {
     [samples.audience("all", 60)],
     [samples.campaign("shoes", budget, "all", 1), samples.campaign("broke", 0, "all", 1)],
   )
-  rehearsal.rehearse(Scenario { world, controllers: [samples.unpaced] }, 7)
+  rehearsal.rehearse(samples.scenario(world, [samples.unpaced]), 7)
 }

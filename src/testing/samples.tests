@@ -1,7 +1,9 @@
 // Small worlds for the tests to start from.
+import format
 import ../auction { Terms }
 import ../controller { Controller, Step }
 import ../pacer { Pacer }
+import ../scenario { Scenario }
 import ../units { Fraction, Gain, Money }
 import ../world { Audience, Campaign, Clicks, World }
 
@@ -61,4 +63,8 @@ pub fn audience_between(
 
 pub fn pacer(controller: Controller, paced: Campaign, forecast: World) -> Pacer {
   Pacer(controller, paced, forecast.audiences, forecast.auction)
+}
+
+pub fn scenario(forecast: World, controllers: [Controller]) -> Scenario {
+  Scenario { forecast: format.Flat(forecast), controllers }
 }
