@@ -28,7 +28,7 @@ Each row is one controller's day. An ad's *relevance* says how well it suits a v
 |-|-|
 | Spent | This is what all the campaigns were charged, in whole units of money. |
 | Budget used | This is the same amount as a share of all their budgets. |
-| Written off | These clicks arrived too late for a budget to cover them, so the network bears their cost. |
+| Written off | This is the cost of clicks that arrived too late for a budget to cover them. The network bears it. |
 | Out early | This many campaigns had no money left before their last hour of visitors, which here begins at 23:00. |
 | Relevance | This is the average relevance of the ads that were shown. |
 | Evening relevance | This is the same average from 18:00 on. |
@@ -127,9 +127,9 @@ These are proved of each controller's day, including a surprise's and those of a
 - **Budgets.** No campaign is charged more than its budget, counting late clicks. Each click is billed once, to the winner, and is written off only if the campaign can't pay.
 - **The floor.** No visitor sees an ad that's below the floor for them, whatever its bid or boost.
 - **The same visitors.** Neither a controller nor a boost changes who comes, when they come or what they'd click.
-- **Auctions.** The winner has the highest score, and pays the price that's described below. That's never more than its bid, and no bid is above its maximum.
+- **Auctions.** Of the ads that take part, the one with the highest score wins, and pays the price that's described below. That's never more than its bid, and no bid is above its maximum.
 - **Counts.** Each campaign's and each hour's ads and relevance are those that were shown, and each charge is in the right hour. Just the campaigns that were out early are counted so.
-- **Chases.** Two campaigns are only said to chase if they share an audience, and each bids differently during the chase when the day is replayed for the other.
+- **Chases.** Two campaigns are only said to chase if they share an audience, and the replay that's made for each of them changes at least one of the other's bids during the chase.
 
 These are proved of one part, given the numbers that it's handed:
 - **Controllers.** A plan weighs each hour as described below, a fixed bid never moves, and a step bid is the exact value, rounded down.
